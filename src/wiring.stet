@@ -1,0 +1,23 @@
+// The signals that pass between the controller and the machines, and the units that they're in.
+// The controller knows nothing of the simulation but what's here.
+
+pub type Millihertz = Int where 0 <= it <= 100_000
+pub type Millivolts = u32
+pub type Milliwatts = Int
+pub type Micros = u32
+
+// A reading of the free-running 1 MHz counter, which wraps every 71 minutes.
+pub type Timestamp = u32
+
+// Angles are in billionths of a turn, so millihertz times microseconds is an exact angle.
+pub const turn = 1_000_000_000
+
+// The frequency and voltage that the supply is meant to have.
+pub data Nominal { frequency: Millihertz, voltage: Millivolts }
+  where frequency == 50_000 or frequency == 60_000, voltage > 0
+
+// One electrical cycle, which is also the time between two runs of the controller.
+pub fn Nominal.cycle(self) -> Micros { Micros(turn / @frequency) }
+
+// A zero-crossing timer's registers: a wrapping count of rising crossings, and the latest's time.
+pub data Capture { crossings: u8 = 0, at: Timestamp = 0 }
