@@ -1,0 +1,30 @@
+// Learns how long a breaker takes to close.
+import ../wiring { Micros }
+
+// The controller can join a machine whose breaker takes any time in this range.
+pub const shortest_ms = 20
+pub const longest_ms = 500
+
+// The breaker is believed to take `expected`, give or take `doubt`.
+pub data Delay { expected: Micros, doubt: Micros, is_learned: Bool }
+
+// A breaker that has never been timed could be anywhere in the range, or scatter a little past it.
+pub const unlearned = Delay {
+  expected: (longest_ms + shortest_ms) * 1000 / 2,
+  doubt: (longest_ms - shortest_ms) * 1000 / 2 + 10_000,
+  is_learned: false,
+}
+
+// The first timing replaces the guess, and each later one moves the estimate a quarter of the way.
+pub fn Delay.after_timing(self, measured: Micros) -> Delay {
+  claim never panics
+  claim min(@expected, measured) <= result.expected <= max(@expected, measured)
+
+  expected = if @is_learned { Micros((3 * Int(@expected) + measured) / 4) } else { measured }
+  Delay { expected, doubt: expected / 16, is_learned: true }
+}
+
+expect unlearned.after_timing(160_000)
+  == Delay { expected: 160_000, doubt: 10_000, is_learned: true }
+
+expect unlearned.after_timing(160_000).after_timing(164_000).expected == 161_000

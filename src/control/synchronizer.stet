@@ -1,0 +1,89 @@
+// Predicts where two waves will be when a breaker's contacts meet, and judges whether it may close.
+import cost
+import ../wiring { Micros, Millivolts, Nominal, turn }
+import ./delay { Delay }
+import ./meter { Wave }
+
+pub const max_voltage_percent = 5
+pub const max_slip_millihertz = 200
+pub const max_phase_degrees = 5
+
+pub type Slip = Int where -100_000 <= it <= 100_000
+pub type Phase = Int where -turn / 2 <= it < turn / 2
+type Drift = Int where 0 <= it <= 100_000 << 32
+
+pub data Prediction {
+  slip: Slip,    // how much faster the machine runs than the supply, in millihertz
+  phase: Phase,  // how far it will lead the supply when the contacts meet
+  doubt: Drift,  // how far off that may be, given what's known of the delay
+  age: Micros,   // the time since the older of the two zero crossings
+}
+
+// How far a steady wave will have turned, from its last zero crossing, after `wait`.
+pub spec fn turned(wave: Wave, wait: Int) -> Int { wave.frequency * (wave.age + wait) }
+
+// After `wait`, the two waves will be no more than 5° apart.
+pub spec fn in_phase_after(machine: Wave, supply: Wave, wait: Int) -> Bool {
+  apart = (turned(machine, wait) - turned(supply, wait)).floor_mod(turn)
+  min(apart, turn - apart) * 360 <= 5 * turn
+}
+
+// Predicts the outcome of ordering the breaker closed now.
+pub fn predict(machine: Wave, supply: Wave, delay: Delay, nominal: Nominal) -> Prediction? {
+  claim never panics
+  claim cost.steps() <= 20
+
+  // There's a prediction just when both zero crossings are at most one cycle old.
+  claim (result is not none) == (max(machine.age, supply.age) * nominal.frequency <= turn)
+
+  age = max(machine.age, supply.age)
+  if age > nominal.cycle() { return none }
+
+  wait = Int(delay.expected)
+  lead = machine.frequency * (machine.age + wait) - supply.frequency * (supply.age + wait)
+  slip = machine.frequency - supply.frequency
+  phase = (lead + turn / 2).floor_mod(turn) - turn / 2
+  Prediction { slip, phase, doubt: slip.abs() * delay.doubt, age }
+}
+
+// What's out of limits, with the difference in millivolts or millihertz, or the worst likely angle.
+pub type Mismatch = voltage(Int) | frequency(Int) | phase(Int)
+
+// Compares a machine's voltage and speed with a supply's, or with what a dead one should have.
+pub fn level_mismatch(voltage_gap: Int, slip: Slip, nominal: Nominal) -> Mismatch? {
+  require voltage_gap.abs() <= Millivolts.max_value()
+
+  if voltage_gap.abs() * 100 > max_voltage_percent * Int(nominal.voltage) {
+    return :voltage(voltage_gap)
+  }
+
+  if slip.abs() > max_slip_millihertz { :frequency(slip) } else { none }
+}
+
+// Returns the first reason not to close onto a live supply, or none if everything's within limits.
+pub fn Prediction.mismatch(self, voltage_gap: Int, nominal: Nominal) -> Mismatch? {
+  if level_mismatch(voltage_gap, @slip, nominal) is some(mismatch) { return mismatch }
+  worst = @phase.abs() + @doubt
+  if worst * 360 > max_phase_degrees * turn { :phase(worst) } else { none }
+}
+
+// A prediction that passes is good for every delay that the breaker is believed able to have.
+pub proof fn passing_covers_every_delay(
+  machine: Wave,
+  supply: Wave,
+  delay: Delay,
+  nominal: Nominal,
+  wait: Int,
+) {
+  require (wait - delay.expected).abs() <= delay.doubt
+  claim if predict(machine, supply, delay, nominal) is some(prediction)
+      and prediction.mismatch(0, nominal) is none {
+    in_phase_after(machine, supply, wait)
+  }
+
+  spec slip = machine.frequency - supply.frequency
+  spec drift = slip * (wait - delay.expected)
+  prove drift.abs() <= slip.abs() * delay.doubt
+  prove turned(machine, wait) - turned(supply, wait)
+    == turned(machine, delay.expected) - turned(supply, delay.expected) + drift
+}

@@ -1,0 +1,30 @@
+const nominal = Nominal { frequency: 50_000, voltage: 400_000 }
+const supply = Wave { frequency: 50_000, age: 1000 }
+const known = Delay { expected: 500_000, doubt: 10_000, is_learned: true }
+const perfect = Prediction { slip: 0, phase: 0, doubt: 0, age: 0 }
+
+test "a machine that's 18° behind and 0.1 Hz fast aligns in half a second" {
+  expect predict(Wave { frequency: 50_100, age: 0 }, supply, known, nominal)
+    == Prediction { slip: 100, phase: 0, doubt: turn / 1000, age: 1000 }
+}
+
+test "a slow machine falls further behind" {
+  expect predict(Wave { frequency: 49_900, age: 0 }, supply, known, nominal)?.phase == -turn / 10
+}
+
+test "a crossing that's more than a cycle old gives no prediction" {
+  expect predict(Wave { frequency: 49_000, age: 20_000 }, supply, known, nominal) is not none
+  expect predict(Wave { frequency: 49_000, age: 20_001 }, supply, known, nominal) is none
+}
+
+test "each limit holds on both sides" {
+  sign = each(1, -1)
+  expect perfect.mismatch(sign * 20_000, nominal) is none
+  expect perfect.mismatch(sign * 20_001, nominal) == :voltage(sign * 20_001)
+  expect Prediction { ..perfect, slip: sign * 200 }.mismatch(0, nominal) is none
+  expect Prediction { ..perfect, slip: sign * 201 }.mismatch(0, nominal) == :frequency(sign * 201)
+
+  at_limit = Prediction { ..perfect, phase: sign * (turn / 72) }
+  expect at_limit.mismatch(0, nominal) is none
+  expect Prediction { ..at_limit, doubt: 1 }.mismatch(0, nominal) == :phase(turn / 72 + 1)
+}
