@@ -4,6 +4,8 @@
 pub type Millihertz = Int where 0 <= it <= 100_000
 pub type Millivolts = u32
 pub type Milliwatts = Int
+pub type Rating = Milliwatts where 1_000_000 <= it <= 10_000_000_000  // one machine's full load
+pub type Load = Milliwatts where 0 <= it <= 1_000_000_000_000         // the whole center's
 pub type Micros = u32
 
 // A reading of the free-running 1 MHz counter, which wraps every 71 minutes.
@@ -21,3 +23,6 @@ pub fn Nominal.cycle(self) -> Micros { Micros(turn / @frequency) }
 
 // A zero-crossing timer's registers: a wrapping count of rising crossings, and the latest's time.
 pub data Capture { crossings: u8 = 0, at: Timestamp = 0 }
+
+// What the center wants now, and the most that it will want in the next few minutes.
+pub data Demand { now: Load, peak: Load } where now <= peak
