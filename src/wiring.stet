@@ -26,3 +26,26 @@ pub data Capture { crossings: u8 = 0, at: Timestamp = 0 }
 
 // What the center wants now, and the most that it will want in the next few minutes.
 pub data Demand { now: Load, peak: Load } where now <= peak
+
+pub data Sensor { capture: Capture = Capture {}, voltage: Millivolts = 0 }
+pub data Power { real: Milliwatts = 0, reactive: Milliwatts = 0 }
+
+pub data MachineReading {
+  terminals: Sensor = Sensor {},
+  output: Power = Power {},
+  closed_at: Timestamp? = none,  // when the breaker's contacts met, if they're still together
+}
+
+pub data Readings { now: Timestamp, supply: Sensor, machines: List<MachineReading> }
+
+// How far a throttle or a regulator is from the machine's own setting, in parts per billion.
+pub const full_travel = 250_000_000
+pub type Trim = Int where -full_travel <= it <= full_travel
+
+// The controller's outputs to one machine. A breaker follows `closes_breaker` after its delay.
+pub data Controls {
+  runs: Bool = false,
+  closes_breaker: Bool = false,
+  throttle: Trim = 0,
+  regulator: Trim = 0,
+}
