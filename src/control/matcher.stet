@@ -1,0 +1,135 @@
+// Brings one running machine into step with the supply, and picks the instant to close its breaker.
+import ../wiring { Millivolts, Nominal, turn }
+import ./delay { Delay }
+import ./meter { Wave }
+import ./supply { Supply }
+import ./synchronizer { Mismatch, Prediction, in_phase_after }
+import ./trims { Trims }
+
+// Matching may use 10% of each control. The rest of the travel is kept for carrying load.
+const matching_travel = 100_000_000
+const patience_at_stop = 60s
+const pause_after_refusal = 5s
+
+// The machine runs a little fast, so that the waves keep meeting and it picks up load as it joins.
+// An untimed breaker gets a slip so slow that any delay would land it within the phase limit.
+const usual_slip_millihertz = 100
+const cautious_slip_millihertz = 40
+
+// A prediction supposes a constant slip, which it has only once the throttle has all but settled.
+const settled_millihertz = 20
+
+pub type Refusal = mismatch(Mismatch) | supply_claimed | supply_busy | speed_unsettled
+
+// `voltage_gap` is how many millivolts the machine is above the supply.
+pub type Attempt = dead_supply | live_supply(prediction: Prediction, voltage_gap: Int)
+
+pub type Verdict = wait | refuse(Attempt, Refusal) | close(Attempt) | give_up
+
+pub type Matcher { next_attempt: Duration, last_off_stop: Duration, last_lead: Int? = none }
+
+pub fn Matcher.new(uptime: Duration) -> Matcher {
+  Matcher { next_attempt: uptime, last_off_stop: uptime }
+}
+
+// The rule for closing onto a live supply, with its own copy of each limit.
+pub spec fn in_step(
+  machine: Wave,
+  supply: Wave,
+  voltage_gap: Int,
+  delay: Delay,
+  nominal: Nominal,
+) -> Bool {
+  voltage_gap.abs() * 20 <= nominal.voltage
+    and (machine.frequency - supply.frequency).abs() <= 200
+    and max(machine.age, supply.age) * nominal.frequency <= turn
+    and every wait: Int {
+      if (wait - delay.expected).abs() <= delay.doubt { in_phase_after(machine, supply, wait) }
+    }
+}
+
+pub spec fn may_close(wave: Wave, voltage: Millivolts, delay: Delay, supply: Supply) -> Bool {
+  if supply.voltage * 10 < supply.nominal.voltage { return supply.interlock is :vacant }
+  supply.interlock is :steady
+    and supply.wave is some(live)
+    and in_step(wave, live, voltage - supply.voltage, delay, supply.nominal)
+}
+
+// Call this once a cycle, with the machine's wave and voltage.
+pub fn Matcher.step(
+  edit self,
+  edit controls: Trims,
+  wave: Wave,
+  voltage: Millivolts,
+  delay: Delay,
+  supply: Supply,
+) -> Verdict {
+  claim if result is :close(_) { may_close(wave, voltage, delay, supply) }
+
+  if not controls.is_at_stop(matching_travel) { @last_off_stop = supply.uptime }
+  if supply.uptime - @last_off_stop >= patience_at_stop { return :give_up }
+
+  nominal = supply.nominal
+  if supply.is_dead() {
+    voltage_gap = Int(voltage) - nominal.voltage
+    slip = wave.frequency - nominal.frequency
+    controls.nudge(trims.raising_by(-slip, -voltage_gap, nominal), matching_travel)
+    return @attempt(:dead_supply, dead_refusal(voltage_gap, slip, supply), supply.uptime)
+  }
+
+  live = supply.wave else return :wait
+  voltage_gap = Int(voltage) - supply.voltage
+  speed_error = live.frequency + wanted_slip(delay) - wave.frequency
+  controls.nudge(trims.raising_by(speed_error, -voltage_gap, nominal), matching_travel)
+
+  prediction = synchronizer.predict(wave, live, delay, nominal) else return :wait
+  if not @is_aligning(prediction, nominal) { return :wait }
+  refusal = live_refusal(prediction, voltage_gap, speed_error, supply)
+  prove every wait: Int {
+    if refusal is none and (wait - delay.expected).abs() <= delay.doubt {
+      in_phase_after(wave, live, wait)
+    }
+  } by {
+    synchronizer.passing_covers_every_delay(wave, live, delay, nominal, wait)
+  }
+
+  @attempt(:live_supply(prediction, voltage_gap), refusal, supply.uptime)
+}
+
+fn wanted_slip(delay: Delay) -> Int {
+  if delay.is_learned { usual_slip_millihertz } else { cautious_slip_millihertz }
+}
+
+fn dead_refusal(voltage_gap: Int, slip: synchronizer.Slip, supply: Supply) -> Refusal? {
+  if supply.interlock is not :vacant { return :supply_claimed }
+  :mismatch(try synchronizer.level_mismatch(voltage_gap, slip, supply.nominal))
+}
+
+fn live_refusal(
+  prediction: Prediction,
+  voltage_gap: Int,
+  speed_error: Int,
+  supply: Supply,
+) -> Refusal? {
+  if prediction.mismatch(voltage_gap, supply.nominal) is some(mismatch) {
+    return :mismatch(mismatch)
+  }
+
+  if supply.interlock is not :steady { return :supply_busy }
+  if speed_error.abs() > settled_millihertz { :speed_unsettled } else { none }
+}
+
+// True in the cycle whose order would land nearest to the waves' meeting. That's the one in which
+// the predicted phase, taken half a cycle later, has changed sign without going round the back.
+fn Matcher.is_aligning(edit self, prediction: Prediction, nominal: Nominal) -> Bool {
+  lead = prediction.phase + prediction.slip * nominal.cycle() / 2
+  before = replace(edit @last_lead, lead) else return false
+  (before < 0) != (lead < 0) and (lead - before).abs() < turn / 2
+}
+
+fn Matcher.attempt(edit self, attempt: Attempt, refusal: Refusal?, uptime: Duration) -> Verdict {
+  if uptime < @next_attempt { return :wait }
+  reason = refusal else return :close(attempt)
+  @next_attempt = uptime + pause_after_refusal
+  :refuse(attempt, reason)
+}
