@@ -1,0 +1,152 @@
+// Takes one machine through its sequence: start, match, close, share, unload, open and stop.
+import ../wiring { Controls, MachineReading, Micros, Rating, Timestamp }
+import ./delay { Delay }
+import ./dispatch { Cover }
+import ./matcher { Attempt, Matcher, Refusal, may_close }
+import ./meter { Meter }
+import ./sharing { Loading }
+import ./supply { Supply }
+import ./trims { Trims }
+
+const warm_up = 10s
+
+pub type Duty = loading | sharing | unloading
+
+pub type Stage =
+  | stopped
+  | warming_up(until: Duration)
+  | matching(Matcher)
+  | closing(ordered_at: Timestamp)
+  | closed(Duty)
+  | opening
+  | out_of_service
+
+pub type Event =
+  | started
+  | refused(Attempt, Refusal)
+  | gave_up
+  | close_ordered(Attempt)
+  | joined(took: Micros)
+  | load_shared
+  | unloading
+  | reloading
+  | open_ordered
+  | opened
+  | stopped
+
+// The loading that each staying machine should have, and whether they all have it.
+pub data Share { loading: Loading, is_balanced: Bool }
+
+pub type Unit {
+  pub readonly rating: Rating,
+  pub readonly stage: Stage = :stopped,
+  pub readonly meter: Meter,
+  pub readonly delay: Delay = delay.unlearned,
+  pub readonly event: Event? = none,  // what happened in the latest cycle
+  trims: Trims = Trims {},
+}
+
+pub fn Unit.new(rating: Rating) -> Unit { Unit { rating, meter: Meter() } }
+
+pub fn Unit.controls(self) -> Controls {
+  Controls {
+    runs: @stage is not (:stopped | :out_of_service),
+    closes_breaker: @stage is :closing(_) | :closed(_),
+    throttle: @trims.throttle,
+    regulator: @trims.regulator,
+  }
+}
+
+// Its breaker is closed, or on its way in or out.
+pub fn Unit.is_engaged(self) -> Bool { @stage is :closing(_) | :closed(_) | :opening }
+
+pub fn Unit.is_staying(self) -> Bool { @stage is :closed(:loading | :sharing) }
+
+pub fn Unit.disturbs_supply(self) -> Bool {
+  @stage is :closing(_) | :opening or @event is some(:unloading | :reloading)
+}
+
+// If this cycle ordered the breaker closed, that was allowed.
+pub spec fn closed_safely(
+  before: Unit,
+  after: Unit,
+  reading: MachineReading,
+  supply: Supply,
+) -> Bool {
+  if before.controls().closes_breaker or not after.controls().closes_breaker { return true }
+  after.stage is :closing(_)
+    and after.meter.wave(supply.now) is some(wave)
+    and may_close(wave, reading.terminals.voltage, after.delay, supply)
+}
+
+// If this cycle ordered the breaker open, the machine carried at most 5% of its rating, and the
+// machines that stay can carry all that's needed.
+pub spec fn opened_safely(
+  before: Unit,
+  after: Unit,
+  reading: MachineReading,
+  need: Int,
+  staying: Int,
+) -> Bool {
+  if not before.controls().closes_breaker or after.controls().closes_breaker { return true }
+  reading.output.real.abs() * 20 <= before.rating
+    and reading.output.reactive.abs() * 20 <= before.rating
+    and need <= staying
+}
+
+// Call this once a cycle.
+pub fn Unit.step(edit self, reading: MachineReading, supply: Supply, share: Share, cover: Cover) {
+  claim closed_safely(old self, self, reading, supply)
+  claim opened_safely(old self, self, reading, cover.need, cover.staying)
+
+  @meter.sample(reading.terminals.capture)
+  @event = none
+  match @stage {
+    :stopped => if cover.call() is :start {
+      @trims = Trims {}
+      @enter(:warming_up(supply.uptime + warm_up), :started)
+    }
+    :warming_up(_) | :matching(_) if cover.call() is :release => @enter(:stopped, :stopped)
+    :warming_up(until) => if supply.uptime >= until { @stage = :matching(Matcher(supply.uptime)) }
+    :matching(_) => @match_supply(reading, supply)
+    :closing(ordered_at) => if reading.closed_at is some(closed_at) {
+      took = closed_at -% ordered_at
+      @delay = @delay.after_timing(took)
+      @enter(:closed(:loading), :joined(took))
+    }
+    :closed(duty) => {
+      target = if duty is :unloading { Loading {} } else { share.loading }
+      actual = sharing.loading(reading.output, @rating)
+      @trims.nudge(sharing.nudge(actual, target, supply), wiring.full_travel)
+      if supply.interlock is :steady { @review_duty(duty, reading, share, cover) }
+    }
+    :opening => if reading.closed_at is none { @enter(:matching(Matcher(supply.uptime)), :opened) }
+    :out_of_service => {}
+  }
+}
+
+fn Unit.enter(edit self, stage: Stage, event: Event) { (@stage, @event) = (stage, event) }
+
+fn Unit.match_supply(edit self, reading: MachineReading, supply: Supply) {
+  wave = @meter.wave(supply.now) else return
+  :matching(matcher) = edit @stage else panic("only a matching unit is matched")
+  match matcher.step(edit @trims, wave, reading.terminals.voltage, @delay, supply) {
+    :wait => {}
+    :refuse(attempt, refusal) => @event = :refused(attempt, refusal)
+    :close(attempt) => @enter(:closing(supply.now), :close_ordered(attempt))
+    :give_up => @enter(:out_of_service, :gave_up)
+  }
+}
+
+fn Unit.review_duty(edit self, duty: Duty, reading: MachineReading, share: Share, cover: Cover) {
+  is_released = cover.call() is :release
+  match duty {
+    :loading | :sharing if is_released => @enter(:closed(:unloading), :unloading)
+    :loading => if share.is_balanced { @enter(:closed(:sharing), :load_shared) }
+    :sharing => {}
+    :unloading if not is_released => @enter(:closed(:loading), :reloading)
+    :unloading => if sharing.is_unloaded(reading.output, @rating, cover.staying) {
+      @enter(:opening, :open_ordered)
+    }
+  }
+}

@@ -1,0 +1,49 @@
+import ../wiring { Nominal, Power }
+
+const kw = 1_000_000
+
+const steady = Supply {
+  nominal: Nominal { frequency: 50_000, voltage: 400_000 },
+  now: 0,
+  uptime: 0s,
+  voltage: 400_000,
+  wave: none,
+  interlock: :steady,
+}
+
+const share = Share { loading: Loading { real: 500_000_000 }, is_balanced: false }
+const needed = Cover { need: 100 * kw, in_service: 100 * kw, staying: 100 * kw }
+const released = Cover { ..needed, need: 50 * kw }
+
+fn unit_in(stage: Stage) -> Unit { Unit { ..Unit(100 * kw), stage } }
+fn carrying(real: Int) -> MachineReading { MachineReading { output: Power { real }, closed_at: 0 } }
+
+test "a breaker is timed, even across the counter's wrap" {
+  var unit = unit_in(:closing(u32.max_value() - 99_999))
+  unit.step(MachineReading {}, steady, share, needed)
+  expect unit.event is none and unit.controls().closes_breaker
+  unit.step(MachineReading { closed_at: 80_000 }, steady, share, needed)
+  expect unit.event == :joined(180_000) and unit.delay.expected == 180_000
+}
+
+test "a released machine unloads, then opens, then stops" {
+  var unit = unit_in(:closed(:sharing))
+  unit.step(carrying(50 * kw), steady, share, released)
+  expect unit.event == :unloading
+  unit.step(carrying(5 * kw + 1), steady, share, released)
+  expect unit.controls().closes_breaker and unit.controls().throttle < 0
+  unit.step(carrying(5 * kw), steady, share, released)
+  expect unit.event == :open_ordered and not unit.controls().closes_breaker
+  unit.step(carrying(5 * kw), steady, share, released)
+  expect unit.event is none and unit.controls().runs
+  unit.step(MachineReading {}, steady, share, released)
+  expect unit.event == :opened
+  unit.step(MachineReading {}, steady, share, released)
+  expect unit.event == :stopped and not unit.controls().runs
+}
+
+test "a machine that's needed again while it unloads stays on" {
+  var unit = unit_in(:closed(:unloading))
+  unit.step(carrying(0), steady, share, needed)
+  expect unit.event == :reloading and unit.is_staying()
+}
