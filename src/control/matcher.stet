@@ -16,8 +16,10 @@ const pause_after_refusal = 5s
 const usual_slip_millihertz = 100
 const cautious_slip_millihertz = 40
 
-// A prediction supposes a constant slip, which it has only once the throttle has all but settled.
+// A prediction supposes a constant slip. So the slip has to stay near the wanted one for a while,
+// and not just sweep through it.
 const settled_millihertz = 20
+const settled_for = 1s
 
 pub type Refusal = mismatch(Mismatch) | supply_claimed | supply_busy | speed_unsettled
 
@@ -26,10 +28,15 @@ pub type Attempt = dead_supply | live_supply(prediction: Prediction, voltage_gap
 
 pub type Verdict = wait | refuse(Attempt, Refusal) | close(Attempt) | give_up
 
-pub type Matcher { next_attempt: Duration, last_off_stop: Duration, last_lead: Int? = none }
+pub type Matcher {
+  next_attempt: Duration,
+  last_off_stop: Duration,
+  last_unsettled: Duration,
+  last_lead: Int? = none,
+}
 
 pub fn Matcher.new(uptime: Duration) -> Matcher {
-  Matcher { next_attempt: uptime, last_off_stop: uptime }
+  Matcher { next_attempt: uptime, last_off_stop: uptime, last_unsettled: uptime }
 }
 
 // The rule for closing onto a live supply, with its own copy of each limit.
@@ -82,9 +89,12 @@ pub fn Matcher.step(
   speed_error = live.frequency + wanted_slip(delay) - wave.frequency
   controls.nudge(trims.raising_by(speed_error, -voltage_gap, nominal), matching_travel)
 
+  if speed_error.abs() > settled_millihertz { @last_unsettled = supply.uptime }
+  is_settled = supply.uptime - @last_unsettled >= settled_for
+
   prediction = synchronizer.predict(wave, live, delay, nominal) else return :wait
   if not @is_aligning(prediction, nominal) { return :wait }
-  refusal = live_refusal(prediction, voltage_gap, speed_error, supply)
+  refusal = live_refusal(prediction, voltage_gap, is_settled, supply)
   prove every wait: Int {
     if refusal is none and (wait - delay.expected).abs() <= delay.doubt {
       in_phase_after(wave, live, wait)
@@ -108,7 +118,7 @@ fn dead_refusal(voltage_gap: Int, slip: synchronizer.Slip, supply: Supply) -> Re
 fn live_refusal(
   prediction: Prediction,
   voltage_gap: Int,
-  speed_error: Int,
+  is_settled: Bool,
   supply: Supply,
 ) -> Refusal? {
   if prediction.mismatch(voltage_gap, supply.nominal) is some(mismatch) {
@@ -116,7 +126,7 @@ fn live_refusal(
   }
 
   if supply.interlock is not :steady { return :supply_busy }
-  if speed_error.abs() > settled_millihertz { :speed_unsettled } else { none }
+  if is_settled { none } else { :speed_unsettled }
 }
 
 // True in the cycle whose order would land nearest to the waves' meeting. That's the one in which

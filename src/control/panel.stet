@@ -1,0 +1,157 @@
+// The whole controller. It runs once in each electrical cycle, in integers and without the heap.
+import ../wiring { Demand, Load, Nominal, Power, Rating, Readings }
+import ./dispatch { Cover }
+import ./meter { Meter }
+import ./sharing
+import ./supply { Interlock, Supply }
+import ./unit { Share, Unit, closed_safely, opened_safely }
+import ./matcher
+
+// After a breaker moves or a transfer begins, the rotors swing for a moment.
+const settling_time = 3s
+
+pub type Panel {
+  pub readonly units: List<Unit>,
+  pub readonly load: Load = 0,  // how much of the demand is connected
+  nominal: Nominal,
+  meter: Meter,
+  uptime: Duration = 0s,
+  settled_at: Duration = 0s,
+}
+
+pub fn Panel.new(ratings: [Rating], nominal: Nominal) -> Panel {
+  Panel { units: ratings.map(rating => Unit(rating)), nominal, meter: Meter() }
+}
+
+spec fn staying_capacity(units: [Unit]) -> Int {
+  units.sum(unit => if unit.is_staying() { unit.rating } else { 0 })
+}
+
+spec fn orders_close(before: Unit, after: Unit) -> Bool {
+  not before.controls().closes_breaker and after.controls().closes_breaker
+}
+
+spec fn only_engaged(units: [Unit], at: Int) -> Bool {
+  every other, unit in units { other == at or not unit.is_engaged() }
+}
+
+spec fn all_open(readings: Readings) -> Bool {
+  every machine in readings.machines { machine.closed_at is none }
+}
+
+pub fn Panel.step(edit self, readings: Readings, demand: Demand) {
+  require readings.machines.size == @units.size
+
+  claim never allocates
+  claim @units.size == old @units.size
+
+  // A breaker is ordered closed onto a live supply only if the machine is in step with it.
+  claim every at, unit in @units {
+    if orders_close((old @units)[at], unit) and readings.supply.voltage * 10 >= @nominal.voltage {
+      unit.meter.wave(readings.now) is some(wave)
+        and @meter.wave(readings.now) is some(live)
+        and matcher.in_step(
+          wave,
+          live,
+          readings.machines[at].terminals.voltage - readings.supply.voltage,
+          unit.delay,
+          @nominal,
+        )
+    }
+  }
+
+  // A dead supply is claimed only if every other breaker is open, and is neither moving nor told
+  // to.
+  claim every at, unit in @units {
+    if orders_close((old @units)[at], unit) and readings.supply.voltage * 10 < @nominal.voltage {
+      only_engaged(@units, at) and all_open(readings)
+    }
+  }
+
+  // A breaker is ordered open only if its machine is unloaded, and the rest can carry the peak.
+  claim every at, unit in @units {
+    opened_safely(
+      (old @units)[at],
+      unit,
+      readings.machines[at],
+      demand.peak,
+      staying_capacity(@units),
+    )
+  }
+
+  @uptime += @nominal.cycle() * 1us
+  @meter.sample(readings.supply.capture)
+  var supply = Supply {
+    nominal: @nominal,
+    now: readings.now,
+    uptime: @uptime,
+    voltage: readings.supply.voltage,
+    wave: @meter.wave(readings.now),
+    interlock: @interlock(readings),
+  }
+
+  share = @share(readings)
+  var cover = Cover { need: max(demand.peak, @load) }, capacity = 0
+  for at in 0..@units.size {
+    invariant cover.staying == staying_capacity(@units[..at])
+    invariant every done in 0..at {
+      opened_safely(
+        (old @units)[done],
+        @units[done],
+        readings.machines[done],
+        demand.peak,
+        cover.staying,
+      )
+    }
+
+    invariant if supply.interlock is :vacant {
+      all_open(readings) and every each in @units { not each.is_engaged() }
+    }
+
+    invariant every done in 0..at {
+      if supply.is_dead() and orders_close((old @units)[done], @units[done]) {
+        supply.interlock is :busy and only_engaged(@units, done) and all_open(readings)
+      }
+    }
+
+    edit unit = @units[at]
+    unit.step(readings.machines[at], supply, share, cover)
+
+    // The interlock shuts at once, since the next unit may be ready in this same cycle.
+    if unit.disturbs_supply() {
+      supply.interlock = :busy
+      @settled_at = @uptime + settling_time
+    }
+
+    if unit.stage is not :out_of_service { cover.in_service += unit.rating }
+    if unit.is_staying() { cover.staying += unit.rating }
+    if unit.stage is :closed(_) { capacity += unit.rating }
+  }
+
+  @load = dispatch.next_load(@load, demand.now, capacity, @nominal)
+}
+
+fn Panel.interlock(self, readings: Readings) -> Interlock {
+  is_vacant = @units.all(unit => not unit.is_engaged())
+    and readings.machines.all(machine => machine.closed_at is none)
+  if is_vacant { :vacant } else if @uptime < @settled_at { :busy } else { :steady }
+}
+
+fn Panel.share(self, readings: Readings) -> Share {
+  var total = Power {}, capacity = 0
+  for at, unit in @units {
+    total.real += readings.machines[at].output.real
+    total.reactive += readings.machines[at].output.reactive
+    if unit.is_staying() { capacity += unit.rating }
+  }
+
+  loading = sharing.loading(total, capacity)
+  for at, unit in @units {
+    if unit.is_staying()
+        and not sharing.loading(readings.machines[at].output, unit.rating).is_near(loading) {
+      return Share { loading, is_balanced: false }
+    }
+  }
+
+  Share { loading, is_balanced: true }
+}

@@ -1,0 +1,145 @@
+// These tests wire the controller to the simulated plant, and judge it by what the plant sees.
+import ../plant/plant { Plant }
+import ../ratings { BreakerMs, DroopPercent, Kilowatts, Machine }
+import ./unit { Event }
+
+const kw = 1_000_000
+const european = Nominal { frequency: 50_000, voltage: 400_000 }
+const standard = Machine { name: "A", kw: 100, volts: 400, hertz: 50, breaker_ms: 500 }
+
+type Bench { machines: List<Machine>, panel: Panel, plant: Plant }
+
+fn Bench.new(machines: [Machine], nominal: Nominal = european, seed: Int = 1) -> Bench {
+  Bench {
+    machines,
+    panel: Panel(machines.map(machine => machine.rating()), nominal),
+    plant: Plant(machines, nominal, seed),
+  }
+}
+
+fn Bench.is_closed(self, at: Size) -> Bool { @plant.readings.machines[at].closed_at is not none }
+
+fn Bench.closed_count(self) -> Int {
+  @plant.readings.machines.count(each => each.closed_at is not none)
+}
+
+fn Bench.loading(self, at: Size) -> F64 {
+  F64(@plant.readings.machines[at].output.real) / F64(@machines[at].rating())
+}
+
+// Runs one cycle, and checks each joining and each order to open.
+fn Bench.step(edit self, demand: Demand) {
+  @panel.step(@plant.readings, demand)
+  for at, unit in @panel.units {
+    if unit.event is some(:open_ordered) { expect @loading(at).abs() <= 0.05 }
+    if unit.event is some(:joined(_)) {
+      if @plant.contact_degrees(at) is some(degrees) {
+        expect degrees.abs() <= 10.0
+      } else {
+        expect @closed_count() == 1
+      }
+    }
+  }
+
+  @plant.step(@panel.load, at => @panel.units[at].controls())
+}
+
+fn Bench.run(edit self, demand: Demand, time: Duration) {
+  end = @panel.uptime + time
+  while @panel.uptime < end { @step(demand) }
+}
+
+fn Bench.run_until_closed(edit self, demand: Demand, count: Int) {
+  deadline = @panel.uptime + 5m
+  while @closed_count() != count {
+    expect @panel.uptime < deadline
+    @step(demand)
+  }
+}
+
+fn flat(load: Load) -> Demand { Demand { now: load, peak: load } }
+
+test "of three machines that are ready in the same cycle, one claims the dead supply" {
+  var bench = Bench([standard, standard, standard])
+  bench.run(flat(250 * kw), 10_040ms)
+  refused = Event.refused(:dead_supply, :supply_claimed)
+  expect bench.panel.units.map(unit => unit.event)
+    == [:close_ordered(:dead_supply), refused, refused]
+  bench.run_until_closed(flat(250 * kw), 3)
+}
+
+test "demand above the machines' ratings is shed" {
+  var bench = Bench([standard])
+  bench.run(flat(500 * kw), 90s)
+  expect bench.panel.load == 100 * kw
+  expect (bench.plant.hertz() - 50.0).abs() < 0.01
+}
+
+test "the next machine stands in for one that can't be matched" {
+  unfit = each(Machine { ..standard, hertz: 60 }, Machine { ..standard, volts: 480 })
+  var bench = Bench([standard, unfit, standard])
+  bench.run_until_closed(flat(90 * kw), 2)
+  expect bench.panel.units[1].stage is :out_of_service and bench.is_closed(2)
+}
+
+type PerMille = Int where -80 <= it <= 80
+
+data Mismatched {
+  kw: Kilowatts,
+  volts_off: PerMille,
+  hertz_off: PerMille,
+  breaker_ms: BreakerMs,
+  droop_percent: DroopPercent,
+}
+
+fn Mismatched.machine(self, nominal: Nominal) -> Machine {
+  Machine {
+    name: "A",
+    kw: @kw,
+    volts: 400 + 400 * @volts_off / 1000,
+    hertz: ratings.Hertz.units(nominal.frequency + nominal.frequency * @hertz_off / 1000),
+    breaker_ms: @breaker_ms,
+    droop_percent: @droop_percent,
+  }
+}
+
+type Percent = Int where 0 <= it <= 100
+
+fn join_share_and_stop(machines: [Machine], nominal: Nominal, percent: Percent, seed: Int) {
+  var bench = Bench(machines, nominal, seed)
+  capacity = machines.sum(machine => machine.rating())
+  demand = Demand { now: capacity * percent / 100, peak: capacity }
+
+  // The second round uses the delays that the first has learned.
+  for _ in 0..2 {
+    bench.run_until_closed(demand, machines.size)
+    bench.run(demand, 2m)
+    for at in 0..machines.size {
+      expect (bench.loading(at) * 100.0 - F64(percent)).abs() < 1.0
+    }
+
+    expect (bench.plant.hertz() * 1000.0 - F64(nominal.frequency)).abs() < 10.0
+    expect (Int(bench.plant.readings.supply.voltage) - nominal.voltage).abs() < 1000
+    bench.run_until_closed(flat(0), 0)
+    bench.run(flat(0), 1s)
+  }
+}
+
+test "mismatched machines join in step, share by rating and unload" (
+  sets: [Mismatched; 3],
+  is_sixty_hertz: Bool,
+  percent: Percent,
+  seed: u16,
+) {
+  nominal = Nominal { ..european, frequency: if is_sixty_hertz { 60_000 } else { 50_000 } }
+  join_share_and_stop(sets.map(set => set.machine(nominal)), nominal, percent, seed)
+}
+
+test "a machine that overshoots isn't closed as it sweeps through the right speed" {
+  machines = [
+    Machine { ..standard, kw: 1, hertz: 53.95, breaker_ms: 144, droop_percent: 2.01 },
+    Machine { ..standard, kw: 1, hertz: 50.05, breaker_ms: 480, droop_percent: 3.61 },
+    Machine { ..standard, kw: 6.279, breaker_ms: 20, droop_percent: 2 },
+  ]
+  join_share_and_stop(machines, european, 1, 1)
+}
