@@ -1,0 +1,70 @@
+// Runs a whole day, logs it and sums it up.
+import ./control/unit { Event }
+import ./log
+import ./station { Station }
+
+pub data Summary {
+  joinings: Int = 0,
+  worst_degrees: F64 = 0.0,
+  refusals: Int = 0,
+  shutdowns: Int = 0,
+  hertz_range: (F64, F64)? = none,  // while the supply was live
+  demanded_kwh: F64 = 0.0,
+  unserved_kwh: F64 = 0.0,
+}
+
+pub fn run(take station: Station, print: fn(Str)) -> Summary {
+  var summary = Summary {}
+  while not station.is_finished() {
+    station.step()
+    for at, unit in station.panel.units {
+      event = unit.event else continue
+      print(log.machine_line(station, at, event))
+      summary.count(event, station.plant.contact_degrees(at))
+    }
+
+    if station.change is some(change) { print(log.supply_line(station, change)) }
+    summary.measure(station)
+  }
+
+  summary
+}
+
+fn Summary.count(edit self, event: Event, contact_degrees: F64?) {
+  match event {
+    :joined(_) => {
+      @joinings += 1
+      if contact_degrees is some(degrees) { @worst_degrees = max(@worst_degrees, degrees.abs()) }
+    }
+    :refused(_, _) => @refusals += 1
+    :open_ordered => @shutdowns += 1
+    else => {}
+  }
+}
+
+fn Summary.measure(edit self, station: Station) {
+  kwh_per_milliwatt = F64(station.nominal.cycle()) / 3.6e15
+  @demanded_kwh += F64(station.demand) * kwh_per_milliwatt
+  @unserved_kwh += F64(max(station.demand - station.panel.load, 0)) * kwh_per_milliwatt
+  if not station.plant.is_live() { return }
+
+  hertz = station.plant.hertz()
+  (lowest, highest) = @hertz_range else (hertz, hertz)
+  @hertz_range = (min(lowest, hertz), max(highest, hertz))
+}
+
+pub fn Summary.text(self) -> Text {
+  frequency = if @hertz_range is some((lowest, highest)) {
+    "{lowest.to_fixed(2)} to {highest.to_fixed(2)} Hz"
+  } else {
+    "the supply was never live"
+  }
+
+  """
+    joinings   {@joinings}, the worst {@worst_degrees.to_fixed(1)}° out of phase
+    refusals   {@refusals}
+    shutdowns  {@shutdowns}
+    frequency  {frequency}
+    energy     {@demanded_kwh.to_fixed(1)} kWh demanded, {@unserved_kwh.to_fixed(1)} kWh unserved
+    """
+}

@@ -1,0 +1,109 @@
+// Words the log's lines.
+import ./control/matcher { Attempt, Refusal }
+import ./control/synchronizer {
+  Mismatch, Prediction, max_phase_degrees, max_slip_millihertz, max_voltage_percent,
+}
+import ./control/delay { Delay }
+import ./control/unit { Event }
+import ./station { Change, Station }
+import ./wiring { Micros, Milliwatts, turn }
+
+// The line for what has just happened to the machine at `at`.
+pub fn machine_line(station: Station, at: Size, event: Event) -> Text {
+  delay = station.panel.units[at].delay
+  output = kilowatts(station.plant.readings.machines[at].output.real)
+  (kind, detail): (Str, Text) = match event {
+    :started => ("start", "engine started")
+    :refused(attempt, refusal) => ("refuse", refusal_text(attempt, refusal))
+    :gave_up => ("retire", "it can't be matched to the supply, and is out of service")
+    :close_ordered(attempt) => ("close", order_text(attempt, delay))
+    :joined(took) => ("join", joining_text(took, station.plant.contact_degrees(at), delay))
+    :load_shared => ("transfer", "has its share; {outputs(station)}")
+    :unloading => ("transfer", "unloading {output} to shut down")
+    :reloading => ("transfer", "needed again, and taking load back")
+    :open_ordered => ("open", "unloaded to {output}, so its breaker is ordered open")
+    :opened => ("transfer", "off the supply; {outputs(station)}")
+    :stopped => ("stop", "engine stopped")
+  }
+
+  line(station.time, kind, "{station.machines[at].name}: {detail}")
+}
+
+pub fn supply_line(station: Station, change: Change) -> Text {
+  load = kilowatts(station.panel.load)
+  match change {
+    :served => line(station.time, "serve", "the whole demand of {load} is connected")
+    :shedding =>
+      line(station.time, "shed", "demand has outrun the machines on the supply, at {load}")
+  }
+}
+
+fn line(time: Duration, kind: Str, detail: Str) -> Text {
+  seconds = time.seconds()
+  clock = [seconds / 3600, seconds / 60 % 60, seconds % 60].map(part => part.zero_pad(2)).join(":")
+  "{clock}.{(time.ms() % 1000).zero_pad(3)}  {kind.pad_end(8)}  {detail}"
+}
+
+fn order_text(attempt: Attempt, delay: Delay) -> Text {
+  :live_supply(prediction, voltage_gap) = attempt else return "claims the dead supply"
+  source = if delay.is_learned { "learned" } else { "guessed" }
+  gaps = "{volts(voltage_gap)}, {hertz(prediction.slip)}, {signed(degrees(prediction.phase), 1)}°"
+  "ordered {millis(delay.expected)} early ({source}) at {gaps}{age_text(prediction)}"
+}
+
+fn joining_text(took: Micros, contact_degrees: F64?, delay: Delay) -> Text {
+  place = if contact_degrees is some(lead) { "at {signed(lead, 1)}°" } else { "on a dead supply" }
+  "contacts met {place} after {millis(took)}; learned delay {millis(delay.expected)}"
+}
+
+fn refusal_text(attempt: Attempt, refusal: Refusal) -> Text {
+  reason = match refusal {
+    :mismatch(mismatch) => mismatch_text(mismatch)
+    :supply_claimed => "another machine has claimed it"
+    :supply_busy => "another machine is joining or leaving"
+    :speed_unsettled => "its speed hasn't settled"
+  }
+
+  match attempt {
+    :dead_supply => "the supply is dead, but {reason}"
+    :live_supply(prediction, _) => reason + age_text(prediction)
+  }
+}
+
+fn mismatch_text(mismatch: Mismatch) -> Text {
+  match mismatch {
+    :voltage(gap) => "voltage is off by {volts(gap)}, limit {max_voltage_percent}%"
+    :frequency(slip) =>
+      "frequency is off by {hertz(slip)}, limit {thousandths(max_slip_millihertz)} Hz"
+    :phase(worst) =>
+      "phase could be off by {degrees(worst).to_fixed(1)}°, limit {max_phase_degrees}°"
+  }
+}
+
+fn age_text(prediction: Prediction) -> Text { " [crossings {millis(prediction.age)} old]" }
+
+fn outputs(station: Station) -> Text {
+  var parts = List<Text>()
+  for at, reading in station.plant.readings.machines {
+    if reading.closed_at is none { continue }
+    parts.push("{station.machines[at].name} {kilowatts(reading.output.real)}")
+  }
+
+  if parts.is_empty() { "no machine is left on it" } else { parts.join(", ") }
+}
+
+fn degrees(angle: Int) -> F64 { F64(angle) * 360.0 / F64(turn) }
+fn thousandths(count: Int) -> F64 { F64(count) / 1000.0 }
+fn volts(millivolts: Int) -> Text { "{signed(thousandths(millivolts), 1)} V" }
+fn hertz(millihertz: Int) -> Text { "{signed(thousandths(millihertz), 3)} Hz" }
+fn millis(micros: Micros) -> Text { "{thousandths(micros).to_fixed(1)} ms" }
+fn kilowatts(power: Milliwatts) -> Text { "{signed(F64(power) / 1.0e6, 1).trim_prefix("+")} kW" }
+
+// What rounds to zero gets no minus sign.
+fn signed(value: F64, places: Int) -> Text {
+  digits = value.abs().to_fixed(places)
+  if value < 0.0 and digits != 0.0.to_fixed(places) { "-{digits}" } else { "+{digits}" }
+}
+
+expect [-0.06, -0.04, 1.26].map(value => signed(value, 1)) == ["-0.1", "+0.0", "+1.3"]
+expect line(13h + 5m + 7020ms, "join", "A") == "13:05:07.020  join      A"

@@ -1,0 +1,50 @@
+// Wires the controller to the simulated plant, and runs them through a day's demand.
+import ./control/panel { Panel }
+import ./demand { Profile }
+import ./plant/plant { Plant }
+import ./ratings { Machine }
+import ./wiring { Load, Nominal }
+
+// Something that the center would notice.
+pub type Change = served | shedding
+
+pub type Station {
+  pub readonly machines: List<Machine>,
+  pub readonly nominal: Nominal,
+  pub readonly panel: Panel,
+  pub readonly plant: Plant,
+  pub readonly time: Duration,  // since midnight
+  pub readonly demand: Load = 0,
+  pub readonly change: Change? = none,  // in the latest cycle
+  profile: Profile,
+  is_short: Bool = true,
+}
+
+// The day begins with every engine stopped and the supply dead.
+pub fn Station.new(
+  take machines: List<Machine>,
+  take profile: Profile,
+  nominal: Nominal,
+  seed: Int,
+) -> Station {
+  panel = Panel(machines.map(machine => machine.rating()), nominal)
+  plant = Plant(machines, nominal, seed)
+  Station { machines, nominal, panel, plant, time: profile.start, profile }
+}
+
+// The day ends when the demand has, and every machine has been shut down.
+pub fn Station.is_finished(self) -> Bool {
+  @time >= @profile.end and @panel.units.all(unit => unit.stage is :stopped | :out_of_service)
+}
+
+// Runs one cycle. The controller goes last, so its events are beside the readings that caused them.
+pub fn Station.step(edit self) {
+  @plant.step(@panel.load, at => @panel.units[at].controls())
+  @time += @nominal.cycle() * 1us
+  demand = @profile.at(@time)
+  @panel.step(@plant.readings, demand)
+  @demand = demand.now
+
+  was_short = replace(edit @is_short, @panel.load < @demand)
+  @change = if was_short == @is_short { none } else if @is_short { :shedding } else { :served }
+}
