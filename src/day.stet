@@ -8,6 +8,8 @@ pub data Summary {
   worst_degrees: F64 = 0.0,
   refusals: Int = 0,
   shutdowns: Int = 0,
+  trips: Int = 0,
+  blackouts: Int = 0,
   hertz_range: (F64, F64)? = none,  // while the supply was live
   demanded_kwh: F64 = 0.0,
   unserved_kwh: F64 = 0.0,
@@ -36,8 +38,9 @@ fn Summary.count(edit self, event: Event, contact_degrees: F64?) {
       @joinings += 1
       if contact_degrees is some(degrees) { @worst_degrees = max(@worst_degrees, degrees.abs()) }
     }
-    :refused(_, _) => @refusals += 1
+    :refused(_, _) | :withdrawn => @refusals += 1
     :open_ordered => @shutdowns += 1
+    :tripped => @trips += 1
     else => {}
   }
 }
@@ -46,6 +49,7 @@ fn Summary.measure(edit self, station: Station) {
   kwh_per_milliwatt = F64(station.nominal.cycle()) / 3.6e15
   @demanded_kwh += F64(station.demand) * kwh_per_milliwatt
   @unserved_kwh += F64(max(station.demand - station.panel.load, 0)) * kwh_per_milliwatt
+  if station.change is some(:blackout) { @blackouts += 1 }
   if not station.plant.is_live() { return }
 
   hertz = station.plant.hertz()
@@ -63,7 +67,8 @@ pub fn Summary.text(self) -> Text {
   """
     joinings   {@joinings}, the worst {@worst_degrees.to_fixed(1)}° out of phase
     refusals   {@refusals}
-    shutdowns  {@shutdowns}
+    shutdowns  {@shutdowns} normal, {@trips} tripped
+    blackouts  {@blackouts}
     frequency  {frequency}
     energy     {@demanded_kwh.to_fixed(1)} kWh demanded, {@unserved_kwh.to_fixed(1)} kWh unserved
     """

@@ -60,3 +60,18 @@ test "demand above the capacity is logged, and counted as unserved" {
   expect lines.has("shed      demand has outrun the machines on the supply, at 60.0 kW")
   expect (summary.demanded_kwh - 20.0).abs() < 0.01 and (summary.unserved_kwh - 5.0).abs() < 0.01
 }
+
+const failing = "name,kw,volts,hertz,breaker_ms,fails_at\nA,100,400,50,90,00:03\nB,100,410,51,300,"
+
+test "a lone engine's failure is a blackout, and the next machine claims the dead supply" {
+  (lines, summary) = logged(station_for(failing, "time,kw\n00:00,50\n00:06,50"))
+  expect summary.trips == 1 and summary.blackouts == 1
+  expect lines.has("BLACKOUT  no machine is left on the supply")
+  expect lines.has("close     B: claims the dead supply")
+}
+
+test "the supply survives a failure beside another machine, by shedding load" {
+  (lines, summary) = logged(station_for(failing, "time,kw\n00:00,150\n00:06,150"))
+  expect summary.trips == 1 and summary.blackouts == 0
+  expect lines.has("shed      demand has outrun the machines on the supply, at 100.0 kW")
+}

@@ -22,6 +22,9 @@ pub fn machine_line(station: Station, at: Size, event: Event) -> Text {
     :unloading => ("transfer", "unloading {output} to shut down")
     :reloading => ("transfer", "needed again, and taking load back")
     :open_ordered => ("open", "unloaded to {output}, so its breaker is ordered open")
+    :failed => ("retire", "its engine has failed, and it's out of service")
+    :tripped => ("trip", "its engine has failed at {output}, so its breaker is ordered open")
+    :withdrawn => ("refuse", "an engine has failed, so the order to close is withdrawn")
     :opened => ("transfer", "off the supply; {outputs(station)}")
     :stopped => ("stop", "engine stopped")
   }
@@ -32,6 +35,7 @@ pub fn machine_line(station: Station, at: Size, event: Event) -> Text {
 pub fn supply_line(station: Station, change: Change) -> Text {
   load = kilowatts(station.panel.load)
   match change {
+    :blackout => line(station.time, "BLACKOUT", "no machine is left on the supply")
     :served => line(station.time, "serve", "the whole demand of {load} is connected")
     :shedding =>
       line(station.time, "shed", "demand has outrun the machines on the supply, at {load}")

@@ -1,6 +1,7 @@
 // Reads the file of machine ratings.
 import csv
 import ./control/delay
+import ./day_time { DayTime }
 import ./wiring { Rating }
 
 type Name = Text
@@ -21,6 +22,7 @@ pub data Machine {
   hertz: Hertz,  // with no load, before the throttle is nudged
   breaker_ms: BreakerMs,
   droop_percent: DroopPercent = 4,  // how much full load slows it
+  fails_at: DayTime? = none,        // when its engine dies, for a drill
 }
 
 pub Machine is csv.Csv
@@ -39,7 +41,7 @@ pub Problem is Shown {
 pub fn Machine.rating(self) -> Rating { @kw.units * 1000 }
 
 pub fn parse(text: Str) -> List<Machine> {
-  options = csv.RecordOptions { allow_missing: ["droop_percent"], trim_cells: true }
+  options = csv.RecordOptions { allow_missing: ["droop_percent", "fails_at"], trim_cells: true }
   machines = csv.decode<Machine>(text, ',', options)
   if machines.is_empty() { fail Problem.no_machines }
 

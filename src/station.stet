@@ -6,7 +6,7 @@ import ./ratings { Machine }
 import ./wiring { Load, Nominal }
 
 // Something that the center would notice.
-pub type Change = served | shedding
+pub type Change = served | shedding | blackout
 
 pub type Station {
   pub readonly machines: List<Machine>,
@@ -39,6 +39,11 @@ pub fn Station.is_finished(self) -> Bool {
 
 // Runs one cycle. The controller goes last, so its events are beside the readings that caused them.
 pub fn Station.step(edit self) {
+  for at, machine in @machines {
+    if machine.fails_at is some(time) and @time >= time.since_midnight() { @plant.fail_engine(at) }
+  }
+
+  was_live = @plant.is_live()
   @plant.step(@panel.load, at => @panel.units[at].controls())
   @time += @nominal.cycle() * 1us
   demand = @profile.at(@time)
@@ -47,4 +52,5 @@ pub fn Station.step(edit self) {
 
   was_short = replace(edit @is_short, @panel.load < @demand)
   @change = if was_short == @is_short { none } else if @is_short { :shedding } else { :served }
+  if was_live and not @plant.is_live() and @demand > 0 { @change = :blackout }
 }

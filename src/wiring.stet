@@ -34,6 +34,7 @@ pub data MachineReading {
   terminals: Sensor = Sensor {},
   output: Power = Power {},
   closed_at: Timestamp? = none,  // when the breaker's contacts met, if they're still together
+  has_failed: Bool = false,      // the engine's alarm
 }
 
 pub data Readings { now: Timestamp, supply: Sensor, machines: List<MachineReading> }

@@ -16,7 +16,7 @@ const pause_after_refusal = 5s
 const usual_slip_millihertz = 100
 const cautious_slip_millihertz = 40
 
-// A prediction supposes a constant slip. So the slip has to stay near the wanted one for a while,
+// A prediction supposes a constant slip. So the speed has to stay near the wanted one for a while,
 // and not just sweep through it.
 const settled_millihertz = 20
 const settled_for = 1s
@@ -36,7 +36,7 @@ pub type Matcher {
 }
 
 pub fn Matcher.new(uptime: Duration) -> Matcher {
-  Matcher { next_attempt: uptime, last_off_stop: uptime, last_unsettled: uptime }
+  Matcher { next_attempt: uptime + settled_for, last_off_stop: uptime, last_unsettled: uptime }
 }
 
 // The rule for closing onto a live supply, with its own copy of each limit.
@@ -81,7 +81,8 @@ pub fn Matcher.step(
     voltage_gap = Int(voltage) - nominal.voltage
     slip = wave.frequency - nominal.frequency
     controls.nudge(trims.raising_by(-slip, -voltage_gap, nominal), matching_travel)
-    return @attempt(:dead_supply, dead_refusal(voltage_gap, slip, supply), supply.uptime)
+    refusal = dead_refusal(voltage_gap, slip, @watch_speed(slip, supply.uptime), supply)
+    return @attempt(:dead_supply, refusal, supply.uptime)
   }
 
   live = supply.wave else return :wait
@@ -89,9 +90,7 @@ pub fn Matcher.step(
   speed_error = live.frequency + wanted_slip(delay) - wave.frequency
   controls.nudge(trims.raising_by(speed_error, -voltage_gap, nominal), matching_travel)
 
-  if speed_error.abs() > settled_millihertz { @last_unsettled = supply.uptime }
-  is_settled = supply.uptime - @last_unsettled >= settled_for
-
+  is_settled = @watch_speed(speed_error, supply.uptime)
   prediction = synchronizer.predict(wave, live, delay, nominal) else return :wait
   if not @is_aligning(prediction, nominal) { return :wait }
   refusal = live_refusal(prediction, voltage_gap, is_settled, supply)
@@ -110,9 +109,18 @@ fn wanted_slip(delay: Delay) -> Int {
   if delay.is_learned { usual_slip_millihertz } else { cautious_slip_millihertz }
 }
 
-fn dead_refusal(voltage_gap: Int, slip: synchronizer.Slip, supply: Supply) -> Refusal? {
+fn dead_refusal(
+  voltage_gap: Int,
+  slip: synchronizer.Slip,
+  is_settled: Bool,
+  supply: Supply,
+) -> Refusal? {
   if supply.interlock is not :vacant { return :supply_claimed }
-  :mismatch(try synchronizer.level_mismatch(voltage_gap, slip, supply.nominal))
+  if synchronizer.level_mismatch(voltage_gap, slip, supply.nominal) is some(mismatch) {
+    return :mismatch(mismatch)
+  }
+
+  if is_settled { none } else { :speed_unsettled }
 }
 
 fn live_refusal(
@@ -127,6 +135,12 @@ fn live_refusal(
 
   if supply.interlock is not :steady { return :supply_busy }
   if is_settled { none } else { :speed_unsettled }
+}
+
+// Returns whether the speed has settled.
+fn Matcher.watch_speed(edit self, speed_error: Int, uptime: Duration) -> Bool {
+  if speed_error.abs() > settled_millihertz { @last_unsettled = uptime }
+  uptime - @last_unsettled >= settled_for
 }
 
 // True in the cycle whose order would land nearest to the waves' meeting. That's the one in which

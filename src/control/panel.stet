@@ -68,7 +68,7 @@ pub fn Panel.step(edit self, readings: Readings, demand: Demand) {
     }
   }
 
-  // A breaker is ordered open only if its machine is unloaded, and the rest can carry the peak.
+  // A healthy machine is taken off only once it's unloaded, and if the rest can carry the peak.
   claim every at, unit in @units {
     opened_safely(
       (old @units)[at],
@@ -119,7 +119,7 @@ pub fn Panel.step(edit self, readings: Readings, demand: Demand) {
 
     // The interlock shuts at once, since the next unit may be ready in this same cycle.
     if unit.disturbs_supply() {
-      supply.interlock = :busy
+      if supply.interlock is not :upset { supply.interlock = :busy }
       @settled_at = @uptime + settling_time
     }
 
@@ -132,6 +132,10 @@ pub fn Panel.step(edit self, readings: Readings, demand: Demand) {
 }
 
 fn Panel.interlock(self, readings: Readings) -> Interlock {
+  for at, unit in @units {
+    if readings.machines[at].has_failed and unit.controls().closes_breaker { return :upset }
+  }
+
   is_vacant = @units.all(unit => not unit.is_engaged())
     and readings.machines.all(machine => machine.closed_at is none)
   if is_vacant { :vacant } else if @uptime < @settled_at { :busy } else { :steady }

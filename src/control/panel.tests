@@ -61,7 +61,7 @@ fn flat(load: Load) -> Demand { Demand { now: load, peak: load } }
 
 test "of three machines that are ready in the same cycle, one claims the dead supply" {
   var bench = Bench([standard, standard, standard])
-  bench.run(flat(250 * kw), 10_040ms)
+  bench.run(flat(250 * kw), 11_020ms)
   refused = Event.refused(:dead_supply, :supply_claimed)
   expect bench.panel.units.map(unit => unit.event)
     == [:close_ordered(:dead_supply), refused, refused]
@@ -142,4 +142,17 @@ test "a machine that overshoots isn't closed as it sweeps through the right spee
     Machine { ..standard, kw: 6.279, breaker_ms: 20, droop_percent: 2 },
   ]
   join_share_and_stop(machines, european, 1, 1)
+}
+
+test "an order to close is withdrawn if any engine fails while the breaker is moving" {
+  var bench = Bench([standard, standard, standard])
+  demand = flat(190 * kw)
+  bench.run(flat(150 * kw), 2m)
+  while bench.panel.units[2].stage is not :closing(_) { bench.step(demand) }
+  bench.plant.fail_engine(each(0..3))
+  bench.run(demand, 40ms)
+  expect bench.panel.units[2].event == :withdrawn
+  bench.run(demand, 2s)
+  expect not bench.is_closed(2)
+  bench.run_until_closed(demand, 2)
 }

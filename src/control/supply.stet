@@ -5,7 +5,8 @@ import ./meter { Wave }
 pub type Interlock =
   | vacant  // every breaker is open, and none has been ordered closed
   | steady
-  | busy  // a breaker or a load transfer has just been set moving
+  | busy   // a breaker or a load transfer has just been set moving
+  | upset  // the engine has just failed behind a breaker that's closed or closing
 
 pub data Supply {
   nominal: Nominal,

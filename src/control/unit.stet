@@ -33,6 +33,9 @@ pub type Event =
   | open_ordered
   | opened
   | stopped
+  | failed
+  | tripped
+  | withdrawn
 
 // The loading that each staying machine should have, and whether they all have it.
 pub data Share { loading: Loading, is_balanced: Bool }
@@ -79,8 +82,8 @@ pub spec fn closed_safely(
     and may_close(wave, reading.terminals.voltage, after.delay, supply)
 }
 
-// If this cycle ordered the breaker open, the machine carried at most 5% of its rating, and the
-// machines that stay can carry all that's needed.
+// If this cycle opened a healthy machine's breaker, the machine carried at most 5% of its rating,
+// and those that stay can carry all that's needed.
 pub spec fn opened_safely(
   before: Unit,
   after: Unit,
@@ -89,6 +92,7 @@ pub spec fn opened_safely(
   staying: Int,
 ) -> Bool {
   if not before.controls().closes_breaker or after.controls().closes_breaker { return true }
+  if reading.has_failed or reading.closed_at is none { return true }
   reading.output.real.abs() * 20 <= before.rating
     and reading.output.reactive.abs() * 20 <= before.rating
     and need <= staying
@@ -102,6 +106,15 @@ pub fn Unit.step(edit self, reading: MachineReading, supply: Supply, share: Shar
   @meter.sample(reading.terminals.capture)
   @event = none
   match @stage {
+    // A dead engine can't hand its load over, and would drag the others down.
+    :closed(_) if reading.has_failed => @enter(:opening, :tripped)
+    :stopped | :warming_up(_) | :matching(_) if reading.has_failed =>
+      @enter(:out_of_service, :failed)
+
+    // A failure on either side spoils the prediction, and tripping a breaker cuts its stroke short.
+    :closing(_) if reading.closed_at is none and supply.interlock is :upset =>
+      @enter(:opening, :withdrawn)
+
     :stopped => if cover.call() is :start {
       @trims = Trims {}
       @enter(:warming_up(supply.uptime + warm_up), :started)

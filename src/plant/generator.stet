@@ -23,6 +23,7 @@ internal data Generator {
   governor_gain: F64,
   breaker: Breaker,
   timer: Timer,
+  has_failed: Bool = false,
   drive: F64 = 0.0,
   speed: F64 = 0.0,
   phase: F64,
@@ -49,14 +50,15 @@ internal fn Generator.is_connected(self) -> Bool { @breaker.closed_at() is not n
 
 // Moves the rotor and the field on by one nominal cycle, under the load that they had.
 internal fn Generator.spin(edit self, controls: Controls, seconds: F64, hertz: F64) {
-  if not controls.runs and not @is_connected() {
+  has_fuel = controls.runs and not @has_failed
+  if not has_fuel and not @is_connected() {
     // Nothing depends on how a machine coasts down.
     (@drive, @speed, @emf) = (0.0, 0.0, 0.0)
     return
   }
 
   speed_error = trimmed(@set_speed, controls.throttle) - @speed
-  fuel = if controls.runs { speed_error * @governor_gain } else { engine_braking }
+  fuel = if has_fuel { speed_error * @governor_gain } else { engine_braking }
   @drive += (fuel.clamp(engine_braking, max_drive) - @drive) * (seconds / engine_lag_seconds)
 
   // The angle uses the new speed. With the old one, a rotor's swings would grow at each step.

@@ -44,6 +44,8 @@ pub fn Plant.contact_degrees(self, machine: Size) -> F64? {
   @generators[machine].contact_angle.map(turns => turns * 360.0)
 }
 
+pub fn Plant.fail_engine(edit self, machine: Size) { @generators[machine].has_failed = true }
+
 // Runs for one cycle. `load` is what the center would draw at the nominal voltage.
 pub fn Plant.step(edit self, load: Load, controls: fn(Size) -> Controls) {
   @move_machines(controls)
@@ -123,6 +125,7 @@ fn Plant.take_readings(edit self) {
         reactive: whole(generator.reactive * generator.rating),
       },
       closed_at: generator.breaker.closed_at(),
+      has_failed: generator.has_failed,
     }
   }
 
