@@ -75,3 +75,7 @@ test "the supply survives a failure beside another machine, by shedding load" {
   expect summary.trips == 1 and summary.blackouts == 0
   expect lines.has("shed      demand has outrun the machines on the supply, at 100.0 kW")
 }
+
+test "a day with no demand starts nothing and logs nothing" {
+  expect logged(station_for(three_machines, "time,kw\n00:00,0\n00:10,0")) == ([], Summary {})
+}

@@ -33,7 +33,7 @@ pub fn machine_line(station: Station, at: Size, event: Event) -> Text {
 }
 
 pub fn supply_line(station: Station, change: Change) -> Text {
-  load = kilowatts(station.panel.load)
+  load = kilowatts(min(station.panel.load, station.demand))
   match change {
     :blackout => line(station.time, "BLACKOUT", "no machine is left on the supply")
     :served => line(station.time, "serve", "the whole demand of {load} is connected")

@@ -49,8 +49,12 @@ pub fn Station.step(edit self) {
   demand = @profile.at(@time)
   @panel.step(@plant.readings, demand)
   @demand = demand.now
+  @change = @notice_change(was_live)
+}
 
+fn Station.notice_change(edit self, was_live: Bool) -> Change? {
+  if @demand == 0 { return none }
   was_short = replace(edit @is_short, @panel.load < @demand)
-  @change = if was_short == @is_short { none } else if @is_short { :shedding } else { :served }
-  if was_live and not @plant.is_live() and @demand > 0 { @change = :blackout }
+  if was_live and not @plant.is_live() { return :blackout }
+  if was_short == @is_short { none } else if @is_short { :shedding } else { :served }
 }
