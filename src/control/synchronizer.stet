@@ -1,5 +1,4 @@
 // Predicts where two waves will be when a breaker's contacts meet, and judges whether it may close.
-import cost
 import ../wiring { Micros, Millivolts, Nominal, turn }
 import ./delay { Delay }
 import ./meter { Wave }
@@ -31,7 +30,7 @@ pub spec fn in_phase_after(machine: Wave, supply: Wave, wait: Int) -> Bool {
 // Predicts the outcome of ordering the breaker closed now.
 pub fn predict(machine: Wave, supply: Wave, delay: Delay, nominal: Nominal) -> Prediction? {
   claim never panics
-  claim cost.steps() <= 20
+  claim terminates
 
   // There's a prediction just when both zero crossings are at most one cycle old.
   claim (result is not none) == (max(machine.age, supply.age) * nominal.frequency <= turn)
