@@ -13,3 +13,16 @@
 5. Every prediction is made within one electrical cycle of the zero crossings that it uses.
 6. When the contacts really meet, the machine is in step, so no joining causes a blackout.
 7. Every joining, load transfer and refusal is in the log.
+
+## Other rules
+- A supply is dead below 10% of its nominal voltage. To claim it, a machine has to be within the voltage and frequency limits of nominal.
+- A machine starts when the next five minutes' peak is above 80% of the ratings of the machines in service that are listed before it. It's shut down when that peak is at most 70% of those that are on the supply. With no demand, every machine stops.
+- An engine warms up for 10 s, and begins each run at its own settings.
+- An incoming machine is run 0.1 Hz fast. Until its breaker has been timed, the delay is guessed as 260 ± 250 ms, and it's run 0.04 Hz fast. Nothing learned is kept between runs.
+- A machine tries to close when the waves are about to align, or at once on a dead supply. After a refusal, it waits 5 s before it tries again.
+- Closing is also refused until the machine's speed has held for 1 s, and for 3 s after another breaker has moved or a transfer has begun.
+- Matching may move a throttle or a regulator by 10%. A machine that sits at that stop for a minute without joining is out of service for the day.
+- The connected load moves by at most 2% of the running capacity each second. Demand above it is shed and logged. If demand falls faster than that, a load bank takes the difference.
+- A failed engine's breaker is tripped without unloading, any order to close is withdrawn, and the load is cut at once to what the rest can carry.
+- The load's power factor is 0.9, and a breaker's delay scatters by 2%.
+- The last shutdown follows the last row of demand, so the log can run past 24:00.
