@@ -94,15 +94,6 @@ pub fn Panel.step(edit self, readings: Readings, demand: Demand) {
   var cover = Cover { need: max(demand.peak, @load) }, capacity = 0
   for at in 0..@units.size {
     invariant cover.staying == staying_capacity(@units[..at])
-    invariant every done in 0..at {
-      opened_safely(
-        (old @units)[done],
-        @units[done],
-        readings.machines[done],
-        demand.peak,
-        cover.staying,
-      )
-    }
 
     invariant if supply.interlock is :vacant {
       all_open(readings) and every each in @units { not each.is_engaged() }

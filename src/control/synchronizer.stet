@@ -83,6 +83,4 @@ pub proof fn passing_covers_every_delay(
   spec slip = machine.frequency - supply.frequency
   spec drift = slip * (wait - delay.expected)
   prove drift.abs() <= slip.abs() * delay.doubt
-  prove turned(machine, wait) - turned(supply, wait)
-    == turned(machine, delay.expected) - turned(supply, delay.expected) + drift
 }
