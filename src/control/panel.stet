@@ -1,11 +1,11 @@
 // The whole controller. It runs once in each electrical cycle, in integers and without the heap.
 import ../wiring { Demand, Load, Nominal, Power, Rating, Readings }
 import ./dispatch { Cover }
+import ./matcher
 import ./meter { Meter }
 import ./sharing
 import ./supply { Interlock, Supply }
 import ./unit { Share, Unit, closed_safely, opened_safely }
-import ./matcher
 
 // After a breaker moves or a transfer begins, the rotors swing for a moment.
 const settling_time = 3s
@@ -60,8 +60,7 @@ pub fn Panel.step(edit self, readings: Readings, demand: Demand) {
     }
   }
 
-  // A dead supply is claimed only if every other breaker is open, and is neither moving nor told
-  // to.
+  // A dead supply is claimed only if every breaker is open, and no other is on its way in.
   claim every at, unit in @units {
     if orders_close((old @units)[at], unit) and readings.supply.voltage * 10 < @nominal.voltage {
       only_engaged(@units, at) and all_open(readings)

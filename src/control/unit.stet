@@ -61,9 +61,20 @@ pub fn Unit.controls(self) -> Controls {
 }
 
 // Its breaker is closed, or on its way in or out.
-pub fn Unit.is_engaged(self) -> Bool { @stage is :closing(_) | :closed(_) | :opening }
+pub fn Unit.is_engaged(self) -> Bool {
+  claim if @controls().closes_breaker { result }
 
-pub fn Unit.is_staying(self) -> Bool { @stage is :closed(:loading | :sharing) }
+  @stage is :closing(_) | :closed(_) | :opening
+}
+
+pub fn Unit.is_staying(self) -> Bool {
+  // Only a machine that's running on the supply is counted on to carry load.
+  claim if result {
+    @stage is :closed(_) and @controls().runs and @controls().closes_breaker
+  }
+
+  @stage is :closed(:loading | :sharing)
+}
 
 pub fn Unit.disturbs_supply(self) -> Bool {
   @stage is :closing(_) | :opening or @event is some(:unloading | :reloading)
