@@ -55,8 +55,17 @@ pub spec fn in_step(
     }
 }
 
+// The rule for the machine that claims a dead supply, which the center's load will then run on.
+pub spec fn near_nominal(machine: Wave, voltage: Int, nominal: Nominal) -> Bool {
+  (voltage - nominal.voltage).abs() * 20 <= nominal.voltage
+    and (machine.frequency - nominal.frequency).abs() <= 200
+}
+
 pub spec fn may_close(wave: Wave, voltage: Millivolts, delay: Delay, supply: Supply) -> Bool {
-  if supply.voltage * 10 < supply.nominal.voltage { return supply.interlock is :vacant }
+  if supply.voltage * 10 < supply.nominal.voltage {
+    return supply.interlock is :vacant and near_nominal(wave, voltage, supply.nominal)
+  }
+
   supply.interlock is :steady
     and supply.wave is some(live)
     and in_step(wave, live, voltage - supply.voltage, delay, supply.nominal)

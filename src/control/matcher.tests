@@ -62,6 +62,17 @@ test "a dead supply goes only to a healthy machine, and only if it's unclaimed" 
     == :refuse(:dead_supply, :supply_claimed)
 }
 
+test "a dead supply's voltage limit holds on both sides of nominal" {
+  sign = each(1, -1)
+  at_limit = Millivolts(400_000 + sign * 20_000)
+  expect first_verdict(50_000, at_limit, interlock: :vacant, is_live: false).verdict
+    == :close(:dead_supply)
+
+  past_limit = Millivolts(400_000 + sign * 20_001)
+  expect first_verdict(50_000, past_limit, interlock: :vacant, is_live: false).verdict
+    == :refuse(:dead_supply, :mismatch(:voltage(sign * 20_001)))
+}
+
 test "a machine that doesn't respond is given up, with its controls at their stops" {
   outcome = first_verdict(50_000, 440_000)
   expect outcome.verdict is :give_up

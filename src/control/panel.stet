@@ -67,6 +67,14 @@ pub fn Panel.step(edit self, readings: Readings, demand: Demand) {
     }
   }
 
+  // The machine that claims it is within the voltage and frequency limits of nominal.
+  claim every at, unit in @units {
+    if orders_close((old @units)[at], unit) and readings.supply.voltage * 10 < @nominal.voltage {
+      unit.meter.wave(readings.now) is some(wave)
+        and matcher.near_nominal(wave, readings.machines[at].terminals.voltage, @nominal)
+    }
+  }
+
   // A healthy machine is taken off only once it's unloaded, and if the rest can carry the peak.
   claim every at, unit in @units {
     opened_safely(
