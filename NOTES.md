@@ -8,7 +8,7 @@
 ## Rules that must always hold
 1. A breaker is never ordered closed onto a live supply unless the voltage, the frequency difference and the predicted phase are all within limits.
 2. Only one generator claims a dead supply, however slow its breaker is.
-3. A normal shutdown never opens the breaker of a machine that's still carrying load.
+3. A normal shutdown never opens the breaker of a machine that's still carrying load, and a healthy engine keeps running until its breaker is really open.
 4. A normal shutdown never leaves the center short of power.
 5. Every prediction is made within one electrical cycle of the zero crossings that it uses.
 6. When the contacts really meet, the machine is in step, so no joining causes a blackout.

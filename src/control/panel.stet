@@ -5,7 +5,7 @@ import ./matcher
 import ./meter { Meter }
 import ./sharing
 import ./supply { Interlock, Supply }
-import ./unit { Share, Unit, closed_safely, opened_safely }
+import ./unit { Share, Unit, closed_safely, opened_safely, stopped_safely }
 
 // After a breaker moves or a transfer begins, the rotors swing for a moment.
 const settling_time = 3s
@@ -84,6 +84,11 @@ pub fn Panel.step(edit self, readings: Readings, demand: Demand) {
       demand.peak,
       staying_capacity(@units),
     )
+  }
+
+  // A healthy engine keeps running until its breaker is really open.
+  claim every at, unit in @units {
+    stopped_safely((old @units)[at], unit, readings.machines[at])
   }
 
   @uptime += @nominal.cycle() * 1us

@@ -109,10 +109,19 @@ pub spec fn opened_safely(
     and need <= staying
 }
 
+// If this cycle stopped a healthy engine, its breaker had been ordered open, and really was open.
+pub spec fn stopped_safely(before: Unit, after: Unit, reading: MachineReading) -> Bool {
+  if not before.controls().runs or after.controls().runs or reading.has_failed { return true }
+  reading.closed_at is none
+    and not before.controls().closes_breaker
+    and not after.controls().closes_breaker
+}
+
 // Call this once a cycle.
 pub fn Unit.step(edit self, reading: MachineReading, supply: Supply, share: Share, cover: Cover) {
   claim closed_safely(old self, self, reading, supply)
   claim opened_safely(old self, self, reading, cover.need, cover.staying)
+  claim stopped_safely(old self, self, reading)
 
   @meter.sample(reading.terminals.capture)
   @event = none
@@ -125,6 +134,9 @@ pub fn Unit.step(edit self, reading: MachineReading, supply: Supply, share: Shar
     // A failure on either side spoils the prediction, and tripping a breaker cuts its stroke short.
     :closing(_) if reading.closed_at is none and supply.interlock is :upset =>
       @enter(:opening, :withdrawn)
+
+    // A breaker may be closed against its order. Stopping would make the engine a drag on the rest.
+    :warming_up(_) | :matching(_) if reading.closed_at is not none => {}
 
     :stopped => if cover.call() is :start {
       @trims = Trims {}

@@ -47,3 +47,14 @@ test "a machine that's needed again while it unloads stays on" {
   unit.step(carrying(0), steady, share, needed)
   expect unit.event == :reloading and unit.is_staying()
 }
+
+test "an engine isn't stopped behind a breaker that closes after its order was withdrawn" {
+  var unit = unit_in(:closing(0))
+  unit.step(MachineReading {}, Supply { ..steady, interlock: :upset }, share, released)
+  expect unit.event == :withdrawn
+  unit.step(MachineReading {}, steady, share, released)
+  unit.step(carrying(0), steady, share, released)
+  expect unit.controls().runs and not unit.controls().closes_breaker
+  unit.step(MachineReading {}, steady, share, released)
+  expect unit.event == :stopped
+}
