@@ -2,7 +2,7 @@
 
 ## Open questions
 - **What are the limits for closing?** SPEC.md gives no numbers. We use 5% of the nominal voltage, 0.2 Hz, and 5° of predicted phase. The 5° includes any doubt about the breaker's delay, and is meant to keep the real angle inside the customary 10°.
-- **What does "each prediction made within one electrical cycle" count from?** We count from the zero crossings that the prediction rests on. The controller runs once a cycle, and makes no prediction from a crossing that's older than that.
+- **What does "each prediction made within one electrical cycle" count from?** We count from each wave's latest zero crossing, which gives its phase. The controller runs once a cycle, and makes no prediction from a crossing that's older than that. A frequency can't be had from one cycle's crossings alone, so it's averaged over the last eight that were captured, and those have a limit of their own.
 - **What do technicians do during a run?** Nothing: they change the two files, run the day and read the log.
 
 ## Rules that must always hold
@@ -10,7 +10,7 @@
 2. Only one generator claims a dead supply, however slow its breaker is.
 3. A normal shutdown never opens the breaker of a machine that's still carrying load, and a healthy engine keeps running until its breaker is really open.
 4. A normal shutdown never leaves the center short of power.
-5. Every prediction is made within one electrical cycle of the zero crossings that it uses.
+5. Every prediction is made within one electrical cycle of the zero crossings that it takes its phases from, and its frequencies use no crossing that's more than 250 ms old.
 6. When the contacts really meet, the machine is in step, so no joining causes a blackout.
 7. Every joining, load transfer and refusal is in the log.
 

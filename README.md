@@ -32,13 +32,13 @@ The demand has `time` (00:00 to 24:00, rising) and `kw` (0 to 1,000,000). It mov
 ## What's proved
 These hold for each cycle of the controller, whatever its sensors read:
 - A breaker is ordered closed onto a live supply only if the measured voltages are within 5% of nominal of each other, the measured frequencies are within 0.2 Hz, and the predicted phases are within 5° for every delay that the breaker is believed able to have.
-- No prediction uses a zero crossing that's more than one cycle old.
+- A prediction takes each wave's phase from the latest crossing that its timer captured, which is at most one cycle old. It takes the frequency from the last eight, to the nearest millihertz, and the oldest of those is at most 250 ms old.
 - A dead supply is claimed only if every breaker reads open, and no other has been ordered closed.
 - Unless its engine has failed, a machine's closed breaker is ordered open only when it carries at most 5% of its rating, and the machines that stay are rated for the forecast peak.
 - The controller uses no heap.
 
 ## What's only tested
-- Working out frequency and phase from the timers, learning the delay, and forecasting the peak.
+- Learning the delay, and forecasting the peak.
 - That machines do join, share the load and shut down, and that the contacts really meet within 10°. Tests check this against the simulated plant, on generated machines and days.
 - That only an engine's failure causes a blackout.
 - The log, the input files and the simulation itself.

@@ -48,3 +48,14 @@ test "a burst of noise isn't a wave" {
 
   expect meter.wave(1000) is none
 }
+
+test "a frequency doesn't rest on a crossing that's more than 250 ms old" {
+  // The newest crossing is fresh, but the timer has been stalling.
+  var meter = Meter()
+  for count in 1..=8 {
+    meter.sample(Capture { crossings: u8(count), at: u32(count * 35_000) })
+  }
+
+  expect meter.wave(285_000) is some(Wave { age: 5000, .. })
+  expect meter.wave(285_001) is none
+}

@@ -45,6 +45,12 @@ pub fn Panel.step(edit self, readings: Readings, demand: Demand) {
   claim never allocates
   claim @units.size == old @units.size
 
+  // The waves in the claims below are measured from the supply's timer and each machine's own.
+  claim meter.sampled(old @meter, @meter, readings.supply.capture)
+  claim every at, unit in @units {
+    meter.sampled((old @units)[at].meter, unit.meter, readings.machines[at].terminals.capture)
+  }
+
   // A breaker is ordered closed onto a live supply only if the machine is in step with it.
   claim every at, unit in @units {
     if orders_close((old @units)[at], unit) and readings.supply.voltage * 10 >= @nominal.voltage {

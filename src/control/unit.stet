@@ -119,6 +119,7 @@ pub spec fn stopped_safely(before: Unit, after: Unit, reading: MachineReading) -
 
 // Call this once a cycle.
 pub fn Unit.step(edit self, reading: MachineReading, supply: Supply, share: Share, cover: Cover) {
+  claim meter.sampled(old @meter, @meter, reading.terminals.capture)
   claim closed_safely(old self, self, reading, supply)
   claim opened_safely(old self, self, reading, cover.need, cover.staying)
   claim stopped_safely(old self, self, reading)
