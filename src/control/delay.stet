@@ -19,9 +19,30 @@ pub const unlearned = Delay {
 pub fn Delay.after_timing(self, measured: Micros) -> Delay {
   claim never panics
   claim min(@expected, measured) <= result.expected <= max(@expected, measured)
+  claim result.is_learned and (@is_learned or result.expected == measured)
 
   expected = if @is_learned { Micros((3 * Int(@expected) + measured) / 4) } else { measured }
   Delay { expected, doubt: expected / 16, is_learned: true }
+}
+
+// A breaker that's rated for `rated` microseconds really takes `took`, which is within 2% of that.
+pub spec fn is_stroke(took: Int, rated: Int) -> Bool {
+  20_000 <= rated <= 500_000 and (took - rated).abs() * 50 <= rated
+}
+
+// The belief allows for every stroke of such a breaker, and once it's learned, is close to them.
+pub spec fn Delay.fits(self, rated: Int) -> Bool {
+  (not @is_learned or is_stroke(@expected, rated)) and every took: Int {
+    if is_stroke(took, rated) { (took - @expected).abs() <= @doubt }
+  }
+}
+
+// So however many times a breaker is timed, its next stroke is one that a prediction allows for.
+pub proof fn belief_always_fits(delay: Delay, took: Micros, rated: Int) {
+  require is_stroke(took, rated)
+
+  claim unlearned.fits(rated)
+  claim if delay.fits(rated) { delay.after_timing(took).fits(rated) }
 }
 
 expect unlearned.after_timing(160_000)

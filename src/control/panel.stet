@@ -5,7 +5,7 @@ import ./matcher
 import ./meter { Meter }
 import ./sharing
 import ./supply { Interlock, Supply }
-import ./unit { Share, Unit, closed_safely, opened_safely, stopped_safely }
+import ./unit { Share, Unit, closed_safely, opened_safely, stopped_safely, timed_breaker }
 
 // After a breaker moves or a transfer begins, the rotors swing for a moment.
 const settling_time = 3s
@@ -49,6 +49,11 @@ pub fn Panel.step(edit self, readings: Readings, demand: Demand) {
   claim meter.sampled(old @meter, @meter, readings.supply.capture)
   claim every at, unit in @units {
     meter.sampled((old @units)[at].meter, unit.meter, readings.machines[at].terminals.capture)
+  }
+
+  // The delays in them are learned from each breaker's own timing.
+  claim every at, unit in @units {
+    timed_breaker((old @units)[at], unit, readings.machines[at], readings.now)
   }
 
   // A breaker is ordered closed onto a live supply only if the machine is in step with it.

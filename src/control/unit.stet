@@ -49,7 +49,11 @@ pub type Unit {
   trims: Trims = Trims {},
 }
 
-pub fn Unit.new(rating: Rating) -> Unit { Unit { rating, meter: Meter() } }
+pub fn Unit.new(rating: Rating) -> Unit {
+  claim result.stage is :stopped and result.delay == delay.unlearned
+
+  Unit { rating, meter: Meter() }
+}
 
 pub fn Unit.controls(self) -> Controls {
   Controls {
@@ -117,9 +121,31 @@ pub spec fn stopped_safely(before: Unit, after: Unit, reading: MachineReading) -
     and not after.controls().closes_breaker
 }
 
+// The believed delay changes just when the contacts are seen to have met, by the time that they
+// took from the cycle of the order.
+pub spec fn timed_breaker(
+  before: Unit,
+  after: Unit,
+  reading: MachineReading,
+  now: Timestamp,
+) -> Bool {
+  :closing(ordered_at) = before.stage
+    else return after.delay == before.delay
+      and (after.stage is not :closing(_) or after.stage == :closing(now))
+
+  closed_at = reading.closed_at
+    else return after.delay == before.delay
+      and (after.stage == before.stage or after.stage is :opening)
+
+  after.stage is :closed(_)
+    and after.delay
+      == before.delay.after_timing(Micros(meter.micros_between(ordered_at, closed_at)))
+}
+
 // Call this once a cycle.
 pub fn Unit.step(edit self, reading: MachineReading, supply: Supply, share: Share, cover: Cover) {
   claim meter.sampled(old @meter, @meter, reading.terminals.capture)
+  claim timed_breaker(old self, self, reading, supply.now)
   claim closed_safely(old self, self, reading, supply)
   claim opened_safely(old self, self, reading, cover.need, cover.staying)
   claim stopped_safely(old self, self, reading)
