@@ -34,6 +34,7 @@ These hold for each cycle of the controller, whatever its sensors read:
 - A breaker is ordered closed onto a live supply only if the measured voltages are within 5% of nominal of each other, the measured frequencies are within 0.2 Hz, and the predicted phases are within 5° for every delay that the breaker is believed able to have.
 - A prediction takes each wave's phase from the latest crossing that its timer captured, which is at most one cycle old. It takes the frequency from the last eight, to the nearest millihertz, and the oldest of those is at most 250 ms old.
 - A breaker's believed delay changes only by the time from the order to its contacts' meeting. If the breaker always takes within 2% of some time from 20 to 500 ms, the belief allows for its next stroke, both before it has been timed and after each timing.
+- With such a breaker, the contacts really meet within 10°, provided that both waves hold a steady speed of 40 to 70 Hz and the timers catch every crossing to within 3 µs.
 - A dead supply is claimed only if every breaker reads open, and no other has been ordered closed.
 - Unless its engine has failed, a machine's closed breaker is ordered open only when it carries at most 5% of its rating, and the machines that stay are rated for the forecast peak.
 - The controller uses no heap.

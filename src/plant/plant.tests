@@ -30,6 +30,15 @@ test "a breaker closes after its delay, give or take 2%" (seed: u8) {
   expect plant.readings.machines[0].closed_at is some(at) and 294_000 <= at -% ordered <= 306_000
 }
 
+// control/delay.stet supposes this of a breaker.
+test "so does a breaker with any other delay" (breaker_ms: ratings.BreakerMs, seed: u8) {
+  var plant = Plant([Machine { ..machine, breaker_ms }], nominal, seed)
+  ordered = plant.readings.now
+  plant.run(26, 0, [joined])
+  expect plant.readings.machines[0].closed_at is some(at)
+    and 980 * breaker_ms <= at -% ordered <= 1020 * breaker_ms
+}
+
 test "half load slows a machine by half its droop" {
   var plant = Plant([machine], nominal, 1)
   plant.run(500, 0, [idle])
