@@ -7,10 +7,10 @@ A drill for joining mismatched generators. It takes machine ratings and a day's 
 
 That day takes about a second, and its log ends with a summary. Here's one joining:
 
-    11:42:00.000  start     Cummins: engine started
-    11:42:19.540  close     Cummins: ordered 179.4 ms early (learned) at +0.0 V, +0.099 Hz, +0.1° [crossings 15.2 ms old]
-    11:42:19.740  join      Cummins: contacts met at +0.3° after 180.4 ms; learned delay 179.7 ms
-    11:42:53.960  transfer  Cummins: has its share; Lister 22.6 kW, Perkins 56.2 kW, Cummins 32.1 kW
+    11:41:40.020  start     Cummins: engine started
+    11:41:59.600  close     Cummins: ordered 179.3 ms early (learned) at +0.0 V, +0.100 Hz, -0.2° [crossings 15.6 ms old]
+    11:41:59.800  join      Cummins: contacts met at -0.2° after 180.7 ms; learned delay 179.7 ms
+    11:42:34.000  transfer  Cummins: has its share; Lister 22.6 kW, Perkins 56.1 kW, Cummins 32.0 kW
 
 The supply is 400 V and 50 Hz, unless you give `--volts N` or `--hertz 60`. `--seed N` changes the rotors' starting angles and the jitter. The exit code is 2 for bad input, and 0 for any day that ran, even one with a blackout.
 

@@ -51,11 +51,19 @@ pub fn Profile.at(self, time: Duration) -> Demand {
 
   if time >= @end { return Demand { now: 0, peak: 0 } }
   ms = (time - @start).ms()
-  coming = @by_minute[ms / 60_000..].first_items(minutes_ahead + 1)
-  now = part_way(coming[0], coming[1], ms % 60_000, 60_000)
-  var peak = now
-  for load in coming[1..] { peak = max(peak, load) }
+  now = @load_after(ms)
+
+  // The peak is at one end of the time ahead, or at a whole minute in between.
+  horizon = min(ms + minutes_ahead * 60_000, (@end - @start).ms())
+  var peak = max(now, @load_after(horizon))
+  for minute in ms / 60_000 + 1..horizon / 60_000 + 1 { peak = max(peak, @by_minute[minute]) }
   Demand { now, peak }
+}
+
+fn Profile.load_after(self, ms: Int) -> Load {
+  (minute, rest) = (ms / 60_000, ms % 60_000)
+  if rest == 0 { return @by_minute[minute] }
+  part_way(@by_minute[minute], @by_minute[minute + 1], rest, 60_000)
 }
 
 fn Row.load(self) -> Load { @kw.units * 1000 }
