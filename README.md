@@ -37,10 +37,10 @@ These hold for each cycle of the controller, whatever its sensors read:
 - With such a breaker, the contacts really meet within 10°, provided that both waves hold a steady speed of 40 to 70 Hz and the timers catch every crossing to within 3 µs.
 - A dead supply is claimed only if every breaker reads open, and no other has been ordered closed.
 - Unless its engine has failed, a machine's closed breaker is ordered open only when it carries at most 5% of its rating, and the machines that stay are rated for the forecast peak.
+- The demand is within 2 mW of the straight line between its rows, and the forecast peak is the most that it reaches in the next five minutes.
 - The controller uses no heap.
 
 ## What's only tested
-- Forecasting the peak.
 - That machines do join, share the load and shut down, and that the contacts really meet within 10°. Tests check this against the simulated plant, on generated machines and days.
 - That only an engine's failure causes a blackout.
 - The log, the input files and the simulation itself.
