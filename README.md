@@ -35,8 +35,9 @@ These hold for each cycle of the controller, whatever its sensors read:
 - A prediction takes each wave's phase from the latest crossing that its timer captured, which is at most one cycle old. It takes the frequency from the last eight, to the nearest millihertz, and the oldest of those is at most 250 ms old.
 - A breaker's believed delay changes only by the time from the order to its contacts' meeting. If the breaker always takes within 2% of some time from 20 to 500 ms, the belief allows for its next stroke, both before it has been timed and after each timing.
 - With such a breaker, the contacts really meet within 10°, provided that both waves hold a steady speed of 40 to 70 Hz and the timers catch every crossing to within 3 µs.
-- A dead supply is claimed only if every breaker reads open, and no other has been ordered closed.
-- Unless its engine has failed, a machine's closed breaker is ordered open only when it carries at most 5% of its rating, and the machines that stay are rated for the forecast peak.
+- A dead supply is claimed only if every breaker reads open, no other has been ordered closed, and the machine is measured to be within 5% and 0.2 Hz of nominal.
+- Unless its engine has failed, a machine's closed breaker is ordered open only when it carries at most 5% of its rating, and the machines that stay are healthy and rated for the next five minutes' demand. That order sheds no load.
+- A healthy engine keeps running until its breaker reads open.
 - The demand is within 2 mW of the straight line between its rows, and the forecast peak is the most that it reaches in the next five minutes.
 - The controller uses no heap.
 

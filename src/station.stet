@@ -1,5 +1,6 @@
 // Wires the controller to the simulated plant, and runs them through a day's demand.
-import ./control/panel { Panel }
+import ./control/panel { Panel, staying_capacity }
+import ./control/unit { shut_down }
 import ./demand { Profile }
 import ./plant/plant { Plant }
 import ./ratings { Machine }
@@ -39,6 +40,17 @@ pub fn Station.is_finished(self) -> Bool {
 
 // Runs one cycle. The controller goes last, so its events are beside the readings that caused them.
 pub fn Station.step(edit self) {
+  // After a normal shutdown, the machines that stay are rated for the next five minutes' demand.
+  claim every at, unit in @panel.units {
+    if shut_down((old @panel.units)[at], unit, @plant.readings.machines[at]) {
+      every later in 0..=300_000 {
+        if @time + later * 1ms < @profile.end {
+          @profile.wanted((@time - @profile.start).ms() + later) <= staying_capacity(@panel.units)
+        }
+      }
+    }
+  }
+
   for at, machine in @machines {
     if machine.fails_at is some(time) and @time >= time.since_midnight() { @plant.fail_engine(at) }
   }
@@ -48,6 +60,18 @@ pub fn Station.step(edit self) {
   @time += @nominal.cycle() * 1us
   demand = @profile.at(@time)
   @panel.step(@plant.readings, demand)
+  prove every at, unit in @panel.units {
+    if shut_down((old @panel.units)[at], unit, @plant.readings.machines[at]) {
+      demand.peak <= staying_capacity(@panel.units)
+    }
+  }
+
+  prove every later in 0..=300_000 {
+    if @time + later * 1ms < @profile.end {
+      @profile.wanted((@time - @profile.start).ms() + later) <= demand.peak
+    }
+  }
+
   @demand = demand.now
   @change = @notice_change(was_live)
 }

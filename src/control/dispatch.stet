@@ -26,6 +26,9 @@ pub fn next_load(load: Load, demand: Load, capacity: Milliwatts, nominal: Nomina
   // The machines on the supply are never given more than they're rated for.
   claim result <= capacity
 
+  // Load that's connected and still wanted is dropped only for lack of capacity.
+  claim result >= min(min(load, demand), capacity)
+
   step = capacity * ramp_percent_per_second * 10 / nominal.frequency
   min(demand.clamp(load - step, load + step), capacity)
 }

@@ -5,7 +5,9 @@ import ./matcher
 import ./meter { Meter }
 import ./sharing
 import ./supply { Interlock, Supply }
-import ./unit { Share, Unit, closed_safely, opened_safely, stopped_safely, timed_breaker }
+import ./unit {
+  Share, Unit, closed_safely, opened_safely, shut_down, stopped_safely, timed_breaker,
+}
 
 // After a breaker moves or a transfer begins, the rotors swing for a moment.
 const settling_time = 3s
@@ -23,7 +25,7 @@ pub fn Panel.new(ratings: [Rating], nominal: Nominal) -> Panel {
   Panel { units: ratings.map(rating => Unit(rating)), nominal, meter: Meter() }
 }
 
-spec fn staying_capacity(units: [Unit]) -> Int {
+pub spec fn staying_capacity(units: [Unit]) -> Int {
   units.sum(unit => if unit.is_staying() { unit.rating } else { 0 })
 }
 
@@ -37,6 +39,18 @@ spec fn only_engaged(units: [Unit], at: Int) -> Bool {
 
 spec fn all_open(readings: Readings) -> Bool {
   every machine in readings.machines { machine.closed_at is none }
+}
+
+spec fn none_staying_has_failed(units: [Unit], readings: Readings) -> Bool {
+  every at, unit in units {
+    not (unit.is_staying() and readings.machines.get(at)?.has_failed == true)
+  }
+}
+
+spec fn none_closed_has_failed(units: [Unit], readings: Readings) -> Bool {
+  every at, unit in units {
+    not (unit.controls().closes_breaker and readings.machines.get(at)?.has_failed == true)
+  }
 }
 
 pub fn Panel.step(edit self, readings: Readings, demand: Demand) {
@@ -97,6 +111,13 @@ pub fn Panel.step(edit self, readings: Readings, demand: Demand) {
     )
   }
 
+  // None of the rest has a failed engine, and taking the machine off sheds no load.
+  claim every at, unit in @units {
+    if shut_down((old @units)[at], unit, readings.machines[at]) {
+      none_staying_has_failed(@units, readings) and @load >= min(old @load, demand.now)
+    }
+  }
+
   // A healthy engine keeps running until its breaker is really open.
   claim every at, unit in @units {
     stopped_safely((old @units)[at], unit, readings.machines[at])
@@ -117,6 +138,19 @@ pub fn Panel.step(edit self, readings: Readings, demand: Demand) {
   var cover = Cover { need: max(demand.peak, @load) }, capacity = 0
   for at in 0..@units.size {
     invariant cover.staying == staying_capacity(@units[..at])
+
+    invariant cover.staying <= capacity and cover.need >= @load
+    invariant supply.interlock is :upset or none_closed_has_failed(old @units, readings)
+
+    invariant every done in 0..at {
+      if @units[done].is_staying() { (old @units)[done].controls().closes_breaker }
+    }
+
+    invariant every done in 0..at {
+      if shut_down((old @units)[done], @units[done], readings.machines[done]) {
+        supply.interlock is not :upset and cover.need <= capacity
+      }
+    }
 
     invariant if supply.interlock is :vacant {
       all_open(readings) and every each in @units { not each.is_engaged() }
@@ -146,6 +180,8 @@ pub fn Panel.step(edit self, readings: Readings, demand: Demand) {
 }
 
 fn Panel.interlock(self, readings: Readings) -> Interlock {
+  claim result is :upset or none_closed_has_failed(@units, readings)
+
   for at, unit in @units {
     if readings.machines[at].has_failed and unit.controls().closes_breaker { return :upset }
   }

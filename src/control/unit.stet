@@ -97,6 +97,11 @@ pub spec fn closed_safely(
     and may_close(wave, reading.terminals.voltage, after.delay, supply)
 }
 
+// This cycle took a healthy machine off the supply.
+pub spec fn shut_down(before: Unit, after: Unit, reading: MachineReading) -> Bool {
+  before.stage is :closed(_) and not after.controls().closes_breaker and not reading.has_failed
+}
+
 // If this cycle opened a healthy machine's breaker, the machine carried at most 5% of its rating,
 // and those that stay can carry all that's needed.
 pub spec fn opened_safely(
@@ -107,7 +112,8 @@ pub spec fn opened_safely(
   staying: Int,
 ) -> Bool {
   if not before.controls().closes_breaker or after.controls().closes_breaker { return true }
-  if reading.has_failed or reading.closed_at is none { return true }
+  if reading.has_failed { return true }
+  if before.stage is :closing(_) { return reading.closed_at is none }  // The order is withdrawn.
   reading.output.real.abs() * 20 <= before.rating
     and reading.output.reactive.abs() * 20 <= before.rating
     and need <= staying
@@ -148,6 +154,9 @@ pub fn Unit.step(edit self, reading: MachineReading, supply: Supply, share: Shar
   claim timed_breaker(old self, self, reading, supply.now)
   claim closed_safely(old self, self, reading, supply)
   claim opened_safely(old self, self, reading, cover.need, cover.staying)
+  claim if shut_down(old self, self, reading) { supply.interlock is :steady }
+  claim if @is_staying() { (old self).controls().closes_breaker }
+  claim @rating == old @rating
   claim stopped_safely(old self, self, reading)
 
   @meter.sample(reading.terminals.capture)
