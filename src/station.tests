@@ -16,20 +16,32 @@ data Drawn {
   fails_after: Minutes?,
 }
 
-fn Drawn.machine(self) -> Machine {
+fn Drawn.machine(self, name: Str, nominal: Nominal) -> Machine {
+  volts = Int(nominal.voltage) / 1000
+  hertz = nominal.frequency + nominal.frequency * @hertz_off / 1000
   Machine {
-    name: "A",
+    name,
     kw: @kw,
-    volts: 400 + 400 * @volts_off / 1000,
-    hertz: ratings.Hertz.units(50_000 + 50 * @hertz_off),
+    // The file of ratings refuses what's outside these ranges.
+    volts: (volts + volts * @volts_off / 1000).clamp(100, 15_000),
+    hertz: ratings.Hertz.units(min(hertz, 65_000)),
     breaker_ms: @breaker_ms,
     droop_percent: @droop_percent,
     fails_at: @fails_after.map(minute => DayTime { minute }),
   }
 }
 
+const european = Nominal { frequency: 50_000, voltage: 400_000 }
+
+// How long a trip may disturb the frequency and the voltage.
+const recovery = 10s
+
+fn Station.has_healthy_machine_on(self) -> Bool {
+  @plant.readings.machines.any(each => each.closed_at is not none and not each.has_failed)
+}
+
 // Each of `legs` is a demand, as a percentage of all the ratings, and the time until the next.
-fn check_day(machines: [Machine], legs: [(Percent, Minutes)], seed: Int) {
+fn check_day(machines: [Machine], legs: [(Percent, Minutes)], nominal: Nominal, seed: Int) {
   watts = machines.sum(machine => machine.kw.units)
   var rows = List<Row>(), minute = 0
   for (percent, minutes) in legs {
@@ -37,34 +49,53 @@ fn check_day(machines: [Machine], legs: [(Percent, Minutes)], seed: Int) {
     minute += minutes
   }
 
-  var station =
-    Station(machines, Profile(rows), Nominal { frequency: 50_000, voltage: 400_000 }, seed)
-  var has_tripped = false
+  var station = Station(machines, Profile(rows), nominal, seed)
+  var recovered_at = 0s
   while not station.is_finished() {
     expect station.time < (minute + 10) * 1m
+    was_carried = station.has_healthy_machine_on()
     station.step()
     for at, unit in station.panel.units {
-      if unit.event is some(:tripped) { has_tripped = true }
+      if unit.event is some(:tripped) { recovered_at = station.time + recovery }
       if unit.event is some(:joined(_)) and station.plant.contact_degrees(at) is some(degrees) {
         expect degrees.abs() <= 10.0
       }
     }
 
-    if has_tripped { continue }
+    // A trip excuses a blackout only if no healthy machine was left on the supply.
+    voltage = F64(station.plant.readings.supply.voltage) / F64(nominal.voltage)
+    if was_carried and station.demand > 0 { expect station.change != :blackout and voltage >= 0.8 }
+    if station.time < recovered_at { continue }
+
     expect station.change != :blackout
-    if station.plant.is_live() { expect 49.0 <= station.plant.hertz() <= 51.0 }
+    if station.plant.is_live() {
+      expect (station.plant.hertz() - F64(nominal.frequency) / 1000.0).abs() <= 1.0
+      expect (voltage - 1.0).abs() <= 0.06
+    }
   }
 }
 
 test "on any day, machines join in step, and only a trip upsets the supply" (
   sets: [Drawn; 4],
   legs: [(Percent, Minutes); 5],
+  volts: ratings.Volts,
+  is_sixty_hertz: Bool,
   seed: u16,
 ) {
-  check_day(sets.map(set => set.machine()), legs, seed)
+  nominal = Nominal {
+    frequency: if is_sixty_hertz { 60_000 } else { 50_000 },
+    voltage: u32(volts * 1000),
+  }
+
+  check_day(
+    List.filled_by(sets.size, at => sets[at].machine("M{at}", nominal)),
+    legs,
+    nominal,
+    seed,
+  )
 }
 
 test "a machine that overshoots doesn't claim a dead supply as it sweeps through 50 Hz" {
   machine = Machine { name: "A", kw: 1, volts: 400, hertz: 53.8, breaker_ms: 20, droop_percent: 2 }
-  check_day([machine], [(0, 4), (4, 1)], 0)
+  check_day([machine], [(0, 4), (4, 1)], european, 0)
 }
