@@ -99,3 +99,30 @@ test "a machine that overshoots doesn't claim a dead supply as it sweeps through
   machine = Machine { name: "A", kw: 1, volts: 400, hertz: 53.8, breaker_ms: 20, droop_percent: 2 }
   check_day([machine], [(0, 4), (4, 1)], european, 0)
 }
+
+const plain = Machine { name: "A", kw: 100, volts: 400, hertz: 50, breaker_ms: 100 }
+
+test "a machine that the others drive as the load falls still holds the frequency on its own" {
+  machines = [
+    Machine { ..plain, kw: 10_000, droop_percent: 8 },
+    Machine { ..plain, name: "B", kw: 2500, droop_percent: 2 },
+    Machine { ..plain, name: "C", kw: 78, droop_percent: 2 },
+  ]
+  check_day(machines, [(110, 3), (110, 1)], european, 1)
+}
+
+test "so does a small machine that a trip leaves to take over from a large one" {
+  machines = [
+    Machine { ..plain, kw: 92, hertz: 46.45, droop_percent: 2.52 },
+    Machine {
+      ..plain,
+      name: "B",
+      kw: 10_000,
+      droop_percent: 7.73,
+      fails_at: DayTime { minute: 6 },
+    },
+    Machine { ..plain, name: "C", kw: 9297, droop_percent: 8, fails_at: DayTime { minute: 11 } },
+    Machine { ..plain, name: "D", kw: 10_000, droop_percent: 4.48 },
+  ]
+  check_day(machines, [(20, 4), (83, 6), (104, 1), (0, 1), (0, 1)], european, 1)
+}

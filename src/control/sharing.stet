@@ -7,6 +7,9 @@ const whole = 1_000_000_000
 const balanced_percent = 2
 const unloaded_percent = 5
 
+// No machine is pushed past this loading, even when a trip has left the others' load to it.
+const flat_out = whole * 105 / 100
+
 // With a usual droop, this moves two thirds of a transfer in about 8 s.
 const transfer_divisor = 10_000
 
@@ -35,9 +38,15 @@ pub fn nudge(actual: Loading, target: Loading, supply: Supply) -> Nudge {
   // A supply that has just been claimed takes a few cycles to measure.
   slow_by = if supply.wave is some(wave) { nominal.frequency - wave.frequency } else { 0 }
   common = trims.raising_by(slow_by, Int(nominal.voltage) - supply.voltage, nominal)
+  throttle = common.throttle + (min(target.real, flat_out) - actual.real) / transfer_divisor
+
+  // An engine that's being driven by the others, or is flat out, can't follow its throttle. Moving
+  // it further would only throw the frequency off once the machine was left on its own.
+  is_futile = if throttle < 0 { actual.real < 0 } else { actual.real > flat_out }
   Nudge {
-    throttle: common.throttle + (target.real - actual.real) / transfer_divisor,
-    regulator: common.regulator + (target.reactive - actual.reactive) / transfer_divisor,
+    throttle: if is_futile { 0 } else { throttle },
+    regulator: common.regulator
+      + (min(target.reactive, flat_out) - actual.reactive) / transfer_divisor,
   }
 }
 
