@@ -126,3 +126,15 @@ test "so does a small machine that a trip leaves to take over from a large one" 
   ]
   check_day(machines, [(20, 4), (83, 6), (104, 1), (0, 1), (0, 1)], european, 1)
 }
+
+test "in the last shutdown, a large machine doesn't leave a small one with a jolt" {
+  machines = ratings.parse("""
+    name,kw,volts,hertz,breaker_ms,droop_percent,fails_at
+    A,43.042,14520,54.54,229,8,
+    B,1,14835,58.08,20,7.82,00:06
+    C,4163.448,15000,65,187,3.22,00:03
+    D,400.494,15000,58.2,97,2,
+    """)
+  legs: [(Percent, Minutes); 5] = [(48, 8), (56, 4), (15, 8), (62, 8), (107, 1)]
+  check_day(machines, legs, Nominal { frequency: 60_000, voltage: 15_000_000 }, 10_757)
+}

@@ -192,20 +192,21 @@ fn Panel.interlock(self, readings: Readings) -> Interlock {
 }
 
 fn Panel.share(self, readings: Readings) -> Share {
-  var total = Power {}, capacity = 0
+  var total = Power {}, capacity = 0, connected = 0
   for at, unit in @units {
     total.real += readings.machines[at].output.real
     total.reactive += readings.machines[at].output.reactive
     if unit.is_staying() { capacity += unit.rating }
+    if unit.stage is :closed(_) { connected += unit.rating }
   }
 
   loading = sharing.loading(total, capacity)
   for at, unit in @units {
     if unit.is_staying()
         and not sharing.loading(readings.machines[at].output, unit.rating).is_near(loading) {
-      return Share { loading, is_balanced: false }
+      return Share { loading, is_balanced: false, connected }
     }
   }
 
-  Share { loading, is_balanced: true }
+  Share { loading, is_balanced: true, connected }
 }

@@ -50,9 +50,9 @@ pub fn nudge(actual: Loading, target: Loading, supply: Supply) -> Nudge {
   }
 }
 
-// What's left drops onto the machines that stay, so it has to be small for them too.
-pub fn is_unloaded(output: Power, rating: Rating, staying: Milliwatts) -> Bool {
-  scale = if staying > 0 { min(rating, staying) } else { rating }
+// What's left drops onto the other machines, so it has to be small for them too.
+pub fn is_unloaded(output: Power, rating: Rating, others: Milliwatts) -> Bool {
+  scale = if others > 0 { min(rating, others) } else { rating }
   max(output.real.abs(), output.reactive.abs()) * 100 <= unloaded_percent * scale
 }
 

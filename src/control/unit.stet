@@ -1,5 +1,5 @@
 // Takes one machine through its sequence: start, match, close, share, unload, open and stop.
-import ../wiring { Controls, MachineReading, Micros, Rating, Timestamp }
+import ../wiring { Controls, MachineReading, Micros, Milliwatts, Rating, Timestamp }
 import ./delay { Delay }
 import ./dispatch { Cover }
 import ./matcher { Attempt, Matcher, Refusal, may_close }
@@ -37,8 +37,9 @@ pub type Event =
   | tripped
   | withdrawn
 
-// The loading that each staying machine should have, and whether they all have it.
-pub data Share { loading: Loading, is_balanced: Bool }
+// The loading that each staying machine should have, and whether they all have it. `connected` is
+// the capacity on the supply, including machines that are unloading.
+pub data Share { loading: Loading, is_balanced: Bool, connected: Milliwatts }
 
 pub type Unit {
   pub readonly rating: Rating,
@@ -217,8 +218,10 @@ fn Unit.review_duty(edit self, duty: Duty, reading: MachineReading, share: Share
     :loading => if share.is_balanced { @enter(:closed(:sharing), :load_shared) }
     :sharing => {}
     :unloading if not is_released => @enter(:closed(:loading), :reloading)
-    :unloading => if sharing.is_unloaded(reading.output, @rating, cover.staying) {
-      @enter(:opening, :open_ordered)
+    :unloading => {
+      // When every machine is shutting down, what's left drops onto those that haven't opened yet.
+      others = if cover.staying > 0 { cover.staying } else { share.connected - @rating }
+      if sharing.is_unloaded(reading.output, @rating, others) { @enter(:opening, :open_ordered) }
     }
   }
 }

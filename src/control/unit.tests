@@ -11,7 +11,12 @@ const steady = Supply {
   interlock: :steady,
 }
 
-const share = Share { loading: Loading { real: 500_000_000 }, is_balanced: false }
+const share = Share {
+  loading: Loading { real: 500_000_000 },
+  is_balanced: false,
+  connected: 200 * kw,
+}
+
 const needed = Cover { need: 100 * kw, in_service: 100 * kw, staying: 100 * kw }
 const released = Cover { ..needed, need: 50 * kw }
 
@@ -57,4 +62,13 @@ test "an engine isn't stopped behind a breaker that closes after its order was w
   expect unit.controls().runs and not unit.controls().closes_breaker
   unit.step(MachineReading {}, steady, share, released)
   expect unit.event == :stopped
+}
+
+test "with no machine staying, what's left has to be small for those that haven't opened yet" {
+  var unit = unit_in(:closed(:unloading))
+  beside_a_small_one = Share { ..share, connected: 110 * kw }
+  unit.step(carrying(-kw), steady, beside_a_small_one, Cover { need: 0 })
+  expect unit.event is none
+  unit.step(carrying(-kw / 2), steady, beside_a_small_one, Cover { need: 0 })
+  expect unit.event == :open_ordered
 }
