@@ -21,7 +21,7 @@
 - An incoming machine is run 0.1 Hz fast. Until its breaker has been timed, the delay is guessed as 260 ± 250 ms, and it's run 0.04 Hz fast. Nothing learned is kept between runs.
 - A machine tries to close when the waves are about to align, or at once on a dead supply. After a refusal, it waits 5 s before it tries again.
 - Closing is also refused until the machine's speed has held for 1 s, and for 3 s after another breaker has moved or a transfer has begun.
-- Matching may move a throttle or a regulator by 10%. A machine that sits at that stop for a minute without joining is out of service for the day.
+- Matching may move a throttle or a regulator by 10%. A machine that sits at that stop, or shows no wave to measure, for a minute without joining is out of service for the day.
 - A machine's throttle isn't lowered while the others drive it, and no machine is asked for more than 105% of its rating.
 - The connected load moves by at most 2% of the running capacity each second. Demand above it is shed and logged. If demand falls faster than that, a load bank takes the difference.
 - A failed engine's breaker is tripped without unloading, any order to close is withdrawn, and the load is cut at once to what the rest can carry.

@@ -138,3 +138,27 @@ test "in the last shutdown, a large machine doesn't leave a small one with a jol
   legs: [(Percent, Minutes); 5] = [(48, 8), (56, 4), (15, 8), (62, 8), (107, 1)]
   check_day(machines, legs, Nominal { frequency: 60_000, voltage: 15_000_000 }, 10_757)
 }
+
+// The first machine may be anything that the file allows. The second suits the supply.
+fn check_stand_in(first: Machine, volts: ratings.Volts, hertz: Int) {
+  nominal = Nominal { frequency: hertz * 1000, voltage: u32(volts * 1000) }
+  second = Machine { ..plain, name: "B", volts, hertz: ratings.Hertz.units(nominal.frequency) }
+  var station = Station([first, second], demand.parse("time,kw\n00:00,50\n00:10,50"), nominal, 1)
+  while station.panel.load < station.demand or station.demand == 0 {
+    expect station.time < 3m
+    station.step()
+  }
+}
+
+test "no machine keeps the center waiting for one that fits" (
+  volts: ratings.Volts,
+  hertz: ratings.Hertz,
+  droop_percent: DroopPercent,
+  supply_volts: ratings.Volts,
+) {
+  check_stand_in(Machine { ..plain, volts, hertz, droop_percent }, supply_volts, each(50, 60))
+}
+
+test "nor does one whose voltage is too low for its timer to see" {
+  check_stand_in(plain, 11_000, 50)
+}

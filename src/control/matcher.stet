@@ -8,7 +8,7 @@ import ./trims { Trims }
 
 // Matching may use 10% of each control. The rest of the travel is kept for carrying load.
 const matching_travel = 100_000_000
-const patience_at_stop = 60s
+const patience = 60s
 const pause_after_refusal = 5s
 
 // The machine runs a little fast, so that the waves keep meeting and it picks up load as it joins.
@@ -30,13 +30,13 @@ pub type Verdict = wait | refuse(Attempt, Refusal) | close(Attempt) | give_up
 
 pub type Matcher {
   next_attempt: Duration,
-  last_off_stop: Duration,
+  last_adjustable: Duration,  // when it last had a wave, and room to move both controls
   last_unsettled: Duration,
   last_lead: Int? = none,
 }
 
 pub fn Matcher.new(uptime: Duration) -> Matcher {
-  Matcher { next_attempt: uptime + settled_for, last_off_stop: uptime, last_unsettled: uptime }
+  Matcher { next_attempt: uptime + settled_for, last_adjustable: uptime, last_unsettled: uptime }
 }
 
 // The rule for closing onto a live supply, with its own copy of each limit.
@@ -71,20 +71,26 @@ pub spec fn may_close(wave: Wave, voltage: Millivolts, delay: Delay, supply: Sup
     and in_step(wave, live, voltage - supply.voltage, delay, supply.nominal)
 }
 
-// Call this once a cycle, with the machine's wave and voltage.
+// Call this once a cycle, with the machine's voltage, and its wave if that can be measured.
 pub fn Matcher.step(
   edit self,
   edit controls: Trims,
-  wave: Wave,
+  measured: Wave?,
   voltage: Millivolts,
   delay: Delay,
   supply: Supply,
 ) -> Verdict {
-  claim if result is :close(_) { may_close(wave, voltage, delay, supply) }
+  claim if result is :close(_) {
+    measured is some(wave) and may_close(wave, voltage, delay, supply)
+  }
 
-  if not controls.is_at_stop(matching_travel) { @last_off_stop = supply.uptime }
-  if supply.uptime - @last_off_stop >= patience_at_stop { return :give_up }
+  if measured is not none and not controls.is_at_stop(matching_travel) {
+    @last_adjustable = supply.uptime
+  }
 
+  if supply.uptime - @last_adjustable >= patience { return :give_up }
+
+  wave = measured else return :wait
   nominal = supply.nominal
   if supply.is_dead() {
     voltage_gap = Int(voltage) - nominal.voltage

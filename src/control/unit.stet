@@ -201,7 +201,7 @@ pub fn Unit.step(edit self, reading: MachineReading, supply: Supply, share: Shar
 fn Unit.enter(edit self, stage: Stage, event: Event) { (@stage, @event) = (stage, event) }
 
 fn Unit.match_supply(edit self, reading: MachineReading, supply: Supply) {
-  wave = @meter.wave(supply.now) else return
+  wave = @meter.wave(supply.now)
   :matching(matcher) = edit @stage else panic("only a matching unit is matched")
   match matcher.step(edit @trims, wave, reading.terminals.voltage, @delay, supply) {
     :wait => {}
