@@ -71,6 +71,23 @@ pub spec fn may_close(wave: Wave, voltage: Millivolts, delay: Delay, supply: Sup
     and in_step(wave, live, voltage - supply.voltage, delay, supply.nominal)
 }
 
+// How far the machine would lead the supply if the order were given half a cycle from now.
+spec fn lead(wave: Wave, delay: Delay, supply: Supply) -> Int? {
+  prediction = try synchronizer.predict(wave, try supply.wave, delay, supply.nominal)
+  prediction.phase + prediction.slip * (turn / supply.nominal.frequency) / 2
+}
+
+// A machine that isn't pausing tries to close at once on a dead supply, and on a live one when its
+// predicted lead passes through zero.
+pub spec fn Matcher.tries(self, wave: Wave, delay: Delay, supply: Supply) -> Bool {
+  if supply.uptime < @next_attempt { return false }
+  if supply.voltage * 10 < supply.nominal.voltage { return true }
+  @last_lead is some(before)
+    and lead(wave, delay, supply) is some(after)
+    and (before < 0 <= after or after < 0 <= before)
+    and (after - before).abs() * 2 < turn
+}
+
 // Call this once a cycle, with the machine's voltage, and its wave if that can be measured.
 pub fn Matcher.step(
   edit self,
@@ -82,6 +99,22 @@ pub fn Matcher.step(
 ) -> Verdict {
   claim if result is :close(_) {
     measured is some(wave) and may_close(wave, voltage, delay, supply)
+  }
+
+  // Every try ends in an order or a refusal, and only a refusal puts off the next.
+  claim if result is not :give_up {
+    (result is :close(_) | :refuse(_, _))
+      == (measured is some(wave) and (old self).tries(wave, delay, supply))
+  }
+
+  claim @next_attempt
+    == if result is :refuse(_, _) { supply.uptime + 5s } else { old @next_attempt }
+
+  claim if result is not :give_up
+      and supply.voltage * 10 >= supply.nominal.voltage
+      and measured is some(wave)
+      and lead(wave, delay, supply) is some(latest) {
+    @last_lead == latest
   }
 
   if measured is not none and not controls.is_at_stop(matching_travel) {

@@ -6,7 +6,8 @@ import ./meter { Meter }
 import ./sharing
 import ./supply { Interlock, Supply }
 import ./unit {
-  Share, Unit, closed_safely, opened_safely, shut_down, stopped_safely, timed_breaker,
+  Share, Unit, closed_safely, opened_safely, reported_changes, reported_refusal, shut_down,
+  stopped_safely, timed_breaker,
 }
 
 // After a breaker moves or a transfer begins, the rotors swing for a moment.
@@ -50,6 +51,18 @@ spec fn none_staying_has_failed(units: [Unit], readings: Readings) -> Bool {
 spec fn none_closed_has_failed(units: [Unit], readings: Readings) -> Bool {
   every at, unit in units {
     not (unit.controls().closes_breaker and readings.machines.get(at)?.has_failed == true)
+  }
+}
+
+// Whether a machine tries to close doesn't depend on the interlock, so any value will do for that.
+spec fn Panel.seen_supply(self, readings: Readings) -> Supply {
+  Supply {
+    nominal: @nominal,
+    now: readings.now,
+    uptime: @uptime,
+    voltage: readings.supply.voltage,
+    wave: @meter.wave(readings.now),
+    interlock: :steady,
   }
 }
 
@@ -123,6 +136,15 @@ pub fn Panel.step(edit self, readings: Readings, demand: Demand) {
     stopped_safely((old @units)[at], unit, readings.machines[at])
   }
 
+  // Every order, joining, transfer and refusal leaves an event for the log.
+  claim every at, unit in @units {
+    reported_changes((old @units)[at], unit, readings.machines[at])
+  }
+
+  claim every at, unit in @units {
+    reported_refusal((old @units)[at], unit, readings.machines[at], @seen_supply(readings))
+  }
+
   @uptime += @nominal.cycle() * 1us
   @meter.sample(readings.supply.capture)
   var supply = Supply {
@@ -136,7 +158,13 @@ pub fn Panel.step(edit self, readings: Readings, demand: Demand) {
 
   share = @share(readings)
   var cover = Cover { need: max(demand.peak, @load) }, capacity = 0
+  spec seen = @seen_supply(readings)
   for at in 0..@units.size {
+    invariant Supply { ..supply, interlock: :steady } == seen
+    invariant every done in 0..at {
+      reported_refusal((old @units)[done], @units[done], readings.machines[done], seen)
+    }
+
     invariant cover.staying == staying_capacity(@units[..at])
 
     invariant cover.staying <= capacity and cover.need >= @load
@@ -164,6 +192,9 @@ pub fn Panel.step(edit self, readings: Readings, demand: Demand) {
 
     edit unit = @units[at]
     unit.step(readings.machines[at], supply, share, cover)
+
+    // Stating this for one unit keeps the proof quick.
+    prove reported_refusal((old @units)[at], unit, readings.machines[at], seen)
 
     // The interlock shuts at once, since the next unit may be ready in this same cycle.
     if unit.disturbs_supply() {

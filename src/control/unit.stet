@@ -149,6 +149,41 @@ pub spec fn timed_breaker(
       == before.delay.after_timing(Micros(meter.micros_between(ordered_at, closed_at)))
 }
 
+// Each change in the breaker's order, each joining and leaving, and each stage of a load transfer
+// makes its event, and nothing else makes that event.
+pub spec fn reported_changes(before: Unit, after: Unit, reading: MachineReading) -> Bool {
+  was_ordered = before.controls().closes_breaker
+  is_ordered = after.controls().closes_breaker
+  was_on = before.stage is :closed(_)
+  was_unloading = before.stage is :closed(:unloading)
+  is_unloading = after.stage is :closed(:unloading)
+  (after.event is some(:close_ordered(_))) == (not was_ordered and is_ordered)
+    and (after.event is some(:withdrawn)) == (was_ordered and not was_on and not is_ordered)
+    and (after.event is some(:open_ordered)) == shut_down(before, after, reading)
+    and (after.event is some(:tripped)) == (was_on and reading.has_failed)
+    and (after.event is some(:joined(_))) == (not was_on and after.stage is :closed(_))
+    and (after.event is some(:opened)) == (before.stage is :opening and reading.closed_at is none)
+    and (after.event is some(:unloading)) == (not was_unloading and is_unloading)
+    and (after.event is some(:reloading)) == (was_unloading and after.is_staying())
+    and (after.event is some(:load_shared))
+      == (before.stage is not :closed(:sharing) and after.stage is :closed(:sharing))
+}
+
+// A machine that goes on matching makes a refusal's event just when it tried to close.
+pub spec fn reported_refusal(
+  before: Unit,
+  after: Unit,
+  reading: MachineReading,
+  supply: Supply,
+) -> Bool {
+  (after.event is some(:refused(_, _)))
+    == (before.stage is :matching(matcher)
+      and after.stage is :matching(_)
+      and reading.closed_at is none
+      and after.meter.wave(supply.now) is some(wave)
+      and matcher.tries(wave, after.delay, supply))
+}
+
 // Call this once a cycle.
 pub fn Unit.step(edit self, reading: MachineReading, supply: Supply, share: Share, cover: Cover) {
   claim meter.sampled(old @meter, @meter, reading.terminals.capture)
@@ -159,6 +194,8 @@ pub fn Unit.step(edit self, reading: MachineReading, supply: Supply, share: Shar
   claim if @is_staying() { (old self).controls().closes_breaker }
   claim @rating == old @rating
   claim stopped_safely(old self, self, reading)
+  claim reported_changes(old self, self, reading)
+  claim reported_refusal(old self, self, reading, supply)
 
   @meter.sample(reading.terminals.capture)
   @event = none
