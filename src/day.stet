@@ -16,20 +16,41 @@ pub data Summary {
 }
 
 pub fn run(take station: Station, print: fn(Str)) -> Summary {
+  // No cycle goes unlogged.
+  claim after Station.step returned _ { log_cycle called }
+  claim before Station.step { Station.step.calls.size == log_cycle.calls.size }
+
   var summary = Summary {}
   while not station.is_finished() {
     station.step()
-    for at, unit in station.panel.units {
-      event = unit.event else continue
-      print(log.machine_line(station, at, event))
-      summary.count(event, station.plant.contact_degrees(at))
-    }
-
-    if station.change is some(change) { print(log.supply_line(station, change)) }
+    log_cycle(station, edit summary, print)
     summary.measure(station)
   }
 
   summary
+}
+
+fn log_cycle(station: Station, edit summary: Summary, print: fn(Str)) {
+  // Each machine's event is logged once, in the order of the machines.
+  spec units = station.panel.units
+  claim log_event.calls.size == units.count(unit => unit.event is not none)
+  claim before log_event(_, at, event, _) {
+    at < units.size
+      and units[at].event == event
+      and log_event.calls.size == units[..at].count(unit => unit.event is not none)
+  }
+
+  for at, unit in station.panel.units {
+    event = unit.event else continue
+    log_event(station, at, event, print)
+    summary.count(event, station.plant.contact_degrees(at))
+  }
+
+  if station.change is some(change) { print(log.supply_line(station, change)) }
+}
+
+fn log_event(station: Station, at: Size, event: Event, print: fn(Str)) {
+  print(log.machine_line(station, at, event))
 }
 
 fn Summary.count(edit self, event: Event, contact_degrees: F64?) {
