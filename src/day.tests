@@ -1,4 +1,5 @@
 import ./demand
+import ./drawn { Minutes, Percent, Site }
 import ./ratings
 import ./wiring { Nominal }
 
@@ -52,6 +53,104 @@ test "the log has every joining, transfer and refusal" (seed: u16) {
   expect summary.shutdowns == 5 and lines.count(line => line.contains(": unloading")) == 5
   expect summary.refusals == lines.count(line => line.starts_with("refuse"))
   expect lines.has("refuse    C: the supply is dead, but another machine has claimed it")
+}
+
+// What can be seen of one machine on the wires.
+data Wires { is_ordered: Bool = false, is_closed: Bool = false, was_withdrawn: Bool = false }
+
+// When a line is due and how it should begin, for each order and movement of a breaker.
+fn lines_owed(take station: Station) -> List<(Int, Text)> {
+  var owed = List<(Int, Text)>(), wires = List.filled(station.machines.size, Wires {})
+  while not station.is_finished() {
+    station.step()
+    for at, machine in station.machines {
+      reading = station.plant.readings.machines[at]
+      is_ordered = station.panel.units[at].controls().closes_breaker
+      is_closed = reading.closed_at is not none
+      before = wires[at]
+      is_dropped = before.is_ordered and not is_ordered
+      wires[at] = Wires { is_ordered, is_closed, was_withdrawn: is_dropped and not is_closed }
+
+      ms = station.time.ms()
+      if is_ordered and not before.is_ordered { owed.push((ms, "close     {machine.name}:")) }
+      if is_closed and not before.is_closed { owed.push((ms, "join      {machine.name}:")) }
+      if is_dropped {
+        kind = if not is_closed { "refuse" } else if reading.has_failed { "trip" } else { "open" }
+        owed.push((ms, "{kind.pad_end(10)}{machine.name}:"))
+      }
+
+      if not is_closed and (before.is_closed or before.was_withdrawn) {
+        owed.push((ms, "transfer  {machine.name}: off the supply"))
+      }
+    }
+  }
+
+  owed
+}
+
+// The log's lines, each with its time in milliseconds.
+fn timed_lines(take station: Station) -> List<(Int, Text)> {
+  var lines = List<(Int, Text)>()
+  _ = run(station, line => {
+    [hours, minutes, seconds, ms] = line[..12].replace(".", ":")
+        .split(':')
+        .filter_map(part => part.to_int())
+      else panic("a line begins with its time")
+    lines.push((((hours * 60 + minutes) * 60 + seconds) * 1000 + ms, line[14..]))
+  })
+
+  lines
+}
+
+fn is_about_a_breaker(line: Str) -> Bool {
+  ["close", "join", "open", "trip"].any(kind => line.starts_with(kind))
+    or line.contains("withdrawn")
+    or line.contains("off the supply")
+}
+
+fn check_log(station: Station) {
+  lines = timed_lines(station)
+  shown = lines.filter(line => is_about_a_breaker(line.1))
+  owed = lines_owed(station)
+  expect shown.size == owed.size
+  for at, (ms, line) in shown { expect ms == owed[at].0 and line.starts_with(owed[at].1) }
+
+  // The last word on a machine before its breaker is ordered open is that it's unloading.
+  for machine in station.machines {
+    own = lines.filter(line => line.1.contains("  {machine.name}: "))
+    for at, (_, line) in own {
+      if line.starts_with("open") { expect own[at - 1].1.contains(": unloading") }
+    }
+  }
+}
+
+test "on any day, each order and movement of a breaker is logged in its own cycle" (
+  site: Site,
+  legs: [(Percent, Minutes); 3],
+  seed: u16,
+) {
+  machines = site.machines()
+  check_log(Station(machines, drawn.profile(machines, legs), site.nominal(), seed))
+}
+
+// The load comes only after two minutes, so until then a live supply holds exactly 50 Hz.
+fn refusal_times(machines: Str) -> List<Int> {
+  lines = timed_lines(
+    station_for("name,kw,volts,hertz,breaker_ms\n{machines}", "time,kw\n00:00,0\n00:02,0\n00:03,50")
+  )
+  lines.filter(line => line.1.starts_with("refuse    X:")).map(line => line.0)
+}
+
+test "a machine that can't claim a dead supply is refused in the log every 5 s until it's retired" {
+  // It warms up for 10 s and first tries 1 s later. Its regulator then sits at its stop for 60 s.
+  expect refusal_times("X,100,480,50,90") == List.filled_by(12, at => 11_020 + at * 5000)
+}
+
+test "so is one that slips past a live supply, at the first alignment after each pause" {
+  // At its stop it runs at 49.5 Hz, so the waves align every 2 s.
+  times = refusal_times("A,10,400,50,90\nX,100,400,45,90").filter(ms => 30_000 <= ms < 66_000)
+  expect times.size == 6
+  for at in 1..times.size { expect (times[at] - times[at - 1] - 6000).abs() <= 100 }
 }
 
 test "demand above the capacity is logged, and counted as unserved" {

@@ -1,35 +1,6 @@
 import ./day_time { DayTime }
-import ./demand { Row }
-import ./ratings { BreakerMs, DroopPercent, Kilowatts }
-
-// Some of these are too far off to be matched.
-type PerMille = Int where -100 <= it <= 120
-type Percent = Int where 0 <= it <= 120
-type Minutes = Int where 1 <= it <= 8
-
-data Drawn {
-  kw: Kilowatts,
-  volts_off: PerMille,
-  hertz_off: PerMille,
-  breaker_ms: BreakerMs,
-  droop_percent: DroopPercent,
-  fails_after: Minutes?,
-}
-
-fn Drawn.machine(self, name: Str, nominal: Nominal) -> Machine {
-  volts = Int(nominal.voltage) / 1000
-  hertz = nominal.frequency + nominal.frequency * @hertz_off / 1000
-  Machine {
-    name,
-    kw: @kw,
-    // The file of ratings refuses what's outside these ranges.
-    volts: (volts + volts * @volts_off / 1000).clamp(100, 15_000),
-    hertz: ratings.Hertz.units(min(hertz, 65_000)),
-    breaker_ms: @breaker_ms,
-    droop_percent: @droop_percent,
-    fails_at: @fails_after.map(minute => DayTime { minute }),
-  }
-}
+import ./drawn { Minutes, Percent, Site }
+import ./ratings { DroopPercent }
 
 const european = Nominal { frequency: 50_000, voltage: 400_000 }
 
@@ -40,19 +11,12 @@ fn Station.has_healthy_machine_on(self) -> Bool {
   @plant.readings.machines.any(each => each.closed_at is not none and not each.has_failed)
 }
 
-// Each of `legs` is a demand, as a percentage of all the ratings, and the time until the next.
 fn check_day(machines: [Machine], legs: [(Percent, Minutes)], nominal: Nominal, seed: Int) {
-  watts = machines.sum(machine => machine.kw.units)
-  var rows = List<Row>(), minute = 0
-  for (percent, minutes) in legs {
-    rows.push(Row { time: DayTime { minute }, kw: demand.Kilowatts.units(watts * percent / 100) })
-    minute += minutes
-  }
-
-  var station = Station(machines, Profile(rows), nominal, seed)
+  var station = Station(machines, drawn.profile(machines, legs), nominal, seed)
+  deadline = (legs.sum(leg => leg.1) + 10) * 1m
   var recovered_at = 0s
   while not station.is_finished() {
-    expect station.time < (minute + 10) * 1m
+    expect station.time < deadline
     was_carried = station.has_healthy_machine_on()
     station.step()
     for at, unit in station.panel.units {
@@ -76,23 +40,11 @@ fn check_day(machines: [Machine], legs: [(Percent, Minutes)], nominal: Nominal, 
 }
 
 test "on any day, machines join in step, and only a trip upsets the supply" (
-  sets: [Drawn; 4],
+  site: Site,
   legs: [(Percent, Minutes); 5],
-  volts: ratings.Volts,
-  is_sixty_hertz: Bool,
   seed: u16,
 ) {
-  nominal = Nominal {
-    frequency: if is_sixty_hertz { 60_000 } else { 50_000 },
-    voltage: u32(volts * 1000),
-  }
-
-  check_day(
-    List.filled_by(sets.size, at => sets[at].machine("M{at}", nominal)),
-    legs,
-    nominal,
-    seed,
-  )
+  check_day(site.machines(), legs, site.nominal(), seed)
 }
 
 test "a machine that overshoots doesn't claim a dead supply as it sweeps through 50 Hz" {
