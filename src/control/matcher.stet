@@ -28,11 +28,14 @@ pub type Attempt = dead_supply | live_supply(prediction: Prediction, voltage_gap
 
 pub type Verdict = wait | refuse(Attempt, Refusal) | close(Attempt) | give_up
 
+// A predicted phase, plus the slip in half a cycle.
+type Lead = Int where -2 * turn <= it <= 2 * turn
+
 pub type Matcher {
   next_attempt: Duration,
   last_adjustable: Duration,  // when it last had a wave, and room to move both controls
   last_unsettled: Duration,
-  last_lead: Int? = none,
+  last_lead: Lead? = none,
 }
 
 pub fn Matcher.new(uptime: Duration) -> Matcher {
@@ -97,6 +100,7 @@ pub fn Matcher.step(
   delay: Delay,
   supply: Supply,
 ) -> Verdict {
+  claim never panics
   claim if result is :close(_) {
     measured is some(wave) and may_close(wave, voltage, delay, supply)
   }

@@ -70,6 +70,7 @@ pub fn Panel.step(edit self, readings: Readings, demand: Demand) {
   require readings.machines.size == @units.size
 
   claim never allocates
+  claim terminates
   claim @units.size == old @units.size
 
   // The waves in the claims below are measured from the supply's timer and each machine's own.

@@ -61,6 +61,10 @@ pub fn level_mismatch(voltage_gap: Int, slip: Slip, nominal: Nominal) -> Mismatc
 
 // Returns the first reason not to close onto a live supply, or none if everything's within limits.
 pub fn Prediction.mismatch(self, voltage_gap: Int, nominal: Nominal) -> Mismatch? {
+  require voltage_gap.abs() <= Millivolts.max_value()
+
+  claim never panics
+
   if level_mismatch(voltage_gap, @slip, nominal) is some(mismatch) { return mismatch }
   worst = @phase.abs() + @doubt
   if worst * 360 > max_phase_degrees * turn { :phase(worst) } else { none }
