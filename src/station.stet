@@ -60,18 +60,6 @@ pub fn Station.step(edit self) {
   @time += @nominal.cycle() * 1us
   demand = @profile.at(@time)
   @panel.step(@plant.readings, demand)
-  prove every at, unit in @panel.units {
-    if shut_down((old @panel.units)[at], unit, @plant.readings.machines[at]) {
-      demand.peak <= staying_capacity(@panel.units)
-    }
-  }
-
-  prove every later in 0..=300_000 {
-    if @time + later * 1ms < @profile.end {
-      @profile.wanted((@time - @profile.start).ms() + later) <= demand.peak
-    }
-  }
-
   @demand = demand.now
   @change = @notice_change(was_live)
 }

@@ -70,9 +70,6 @@ proof fn prediction_is_close(seen: Measurement, real: SteadyWave, now: Timestamp
 
   spec span = micros_between(seen.first.at, seen.last.at)
   spec error = real.microhertz - 1000 * seen.wave.frequency
-  prove (real.microhertz * span - turns_between(seen.first, seen.last) * fine_turn).abs()
-    <= 420_000_000
-  prove span >= 99_000
   prove (error * span).abs() <= 420_000_000 + 500 * span
   prove error.abs() <= 5000
   prove (error * (seen.wave.age + wait)).abs() <= 5000 * 530_000

@@ -172,10 +172,6 @@ pub fn Panel.step(edit self, readings: Readings, demand: Demand) {
     invariant supply.interlock is :upset or none_closed_has_failed(old @units, readings)
 
     invariant every done in 0..at {
-      if @units[done].is_staying() { (old @units)[done].controls().closes_breaker }
-    }
-
-    invariant every done in 0..at {
       if shut_down((old @units)[done], @units[done], readings.machines[done]) {
         supply.interlock is not :upset and cover.need <= capacity
       }

@@ -19,24 +19,7 @@ pub proof fn wanted_is_between_rows(profile: Profile, rows: [Row], at: Int, done
 
   spec minutes = to.time.minute - from.time.minute
   spec index = from.time.minute - rows[0].time.minute + done / 60_000
-  prove has_leg(profile.by_minute, rows[0].time.minute, from, to)
-  prove is_on_line(
-    profile.by_minute[index],
-    from.kw.units * 1000,
-    to.kw.units * 1000,
-    done / 60_000,
-    minutes,
-    1,
-  )
   if done % 60_000 > 0 {
-    prove is_on_line(
-      profile.by_minute[index + 1],
-      from.kw.units * 1000,
-      to.kw.units * 1000,
-      done / 60_000 + 1,
-      minutes,
-      1,
-    )
     errors_add_up(
       profile.by_minute[index],
       profile.by_minute[index + 1],
@@ -61,10 +44,11 @@ proof fn errors_add_up(a: Int, b: Int, from: Int, to: Int, minute: Int, minutes:
   spec a_error = a * minutes - from * (minutes - minute) - to * minute
   spec b_error = b * minutes - from * (minutes - minute - 1) - to * (minute + 1)
   spec lost = load * 60_000 - a * (60_000 - ms) - b * ms
-  prove lost.abs() < 60_000
+
+  // The whole error is the sum of these three: the last rounding, and a share of each minute's.
   prove (lost * minutes).abs() < 60_000 * minutes
   prove (a_error * (60_000 - ms)).abs() <= minutes * (60_000 - ms)
-  prove (b_error * ms).abs() <= minutes * ms
+  prove (b_error * ms).abs() <= minutes * ms  // This is the next minute's share.
 }
 
 // Within one minute, the demand only rises or only falls.
