@@ -5,7 +5,7 @@ A drill for joining mismatched generators. It takes machine ratings and a day's 
     stet build -o tmp/instep
     tmp/instep samples/machines.csv samples/demand.csv
 
-That day takes about a second, and its log ends with a summary. Here's one joining:
+That day takes a second or two, and its log ends with a summary. Here's one joining:
 
     11:41:40.020  start     Cummins: engine started
     11:41:59.600  close     Cummins: ordered 179.3 ms early (learned) at +0.0 V, +0.100 Hz, -0.2° [crossings 15.6 ms old]
@@ -30,26 +30,39 @@ Both are CSV. List the machines in the order that they should be called on.
 The demand has `time` (00:00 to 24:00, rising) and `kw` (0 to 1,000,000). It moves in a straight line between rows, and the day runs from the first row to the last.
 
 ## What's proved
-These hold for each cycle of the controller, whatever its sensors read:
+These hold for each cycle of the controller, whatever its sensors read.
+
+Closing:
 - A breaker is ordered closed onto a live supply only if the measured voltages are within 5% of nominal of each other, the measured frequencies are within 0.2 Hz, and the predicted phases are within 5° for every delay that the breaker is believed able to have.
-- A prediction takes each wave's phase from the latest crossing that its timer captured, which is at most one cycle old. It takes the frequency from the last eight, to the nearest millihertz, and the oldest of those is at most 250 ms old.
-- A breaker's believed delay changes only by the time from the order to its contacts' meeting. If the breaker always takes within 2% of some time from 20 to 500 ms, the belief allows for its next stroke, both before it has been timed and after each timing.
-- With such a breaker, the contacts really meet within 10°, provided that both waves hold a steady speed of 40 to 70 Hz and the timers catch every crossing to within 3 µs.
+- That prediction takes each wave's phase from the latest crossing that its timer captured, which is at most one cycle old. It takes the frequency from the last eight, to the nearest millihertz, and the oldest of those is at most 250 ms old.
+- A breaker's believed delay changes only when it's timed, from the order to its contacts' meeting.
 - A dead supply is claimed only if every breaker reads open, no other has been ordered closed, and the machine is measured to be within 5% and 0.2 Hz of nominal.
-- Unless its engine has failed, a machine's closed breaker is ordered open only when it carries at most 5% of its rating, and the machines that stay are healthy and rated for the next five minutes' demand. That order sheds no load.
+
+Shutting down:
+- Unless its engine has failed, a machine's closed breaker is ordered open only when it carries at most 5% of its rating, and the machines that stay are healthy and rated for the next five minutes' demand. No load is shed in that cycle.
+- That demand is within 2 mW of the straight line between its rows, and the forecast peak is the most that it reaches in those five minutes.
 - A healthy engine keeps running until its breaker reads open.
-- The demand is within 2 mW of the straight line between its rows, and the forecast peak is the most that it reaches in the next five minutes.
-- The controller uses no heap.
+
+The log:
+- Each order to close or open, each withdrawal, joining and leaving, and each start, end or reversal of a load transfer makes its own kind of event. So does each try to close that's refused.
+- Each cycle's events are passed on to be logged, once each and in order. Wording and printing them is only tested.
+
+Running:
+- Every cycle ends, and uses no heap. Measuring a wave and matching a machine can't panic. Other arithmetic is checked for overflow at run time.
+
+Two more proofs suppose something of the equipment:
+- If a breaker always takes within 2% of some time from 20 to 500 ms, the believed delay allows for its next stroke, both before it has been timed and after each timing.
+- With such a breaker, the contacts really meet within 10°, provided that both waves hold a steady speed of 40 to 70 Hz, and that the timers count every crossing and catch it to within 3 µs.
 
 ## What's only tested
-- That machines do join, share the load and shut down, and that the contacts really meet within 10°. Tests check this against the simulated plant, on generated machines and days.
-- That only an engine's failure causes a blackout.
-- The log, the input files and the simulation itself.
-- The controller's speed. With the simulation, a 20 ms cycle takes about 0.25 µs on average for three machines, and 4 µs for a hundred.
-
-Most arithmetic is checked for overflow at run time.
+- That the simulated breakers and timers are that good, and that the contacts meet within 10° when the speeds aren't quite steady.
+- That machines do join, share the load and shut down, and that one that can't be matched gives way to the next.
+- That there's no blackout while a healthy machine is on the supply, and that the supply stays within 1 Hz and 6% of nominal, except for 10 s after a trip. The generated days run at 50 and 60 Hz, and at 100 to 15,000 V.
+- The log's lines. On generated days, each order and movement of a breaker is compared with the wires. On fixed days, refusals are compared with the times that they're due. The reasons that they give are tested on examples.
+- Reading the input files, and the simulation itself.
+- That a prediction is ready in time. No bound on a cycle's steps is proved, and its work grows with the number of machines. test/deadline.stet times every cycle of a busy day with a hundred machines, and fails if the slowest needs more than a tenth of a 60 Hz cycle. With the simulation, it takes about 20 µs. That leaves out printing, and any pause by the operating system.
 
 ## The code
-- src/control is the controller, all in integers. Start at panel.stet.
+- src/control is the controller, all in integers. Start at panel.stet, which has most of the claims. accuracy.stet is the proof about the real angle.
 - src/plant simulates the machines, breakers and timers.
 - src/wiring.stet has the signals between those two, src/station.stet connects them, and src/day.stet runs and logs the day.
