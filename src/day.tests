@@ -175,6 +175,14 @@ test "the supply survives a failure beside another machine, by shedding load" {
   expect lines.has("shed      demand has outrun the machines on the supply, at 100.0 kW")
 }
 
+test "a machine whose order is withdrawn isn't logged as leaving the supply" {
+  machines = "name,kw,volts,hertz,breaker_ms,fails_at\nA,100,400,50,90,00:01\nB,100,400,50,500,"
+  (lines, _) = logged(station_for(machines, "time,kw\n00:00,70\n00:05,70\n00:06,90"))
+  expect lines.has("refuse    B: an engine has failed, so the order to close is withdrawn")
+  expect lines.count(line => line.starts_with("join      B:")) == 1
+  expect lines.count(line => line.starts_with("transfer  B: off the supply")) == 1
+}
+
 test "a day with no demand starts nothing and logs nothing" {
   expect logged(station_for(three_machines, "time,kw\n00:00,0\n00:10,0")) == ([], Summary {})
 }
