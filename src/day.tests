@@ -56,7 +56,7 @@ test "the log has every joining, transfer and refusal" (seed: u16) {
 }
 
 // What can be seen of one machine on the wires.
-data Wires { is_ordered: Bool = false, is_closed: Bool = false, was_withdrawn: Bool = false }
+data Wires { is_ordered: Bool = false, is_closed: Bool = false }
 
 // When a line is due and how it should begin, for each order and movement of a breaker.
 fn lines_owed(take station: Station) -> List<(Int, Text)> {
@@ -69,7 +69,7 @@ fn lines_owed(take station: Station) -> List<(Int, Text)> {
       is_closed = reading.closed_at is not none
       before = wires[at]
       is_dropped = before.is_ordered and not is_ordered
-      wires[at] = Wires { is_ordered, is_closed, was_withdrawn: is_dropped and not is_closed }
+      wires[at] = Wires { is_ordered, is_closed }
 
       ms = station.time.ms()
       if is_ordered and not before.is_ordered { owed.push((ms, "close     {machine.name}:")) }
@@ -79,7 +79,7 @@ fn lines_owed(take station: Station) -> List<(Int, Text)> {
         owed.push((ms, "{kind.pad_end(10)}{machine.name}:"))
       }
 
-      if not is_closed and (before.is_closed or before.was_withdrawn) {
+      if before.is_closed and not is_closed {
         owed.push((ms, "transfer  {machine.name}: off the supply"))
       }
     }

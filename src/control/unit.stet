@@ -163,6 +163,8 @@ pub spec fn reported_changes(before: Unit, after: Unit, reading: MachineReading)
     and (after.event is some(:tripped)) == (was_on and reading.has_failed)
     and (after.event is some(:joined(_))) == (not was_on and after.stage is :closed(_))
     and (after.event is some(:opened)) == (before.stage is :opening and reading.closed_at is none)
+    // Only a machine that has joined can leave.
+    and (after.stage is not :opening or was_on or before.stage is :opening)
     and (after.event is some(:unloading)) == (not was_unloading and is_unloading)
     and (after.event is some(:reloading)) == (was_unloading and after.is_staying())
     and (after.event is some(:load_shared))
