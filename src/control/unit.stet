@@ -17,6 +17,7 @@ pub type Stage =
   | warming_up(until: Duration)
   | matching(Matcher)
   | closing(ordered_at: Timestamp)
+  | withdrawing
   | closed(Duty)
   | opening
   | out_of_service
@@ -69,7 +70,7 @@ pub fn Unit.controls(self) -> Controls {
 pub fn Unit.is_engaged(self) -> Bool {
   claim if @controls().closes_breaker { result }
 
-  @stage is :closing(_) | :closed(_) | :opening
+  @stage is :closing(_) | :withdrawing | :closed(_) | :opening
 }
 
 pub fn Unit.is_staying(self) -> Bool {
@@ -82,7 +83,7 @@ pub fn Unit.is_staying(self) -> Bool {
 }
 
 pub fn Unit.disturbs_supply(self) -> Bool {
-  @stage is :closing(_) | :opening or @event is some(:unloading | :reloading)
+  @stage is :closing(_) | :withdrawing | :opening or @event is some(:unloading | :reloading)
 }
 
 // If this cycle ordered the breaker closed, that was allowed.
@@ -142,7 +143,7 @@ pub spec fn timed_breaker(
 
   closed_at = reading.closed_at
     else return after.delay == before.delay
-      and (after.stage == before.stage or after.stage is :opening)
+      and (after.stage == before.stage or after.stage is :withdrawing)
 
   after.stage is :closed(_)
     and after.delay
@@ -209,7 +210,7 @@ pub fn Unit.step(edit self, reading: MachineReading, supply: Supply, share: Shar
 
     // A failure on either side spoils the prediction, and tripping a breaker cuts its stroke short.
     :closing(_) if reading.closed_at is none and supply.interlock is :upset =>
-      @enter(:opening, :withdrawn)
+      @enter(:withdrawing, :withdrawn)
 
     // A breaker may be closed against its order. Stopping would make the engine a drag on the rest.
     :warming_up(_) | :matching(_) if reading.closed_at is not none => {}
@@ -226,6 +227,7 @@ pub fn Unit.step(edit self, reading: MachineReading, supply: Supply, share: Shar
       @delay = @delay.after_timing(took)
       @enter(:closed(:loading), :joined(took))
     }
+    :withdrawing => if reading.closed_at is none { @stage = :matching(Matcher(supply.uptime)) }
     :closed(duty) => {
       target = if duty is :unloading { Loading {} } else { share.loading }
       actual = sharing.loading(reading.output, @rating)
