@@ -8,11 +8,11 @@ const three_machines =
 
 const two_peaks = "time,kw\n00:00,150\n00:04,150\n00:06,20\n00:14,20\n00:16,150"
 
-fn station_for(machines: Str, profile: Str, seed: Int = 1) -> Station {
+fn station_for(machines: Str, profile: Str, seed: Int = 1, hertz: Int = 50) -> Station {
   Station(
     ratings.parse(machines),
     demand.parse(profile),
-    Nominal { frequency: 50_000, voltage: 400_000 },
+    Nominal { frequency: hertz * 1000, voltage: 400_000 },
     seed,
   )
 }
@@ -181,6 +181,13 @@ test "a machine whose order is withdrawn isn't logged as leaving the supply" {
   expect lines.has("refuse    B: an engine has failed, so the order to close is withdrawn")
   expect lines.count(line => line.starts_with("join      B:")) == 1
   expect lines.count(line => line.starts_with("transfer  B: off the supply")) == 1
+}
+
+test "a machine joins in step, though the demand turns round just before its first order" {
+  machines = "name,kw,volts,hertz,breaker_ms,droop_percent\nA,100,400,60,90,8\nB,100,400,60,500,4"
+  profile = "time,kw\n00:00,80\n00:01,0\n00:02,80\n00:05,75\n00:06,83"
+  (_, summary) = logged(station_for(machines, profile, seed: 14, hertz: 60))
+  expect summary.joinings == 2 and summary.worst_degrees <= 10.0
 }
 
 test "a day with no demand starts nothing and logs nothing" {
