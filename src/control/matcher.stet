@@ -58,6 +58,26 @@ pub spec fn in_step(
     }
 }
 
+// The rule for an order that still stands `elapsed` microseconds after it was given. It's the same,
+// for each instant at which the contacts may yet meet.
+pub spec fn still_in_step(
+  machine: Wave,
+  supply: Wave,
+  voltage_gap: Int,
+  delay: Delay,
+  elapsed: Int,
+  nominal: Nominal,
+) -> Bool {
+  voltage_gap.abs() * 20 <= nominal.voltage
+    and (machine.frequency - supply.frequency).abs() <= 200
+    and max(machine.age, supply.age) * nominal.frequency <= turn
+    and every wait: Int {
+      if wait >= 0 and (elapsed + wait - delay.expected).abs() <= delay.doubt {
+        in_phase_after(machine, supply, wait)
+      }
+    }
+}
+
 // The rule for the machine that claims a dead supply, which the center's load will then run on.
 pub spec fn near_nominal(machine: Wave, voltage: Int, nominal: Nominal) -> Bool {
   (voltage - nominal.voltage).abs() * 20 <= nominal.voltage

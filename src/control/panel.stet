@@ -99,6 +99,22 @@ pub fn Panel.step(edit self, readings: Readings, demand: Demand) {
     }
   }
 
+  // Until the contacts meet, the order stands only while the machine stays in step.
+  claim every at, unit in @units {
+    if unit.stage is :closing(ordered_at) and readings.supply.voltage * 10 >= @nominal.voltage {
+      unit.meter.wave(readings.now) is some(wave)
+        and @meter.wave(readings.now) is some(live)
+        and matcher.still_in_step(
+          wave,
+          live,
+          readings.machines[at].terminals.voltage - readings.supply.voltage,
+          unit.delay,
+          meter.micros_between(ordered_at, readings.now),
+          @nominal,
+        )
+    }
+  }
+
   // A dead supply is claimed only if every breaker is open, and no other is on its way in.
   claim every at, unit in @units {
     if orders_close((old @units)[at], unit) and readings.supply.voltage * 10 < @nominal.voltage {

@@ -144,6 +144,36 @@ test "a machine that overshoots isn't closed as it sweeps through the right spee
   join_share_and_stop(machines, european, 1, 1)
 }
 
+// The load heads for `before`, and turns toward `after` about when the second machine's breaker
+// would have been ordered closed.
+fn join_as_load_turns(take bench: Bench, before: Load, after: Load, offset: Duration) {
+  bench.run(flat(80 * kw), 1m)
+  var rehearsal = copy bench
+  while rehearsal.panel.units[1].stage is not :closing(_) {
+    expect rehearsal.panel.uptime < 5m
+    rehearsal.step(Demand { now: before, peak: 100 * kw })
+  }
+
+  until_turn = rehearsal.panel.uptime + offset - bench.panel.uptime
+  bench.run(Demand { now: before, peak: 100 * kw }, until_turn)
+  bench.run_until_closed(Demand { now: after, peak: 100 * kw }, 2)
+  expect bench.plant.contact_degrees(1) is some(degrees) and degrees.abs() <= 10.0
+}
+
+test "the contacts meet in step however the load turns around the time of the order" {
+  nominal = Nominal { ..european, frequency: each(50_000, 60_000) }
+  hertz = ratings.Hertz.units(nominal.frequency)
+
+  // The most droop lets the load move the supply furthest.
+  machines = [
+    Machine { ..standard, hertz, droop_percent: 8 },
+    Machine { ..standard, hertz, breaker_ms: each(20, 260, 500) },
+  ]
+  (before, after) = each((0, 100), (100, 0), (80, 0), (80, 100))
+  offset = each(-400ms, -200ms, 0ms, 200ms)
+  join_as_load_turns(Bench(machines, nominal), before * kw, after * kw, offset)
+}
+
 test "an order to close is withdrawn if any engine fails while the breaker is moving" {
   var bench = Bench([standard, standard, standard])
   demand = flat(190 * kw)
