@@ -59,7 +59,7 @@ fn Summary.count(edit self, event: Event, contact_degrees: F64?) {
       @joinings += 1
       if contact_degrees is some(degrees) { @worst_degrees = max(@worst_degrees, degrees.abs()) }
     }
-    :refused(_, _) | :withdrawn => @refusals += 1
+    :refused(_, _) | :withdrawn(_) => @refusals += 1
     :open_ordered => @shutdowns += 1
     :tripped => @trips += 1
     else => {}

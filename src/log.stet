@@ -1,5 +1,5 @@
 // Words the log's lines.
-import ./control/matcher { Attempt, Refusal }
+import ./control/matcher { Attempt, Refusal, Withdrawal }
 import ./control/synchronizer {
   Mismatch, Prediction, max_phase_degrees, max_slip_millihertz, max_voltage_percent,
 }
@@ -24,7 +24,7 @@ pub fn machine_line(station: Station, at: Size, event: Event) -> Text {
     :open_ordered => ("open", "unloaded to {output}, so its breaker is ordered open")
     :failed => ("retire", "its engine has failed, and it's out of service")
     :tripped => ("trip", "its engine has failed at {output}, so its breaker is ordered open")
-    :withdrawn => ("refuse", "an engine has failed, so the order to close is withdrawn")
+    :withdrawn(why) => ("refuse", "{withdrawal_text(why)}, so the order to close is withdrawn")
     :opened => ("transfer", "off the supply; {outputs(station)}")
     :stopped => ("stop", "engine stopped")
   }
@@ -71,6 +71,14 @@ fn refusal_text(attempt: Attempt, refusal: Refusal) -> Text {
   match attempt {
     :dead_supply => "the supply is dead, but {reason}"
     :live_supply(prediction, _) => reason + age_text(prediction)
+  }
+}
+
+fn withdrawal_text(withdrawal: Withdrawal) -> Text {
+  match withdrawal {
+    :engine_failed => "an engine has failed"
+    :crossing_overdue => "a zero crossing is overdue"
+    :drifted(mismatch) => mismatch_text(mismatch)
   }
 }
 

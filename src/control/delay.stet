@@ -25,6 +25,20 @@ pub fn Delay.after_timing(self, measured: Micros) -> Delay {
   Delay { expected, doubt: expected / 16, is_learned: true }
 }
 
+// What's believed of the rest of a stroke, once `elapsed` of it has gone by.
+pub fn Delay.remaining(self, elapsed: Micros) -> Delay {
+  claim every wait: Int {
+    if wait >= 0 and (elapsed + wait - @expected).abs() <= @doubt {
+      (wait - result.expected).abs() <= result.doubt
+    }
+  }
+
+  earliest = max(Int(@expected) - @doubt - elapsed, 0)
+  latest = max(Int(@expected) + @doubt - elapsed, 0)
+  expected = (earliest + latest) / 2
+  Delay { ..self, expected: Micros(expected), doubt: Micros(latest - expected) }
+}
+
 // A breaker that's rated for `rated` microseconds really takes `took`, which is within 2% of that.
 pub spec fn is_stroke(took: Int, rated: Int) -> Bool {
   20_000 <= rated <= 500_000 and (took - rated).abs() * 50 <= rated
@@ -49,3 +63,6 @@ expect unlearned.after_timing(160_000)
   == Delay { expected: 160_000, doubt: 10_000, is_learned: true }
 
 expect unlearned.after_timing(160_000).after_timing(164_000).expected == 161_000
+
+// Part of the range that it was guessed to be in has gone by.
+expect unlearned.remaining(110_000) == Delay { ..unlearned, expected: 200_000, doubt: 200_000 }

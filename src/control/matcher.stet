@@ -1,5 +1,5 @@
 // Brings one running machine into step with the supply, and picks the instant to close its breaker.
-import ../wiring { Millivolts, Nominal, turn }
+import ../wiring { Micros, Millivolts, Nominal, turn }
 import ./delay { Delay }
 import ./meter { Wave }
 import ./supply { Supply }
@@ -27,6 +27,9 @@ pub type Refusal = mismatch(Mismatch) | supply_claimed | supply_busy | speed_uns
 pub type Attempt = dead_supply | live_supply(prediction: Prediction, voltage_gap: Int)
 
 pub type Verdict = wait | refuse(Attempt, Refusal) | close(Attempt) | give_up
+
+// Why an order to close is taken back while the breaker is still on its way.
+pub type Withdrawal = engine_failed | crossing_overdue | drifted(Mismatch)
 
 // A predicted phase, plus the slip in half a cycle.
 type Lead = Int where -2 * turn <= it <= 2 * turn
@@ -175,6 +178,42 @@ pub fn Matcher.step(
   }
 
   @attempt(:live_supply(prediction, voltage_gap), refusal, supply.uptime)
+}
+
+// A prediction supposes steady speeds, but a turn in the load moves the supply within one stroke.
+// So call this in each cycle after the order, to predict again for the rest of the stroke.
+pub fn reason_to_withdraw(
+  measured: Wave?,
+  voltage: Millivolts,
+  delay: Delay,
+  elapsed: Micros,
+  supply: Supply,
+) -> Withdrawal? {
+  claim never panics
+  claim if result is none and supply.voltage * 10 >= supply.nominal.voltage {
+    measured is some(wave)
+      and supply.wave is some(live)
+      and still_in_step(wave, live, voltage - supply.voltage, delay, elapsed, supply.nominal)
+  }
+
+  // A failure on either side spoils the prediction before the waves show it.
+  if supply.interlock is :upset { return :engine_failed }
+  if supply.is_dead() { return none }
+
+  (some(wave), some(live)) = (measured, supply.wave) else return :crossing_overdue
+  rest = delay.remaining(elapsed)
+  prediction = synchronizer.predict(wave, live, rest, supply.nominal) else return :crossing_overdue
+  if prediction.mismatch(Int(voltage) - supply.voltage, supply.nominal) is some(mismatch) {
+    return :drifted(mismatch)
+  }
+
+  prove every wait: Int {
+    if (wait - rest.expected).abs() <= rest.doubt { in_phase_after(wave, live, wait) }
+  } by {
+    synchronizer.passing_covers_every_delay(wave, live, rest, supply.nominal, wait)
+  }
+
+  none
 }
 
 fn wanted_slip(delay: Delay) -> Int {

@@ -181,7 +181,7 @@ test "an order to close is withdrawn if any engine fails while the breaker is mo
   while bench.panel.units[2].stage is not :closing(_) { bench.step(demand) }
   bench.plant.fail_engine(each(0..3))
   bench.run(demand, 40ms)
-  expect bench.panel.units[2].event == :withdrawn
+  expect bench.panel.units[2].event == :withdrawn(:engine_failed)
   bench.run(demand, 2s)
   expect not bench.is_closed(2)
   bench.run_until_closed(demand, 2)

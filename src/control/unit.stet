@@ -2,7 +2,7 @@
 import ../wiring { Controls, MachineReading, Micros, Milliwatts, Rating, Timestamp }
 import ./delay { Delay }
 import ./dispatch { Cover }
-import ./matcher { Attempt, Matcher, Refusal, may_close }
+import ./matcher { Attempt, Matcher, Refusal, Withdrawal, may_close, still_in_step }
 import ./meter { Meter }
 import ./sharing { Loading }
 import ./supply { Supply }
@@ -36,7 +36,7 @@ pub type Event =
   | stopped
   | failed
   | tripped
-  | withdrawn
+  | withdrawn(Withdrawal)
 
 // The loading that each staying machine should have, and whether they all have it. `connected` is
 // the capacity on the supply, including machines that are unloading.
@@ -99,6 +99,17 @@ pub spec fn closed_safely(
     and may_close(wave, reading.terminals.voltage, after.delay, supply)
 }
 
+// If the breaker is on its way to a live supply, this cycle's prediction still allows that.
+pub spec fn stayed_in_step(after: Unit, reading: MachineReading, supply: Supply) -> Bool {
+  :closing(ordered_at) = after.stage else return true
+  if supply.voltage * 10 < supply.nominal.voltage { return true }
+  voltage_gap = reading.terminals.voltage - supply.voltage
+  elapsed = meter.micros_between(ordered_at, supply.now)
+  after.meter.wave(supply.now) is some(wave)
+    and supply.wave is some(live)
+    and still_in_step(wave, live, voltage_gap, after.delay, elapsed, supply.nominal)
+}
+
 // This cycle took a healthy machine off the supply.
 pub spec fn shut_down(before: Unit, after: Unit, reading: MachineReading) -> Bool {
   before.stage is :closed(_) and not after.controls().closes_breaker and not reading.has_failed
@@ -159,7 +170,7 @@ pub spec fn reported_changes(before: Unit, after: Unit, reading: MachineReading)
   was_unloading = before.stage is :closed(:unloading)
   is_unloading = after.stage is :closed(:unloading)
   (after.event is some(:close_ordered(_))) == (not was_ordered and is_ordered)
-    and (after.event is some(:withdrawn)) == (was_ordered and not was_on and not is_ordered)
+    and (after.event is some(:withdrawn(_))) == (was_ordered and not was_on and not is_ordered)
     and (after.event is some(:open_ordered)) == shut_down(before, after, reading)
     and (after.event is some(:tripped)) == (was_on and reading.has_failed)
     and (after.event is some(:joined(_))) == (not was_on and after.stage is :closed(_))
@@ -192,6 +203,7 @@ pub fn Unit.step(edit self, reading: MachineReading, supply: Supply, share: Shar
   claim meter.sampled(old @meter, @meter, reading.terminals.capture)
   claim timed_breaker(old self, self, reading, supply.now)
   claim closed_safely(old self, self, reading, supply)
+  claim stayed_in_step(self, reading, supply)
   claim opened_safely(old self, self, reading, cover.need, cover.staying)
   claim if shut_down(old self, self, reading) { supply.interlock is :steady }
   claim if @is_staying() { (old self).controls().closes_breaker }
@@ -208,10 +220,6 @@ pub fn Unit.step(edit self, reading: MachineReading, supply: Supply, share: Shar
     :stopped | :warming_up(_) | :matching(_) if reading.has_failed =>
       @enter(:out_of_service, :failed)
 
-    // A failure on either side spoils the prediction, and tripping a breaker cuts its stroke short.
-    :closing(_) if reading.closed_at is none and supply.interlock is :upset =>
-      @enter(:withdrawing, :withdrawn)
-
     // A breaker may be closed against its order. Stopping would make the engine a drag on the rest.
     :warming_up(_) | :matching(_) if reading.closed_at is not none => {}
 
@@ -226,6 +234,8 @@ pub fn Unit.step(edit self, reading: MachineReading, supply: Supply, share: Shar
       took = closed_at -% ordered_at
       @delay = @delay.after_timing(took)
       @enter(:closed(:loading), :joined(took))
+    } else {
+      @review_order(supply.now -% ordered_at, reading, supply)
     }
     :withdrawing => if reading.closed_at is none { @stage = :matching(Matcher(supply.uptime)) }
     :closed(duty) => {
@@ -250,6 +260,13 @@ fn Unit.match_supply(edit self, reading: MachineReading, supply: Supply) {
     :close(attempt) => @enter(:closing(supply.now), :close_ordered(attempt))
     :give_up => @enter(:out_of_service, :gave_up)
   }
+}
+
+// Tripping a breaker cuts its stroke short.
+fn Unit.review_order(edit self, elapsed: Micros, reading: MachineReading, supply: Supply) {
+  wave = @meter.wave(supply.now)
+  withdrawal = matcher.reason_to_withdraw(wave, reading.terminals.voltage, @delay, elapsed, supply)
+  if withdrawal is some(reason) { @enter(:withdrawing, :withdrawn(reason)) }
 }
 
 fn Unit.review_duty(edit self, duty: Duty, reading: MachineReading, share: Share, cover: Cover) {

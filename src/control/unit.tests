@@ -25,7 +25,7 @@ fn carrying(real: Int) -> MachineReading { MachineReading { output: Power { real
 
 test "a breaker is timed, even across the counter's wrap" {
   var unit = unit_in(:closing(u32.max_value() - 99_999))
-  unit.step(MachineReading {}, steady, share, needed)
+  unit.step(MachineReading {}, Supply { ..steady, voltage: 0 }, share, needed)
   expect unit.event is none and unit.controls().closes_breaker
   unit.step(MachineReading { closed_at: 80_000 }, steady, share, needed)
   expect unit.event == :joined(180_000) and unit.delay.expected == 180_000
@@ -56,7 +56,7 @@ test "a machine that's needed again while it unloads stays on" {
 test "an engine isn't stopped behind a breaker that closes after its order was withdrawn" {
   var unit = unit_in(:closing(0))
   unit.step(MachineReading {}, Supply { ..steady, interlock: :upset }, share, released)
-  expect unit.event == :withdrawn
+  expect unit.event == :withdrawn(:engine_failed)
   unit.step(MachineReading {}, steady, share, released)
   unit.step(carrying(0), steady, share, released)
   expect unit.controls().runs and not unit.controls().closes_breaker
