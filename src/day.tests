@@ -191,6 +191,14 @@ test "a machine joins in step, though the demand turns round just before its fir
   expect summary.joinings == 2 and summary.worst_degrees <= 10.0
 }
 
+test "a machine that's within the limits isn't retired while it waits for its turn" {
+  // With its regulator at the stop, each of these is at 409.5 V.
+  high = ["B", "C", "D", "E"].map(name => "{name},100,455,50,90").join("\n")
+  machines = "name,kw,volts,hertz,breaker_ms\nA,100,400,50,90\n{high}"
+  (_, summary) = logged(station_for(machines, "time,kw\n00:00,450\n00:03,450", seed: 22))
+  expect summary.joinings == 5
+}
+
 test "a day with no demand starts nothing and logs nothing" {
   expect logged(station_for(three_machines, "time,kw\n00:00,0\n00:10,0")) == ([], Summary {})
 }
