@@ -5,14 +5,15 @@ import ./ratings { BreakerMs, DroopPercent, Kilowatts, Machine, Volts }
 import ./wiring { Nominal }
 
 // Some of these are too far off to be matched.
-type PerMille = Int where -100 <= it <= 120
+type VoltsPerMille = Int where -150 <= it <= 180
+type HertzPerMille = Int where -100 <= it <= 120
 pub type Percent = Int where 0 <= it <= 120
 pub type Minutes = Int where 1 <= it <= 8
 
 pub data Drawn {
   kw: Kilowatts,
-  volts_off: PerMille,
-  hertz_off: PerMille,
+  volts_off: VoltsPerMille,
+  hertz_off: HertzPerMille,
   breaker_ms: BreakerMs,
   droop_percent: DroopPercent,
   fails_after: Minutes?,

@@ -128,6 +128,13 @@ pub fn Matcher.step(
     measured is some(wave) and may_close(wave, voltage, delay, supply)
   }
 
+  // A machine with a wave is given up only if its throttle has no travel left, or its voltage is
+  // out of limits.
+  claim if result is :give_up and measured is not none {
+    wanted: Int = if supply.is_dead() { supply.nominal.voltage } else { supply.voltage }
+    controls.throttle.abs() >= 100_000_000 or (voltage - wanted).abs() * 20 > supply.nominal.voltage
+  }
+
   // Every try ends in an order or a refusal, and only a refusal puts off the next.
   claim if result is not :give_up {
     (result is :close(_) | :refuse(_, _))
