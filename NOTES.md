@@ -22,7 +22,7 @@
 - A machine tries to close when the waves are about to align, or at once on a dead supply. After a refusal, it waits 5 s before it tries again.
 - Closing is also refused until the machine's speed has held for 1 s, and for 3 s after another breaker has moved or a transfer has begun.
 - While a breaker is on its way to a live supply, each cycle predicts again, and the order is withdrawn if that's out of limits. It's also withdrawn if a wave goes a whole cycle without a crossing, which a slow supply does now and then. The machine then matches again.
-- Matching may move a throttle or a regulator by 10%. A machine that sits at that stop, or shows no wave to measure, for a minute without joining is out of service for the day.
+- Matching may move a throttle or a regulator by 10%. A machine is out of service for the day after a minute in which it shows no wave, its throttle is at that stop, or its regulator is and its voltage is still out of limits.
 - A machine's throttle isn't lowered while the others drive it, and no machine is asked for more than 105% of its rating.
 - The connected load moves by at most 2% of the running capacity each second. Demand above it is shed and logged. If demand falls faster than that, a load bank takes the difference.
 - A failed engine's breaker is tripped without unloading, any order to close is withdrawn, and the load is cut at once to what the rest can carry.

@@ -36,13 +36,13 @@ type Lead = Int where -2 * turn <= it <= 2 * turn
 
 pub type Matcher {
   next_attempt: Duration,
-  last_adjustable: Duration,  // when it last had a wave, and room to move both controls
+  last_hopeful: Duration,  // when it last had a wave, and wasn't stuck
   last_unsettled: Duration,
   last_lead: Lead? = none,
 }
 
 pub fn Matcher.new(uptime: Duration) -> Matcher {
-  Matcher { next_attempt: uptime + settled_for, last_adjustable: uptime, last_unsettled: uptime }
+  Matcher { next_attempt: uptime + settled_for, last_hopeful: uptime, last_unsettled: uptime }
 }
 
 // The rule for closing onto a live supply, with its own copy of each limit.
@@ -151,16 +151,16 @@ pub fn Matcher.step(
     @last_lead == latest
   }
 
-  if measured is not none and not controls.is_at_stop(matching_travel) {
-    @last_adjustable = supply.uptime
+  nominal = supply.nominal
+  voltage_gap = Int(voltage) - (if supply.is_dead() { nominal.voltage } else { supply.voltage })
+  if measured is not none and not is_stuck(controls, voltage_gap, nominal) {
+    @last_hopeful = supply.uptime
   }
 
-  if supply.uptime - @last_adjustable >= patience { return :give_up }
+  if supply.uptime - @last_hopeful >= patience { return :give_up }
 
   wave = measured else return :wait
-  nominal = supply.nominal
   if supply.is_dead() {
-    voltage_gap = Int(voltage) - nominal.voltage
     slip = wave.frequency - nominal.frequency
     controls.nudge(trims.raising_by(-slip, -voltage_gap, nominal), matching_travel)
     refusal = dead_refusal(voltage_gap, slip, @watch_speed(slip, supply.uptime), supply)
@@ -168,7 +168,6 @@ pub fn Matcher.step(
   }
 
   live = supply.wave else return :wait
-  voltage_gap = Int(voltage) - supply.voltage
   speed_error = live.frequency + wanted_slip(delay) - wave.frequency
   controls.nudge(trims.raising_by(speed_error, -voltage_gap, nominal), matching_travel)
 
@@ -221,6 +220,13 @@ pub fn reason_to_withdraw(
   }
 
   none
+}
+
+// A regulator at its stop may still have brought the voltage near enough.
+fn is_stuck(controls: Trims, voltage_gap: Int, nominal: Nominal) -> Bool {
+  controls.throttle.abs() >= matching_travel
+    or (controls.regulator.abs() >= matching_travel
+      and not synchronizer.is_voltage_near(voltage_gap, nominal))
 }
 
 fn wanted_slip(delay: Delay) -> Int {

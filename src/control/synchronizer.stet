@@ -48,14 +48,15 @@ pub fn predict(machine: Wave, supply: Wave, delay: Delay, nominal: Nominal) -> P
 // What's out of limits, with the difference in millivolts or millihertz, or the worst likely angle.
 pub type Mismatch = voltage(Int) | frequency(Int) | phase(Int)
 
+pub fn is_voltage_near(voltage_gap: Int, nominal: Nominal) -> Bool {
+  voltage_gap.abs() * 100 <= max_voltage_percent * Int(nominal.voltage)
+}
+
 // Compares a machine's voltage and speed with a supply's, or with what a dead one should have.
 pub fn level_mismatch(voltage_gap: Int, slip: Slip, nominal: Nominal) -> Mismatch? {
   require voltage_gap.abs() <= Millivolts.max_value()
 
-  if voltage_gap.abs() * 100 > max_voltage_percent * Int(nominal.voltage) {
-    return :voltage(voltage_gap)
-  }
-
+  if not is_voltage_near(voltage_gap, nominal) { return :voltage(voltage_gap) }
   if slip.abs() > max_slip_millihertz { :frequency(slip) } else { none }
 }
 

@@ -24,7 +24,3 @@ pub fn Trims.nudge(edit self, nudge: Nudge, travel: Trim) {
   @throttle = (@throttle + nudge.throttle).clamp(-travel, travel)
   @regulator = (@regulator + nudge.regulator).clamp(-travel, travel)
 }
-
-pub fn Trims.is_at_stop(self, travel: Trim) -> Bool {
-  max(@throttle.abs(), @regulator.abs()) >= travel
-}
