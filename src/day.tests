@@ -160,6 +160,13 @@ test "demand above the capacity is logged, and counted as unserved" {
   expect (summary.demanded_kwh - 20.0).abs() < 0.01 and (summary.unserved_kwh - 5.0).abs() < 0.01
 }
 
+test "demand that rises just under the ramp's limit isn't logged as shed" {
+  machines = "name,kw,volts,hertz,breaker_ms\nA,100,400,60,90"
+  (lines, _) = logged(station_for(machines, "time,kw\n00:00,0\n00:02,0\n00:03,119", hertz: 60))
+  expect lines.filter(line => line.starts_with("shed"))
+    == ["shed      demand has outrun the machines on the supply, at 100.0 kW"]
+}
+
 const failing = "name,kw,volts,hertz,breaker_ms,fails_at\nA,100,400,50,90,00:03\nB,100,410,51,300,"
 
 test "a lone engine's failure is a blackout, and the next machine claims the dead supply" {
