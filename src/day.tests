@@ -167,6 +167,23 @@ test "demand that rises just under the ramp's limit isn't logged as shed" {
     == ["shed      demand has outrun the machines on the supply, at 100.0 kW"]
 }
 
+test "a steady rise in demand is logged as shed once at most, and only if it's too fast" {
+  // The ramp's limit is 120% of the rating in a minute.
+  (rating, per_mille) = (each(1, 37, 10_000), each(600, 1176, 1190, 1200, 1201, 1210, 1230, 2000))
+  machines = "name,kw,volts,hertz,breaker_ms\nA,{rating},400,55,90"
+  top = demand.Kilowatts.units(rating * per_mille)
+  profile = "time,kw\n00:00,0\n00:01,0\n00:02,{top}"
+
+  // After 01:45, even the demand that's followed comes near the rating.
+  lines = timed_lines(station_for(machines, profile, hertz: each(50, 60)))
+  sheds = lines.count(line => line.0 < 105_000 and line.1.starts_with("shed"))
+  if per_mille == 1200 {
+    expect sheds <= 1  // Rounding decides.
+  } else {
+    expect sheds == if per_mille < 1200 { 0 } else { 1 }
+  }
+}
+
 const failing = "name,kw,volts,hertz,breaker_ms,fails_at\nA,100,400,50,90,00:03\nB,100,410,51,300,"
 
 test "a lone engine's failure is a blackout, and the next machine claims the dead supply" {
