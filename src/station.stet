@@ -66,7 +66,7 @@ pub fn Station.step(edit self) {
 
 fn Station.notice_change(edit self, was_live: Bool) -> Change? {
   if @demand == 0 { return none }
-  was_short = replace(edit @is_short, @panel.load < @demand)
+  was_short = replace(edit @is_short, @panel.is_shedding)
   if was_live and not @plant.is_live() { return :blackout }
   if was_short == @is_short { none } else if @is_short { :shedding } else { :served }
 }

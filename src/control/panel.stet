@@ -16,6 +16,7 @@ const settling_time = 3s
 pub type Panel {
   pub readonly units: List<Unit>,
   pub readonly load: Load = 0,  // how much of the demand is connected
+  pub readonly is_shedding: Bool = false,
   nominal: Nominal,
   meter: Meter,
   uptime: Duration = 0s,
@@ -221,6 +222,7 @@ pub fn Panel.step(edit self, readings: Readings, demand: Demand) {
   }
 
   @load = dispatch.next_load(@load, demand.now, capacity, @nominal)
+  @is_shedding = dispatch.is_shedding(@is_shedding, @load, demand.now, capacity, @nominal)
 }
 
 fn Panel.interlock(self, readings: Readings) -> Interlock {
