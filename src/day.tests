@@ -160,6 +160,17 @@ test "demand above the capacity is logged, and counted as unserved" {
   expect (summary.demanded_kwh - 20.0).abs() < 0.01 and (summary.unserved_kwh - 5.0).abs() < 0.01
 }
 
+test "so is demand that's never met at all" {
+  // The machine is too small, or has failed before the demand comes.
+  (machine, profile) = each(
+    ("A,100,400,50,90,", "00:00,150\n00:03,150"),
+    ("A,100,400,50,90,00:01", "00:00,0\n00:02,0\n00:03,50"),
+  )
+  machines = "name,kw,volts,hertz,breaker_ms,fails_at\n{machine}"
+  (lines, _) = logged(station_for(machines, "time,kw\n{profile}"))
+  expect lines.count(line => line.starts_with("shed")) == 1
+}
+
 test "demand that rises just under the ramp's limit isn't logged as shed" {
   machines = "name,kw,volts,hertz,breaker_ms\nA,100,400,60,90"
   (lines, _) = logged(station_for(machines, "time,kw\n00:00,0\n00:02,0\n00:03,119", hertz: 60))
