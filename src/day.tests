@@ -108,8 +108,39 @@ fn is_about_a_breaker(line: Str) -> Bool {
     or line.contains("off the supply")
 }
 
+fn is_about_the_supply(line: Str) -> Bool {
+  ["serve", "shed", "BLACKOUT"].any(kind => line.starts_with(kind))
+}
+
+fn Station.connected_ratings(self) -> Int {
+  var total = 0
+  for at, machine in @machines {
+    if @plant.readings.machines[at].closed_at is not none { total += machine.rating() }
+  }
+
+  total
+}
+
+// At every moment, the latest of `lines` says whether the center has all that it wants.
+fn check_supply_lines(take station: Station, lines: [(Int, Text)]) {
+  var read = 0, says_served: Bool? = none
+  while not station.is_finished() {
+    station.step()
+    if lines.get(read) is some((ms, line)) and ms == station.time.ms() {
+      says_served = line.starts_with("serve")
+      read += 1
+    }
+
+    // One cycle's ramp is at most 0.04% of the ratings.
+    shortfall = station.demand - station.panel.load
+    if shortfall * 2500 > station.connected_ratings() { expect says_served == false }
+    if station.demand > 0 and shortfall <= 0 { expect says_served == true }
+  }
+}
+
 fn check_log(station: Station) {
   lines = timed_lines(station)
+  check_supply_lines(station, lines.filter(line => is_about_the_supply(line.1)))
   shown = lines.filter(line => is_about_a_breaker(line.1))
   owed = lines_owed(station)
   expect shown.size == owed.size
@@ -124,7 +155,7 @@ fn check_log(station: Station) {
   }
 }
 
-test "on any day, each order and movement of a breaker is logged in its own cycle" (
+test "on any day, each order, movement of a breaker and shortage is logged in its own cycle" (
   site: Site,
   legs: [(Percent, Minutes); 3],
   seed: u16,
