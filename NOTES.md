@@ -24,7 +24,7 @@
 - While a breaker is on its way to a live supply, each cycle predicts again, and the order is withdrawn if that's out of limits. It's also withdrawn if a wave goes a whole cycle without a crossing, which a slow supply does now and then. The machine then matches again.
 - Matching may move a throttle or a regulator by 10%. A machine is out of service for the day after a minute in which it shows no wave, its throttle is at that stop, or its regulator is and its voltage is still out of limits.
 - A machine's throttle isn't lowered while the others drive it, and no machine is asked for more than 105% of its rating.
-- The connected load moves by at most 2% of the running capacity each second. Demand above it is shed, and that's logged unless the next cycle can make it up. If demand falls faster than that, a load bank takes the difference.
+- The connected load moves by at most 2% of the running capacity each second. Demand above it is shed, and that's logged unless the next cycle can make it up. So a day that begins with demand begins with shedding, until the black start is done. If demand falls faster than that, a load bank takes the difference.
 - A failed engine's breaker is tripped without unloading, any order to close is withdrawn, and the load is cut at once to what the rest can carry.
 - The load's power factor is 0.9, and a breaker's delay scatters by 2%.
 - The last shutdown follows the last row of demand, so the log can run past 24:00.

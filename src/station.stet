@@ -18,7 +18,7 @@ pub type Station {
   pub readonly demand: Load = 0,
   pub readonly change: Change? = none,  // in the latest cycle
   profile: Profile,
-  is_short: Bool = true,
+  is_short: Bool? = none,  // none until there has been some demand
 }
 
 // The day begins with every engine stopped and the supply dead.
@@ -68,5 +68,6 @@ fn Station.notice_change(edit self, was_live: Bool) -> Change? {
   if @demand == 0 { return none }
   was_short = replace(edit @is_short, @panel.is_shedding)
   if was_live and not @plant.is_live() { return :blackout }
-  if was_short == @is_short { none } else if @is_short { :shedding } else { :served }
+  if was_short == @is_short { return none }
+  if @panel.is_shedding { :shedding } else { :served }
 }
