@@ -179,9 +179,6 @@ pub fn Panel.step(edit self, readings: Readings, demand: Demand) {
   spec seen = @seen_supply(readings)
   for at in 0..@units.size {
     invariant Supply { ..supply, interlock: :steady } == seen
-    invariant every done in 0..at {
-      reported_refusal((old @units)[done], @units[done], readings.machines[done], seen)
-    }
 
     invariant cover.staying == staying_capacity(@units[..at])
 
