@@ -34,18 +34,19 @@ These hold for each cycle of the controller, whatever its sensors read.
 
 Closing:
 - A breaker is ordered closed onto a live supply only if the measured voltages are within 5% of nominal of each other, the measured frequencies are within 0.2 Hz, and the predicted phases are within 5° for every delay that the breaker is believed able to have.
-- Until the contacts meet, the order stands only while each cycle's new prediction is within those limits too.
+- Until the breaker reads closed, that order stands only while each cycle's new prediction is within those limits too.
 - Each prediction takes each wave's phase from the latest crossing that its timer captured, which is at most one cycle old. It takes the frequency from the last eight, to the nearest millihertz, and the oldest of those is at most 250 ms old.
 - A breaker's believed delay changes only when it's timed, from the order to its contacts' meeting.
 - A dead supply is claimed only if every breaker reads open, no other has been ordered closed, and the machine is measured to be within 5% and 0.2 Hz of nominal.
+- Matching gives up on a machine that shows a wave only if its throttle is at its stop, or its voltage is out of limits.
 
 Shutting down:
-- Unless its engine has failed, a machine's closed breaker is ordered open only when it carries at most 5% of its rating, and the machines that stay are healthy and rated for the next five minutes' demand. No load is shed in that cycle.
+- Unless its engine has failed, a machine's closed breaker is ordered open only when it carries at most 5% of its rating, and the machines that stay are healthy and rated for the next five minutes' demand. No connected load that's still wanted is dropped in that cycle.
 - That demand is within 2 mW of the straight line between its rows, and the forecast peak is the most that it reaches in those five minutes.
 - A healthy engine keeps running until its breaker reads open.
 
 The log:
-- Each order to close or open, each withdrawal, joining and leaving, and each start, end or reversal of a load transfer makes its own kind of event. So does each try to close that's refused.
+- Each order to close or open, each withdrawal, joining and leaving, and each start, end or reversal of a load transfer makes its own kind of event. So does each try to close that's refused. Only a machine that has joined can leave.
 - Each cycle's events are passed on to be logged, once each and in order. Wording and printing them is only tested.
 
 Running:
@@ -56,11 +57,11 @@ Two more proofs suppose something of the equipment:
 - With such a breaker, the contacts really meet within 10°, provided that both waves hold a steady speed of 40 to 70 Hz, and that the timers count every crossing and catch it to within 3 µs.
 
 ## What's only tested
-- That the simulated breakers and timers are that good, and that the contacts meet within 10° when the speeds aren't quite steady.
+- That the simulated breakers and timers are that good, and that the contacts meet within 10° when the speeds aren't steady, as when the load turns from falling to rising during a breaker's stroke.
 - That machines do join, share the load and shut down, and that one that can't be matched gives way to the next.
 - That there's no blackout while a healthy machine is on the supply, and that the supply stays within 1 Hz and 6% of nominal, except for 10 s after a trip. The generated days run at 50 and 60 Hz, and at 100 to 15,000 V.
-- The log's lines. On generated days, each order and movement of a breaker is compared with the wires. On fixed days, refusals are compared with the times that they're due. The reasons that they give are tested on examples.
-- Reading the input files, and the simulation itself.
+- The log's lines. On generated days, each order and movement of a breaker is compared with the wires, and each shortage with the load. On fixed days, refusals are compared with the times that they're due. The reasons that they give are tested on examples.
+- Reading the input files, the simulation itself, and the wiring that passes the ratings, readings and orders between those and the controller.
 - That a prediction is ready in time. No bound on a cycle's steps is proved, and its work grows with the number of machines. test/deadline.stet times every cycle of a busy day with a hundred machines, and fails if the slowest needs more than a tenth of a 60 Hz cycle. With the simulation, it takes about 20 µs. That leaves out printing, and any pause by the operating system.
 
 ## The code
