@@ -1,5 +1,5 @@
 // These tests run the real main on a simulated machine.
-import server/scenarios { CommandResult, run_command }
+import server/scenarios { CommandResult, run_command, write_file }
 
 fn with_tool(scene: fn()) {
   files: [(Str, [u8])] = [
@@ -39,5 +39,54 @@ test "bad input is named, and nothing runs" with scenarios {
 
     expect run_command("demand demand").stderr.starts_with("instep: demand: ")
     expect run_command("machines demand --hertz 55").stderr.contains("must be 50 or 60")
+  })
+}
+
+const header = "name,kw,volts,hertz,breaker_ms"
+const one_machine = "{header}\nA,100,400,50,90\n"
+const five_minutes = "time,kw\n00:00,40\n00:05,40\n"
+
+fn run_files(machines: Str, profile: Str) -> CommandResult {
+  write_file("machines.csv", machines)
+  write_file("demand.csv", profile)
+  run_command("machines.csv demand.csv")
+}
+
+fn expect_refusal(outcome: CommandResult, file: Str, column: Str) {
+  expect outcome.exit_code == 2 and outcome.stdout == ""
+  expect outcome.stderr.starts_with("instep: {file}: ") and outcome.stderr.contains("\"{column}\"")
+}
+
+test "a column that isn't one of the machines' own is bad input" with scenarios {
+  (machines, column) = each(
+    ("{header},fail_at\nA,100,400,50,90,00:03\n", "fail_at"),
+    ("{header},droop\nA,100,400,50,90,6\n", "droop"),
+    ("{header},Droop_Percent\nA,100,400,50,90,6\n", "Droop_Percent"),
+    ("{header},owner,serial\nA,100,400,50,90,,\n", "owner"),
+    ("name,kw,volts,hz,breaker_ms\nA,100,400,50,90\n", "hz"),
+  )
+  with_tool(() => expect_refusal(run_files(machines, five_minutes), "machines.csv", column))
+}
+
+test "so is one that isn't the demand's own" with scenarios {
+  (profile, column) = each(
+    ("time,kw,kvar\n00:00,40,19\n00:05,40,19\n", "kvar"),
+    ("time,kw,fails_at\n00:00,40,\n00:05,40,00:03\n", "fails_at"),
+  )
+  with_tool(() => expect_refusal(run_files(one_machine, profile), "demand.csv", column))
+}
+
+test "notes, spaces around a name and a column with no name change nothing" with scenarios {
+  with_tool(() => {
+    failure = run_files("{header},fails_at\nA,100,400,50,90,00:03\n", five_minutes)
+    expect failure.exit_code == 0 and failure.stdout.contains("\nblackouts  1\n")
+    expect failure == run_files(
+      "name,notes,kw,volts,hertz,breaker_ms, fails_at \nA,\"on loan, leaks oil\",100,400,50,90,00:03\n",
+      "notes,time,kw\nclinic opens,00:00,40\n,00:05,40\n",
+    )
+
+    plain = run_files(one_machine, five_minutes)
+    expect plain.exit_code == 0 and plain.stdout.contains("\nblackouts  0\n")
+    expect plain == run_files("{header},\nA,100,400,50,90,\n", "time,kw,\n00:00,40,\n00:05,40,\n")
   })
 }
