@@ -1,4 +1,5 @@
 // These tests run the real main on a simulated machine.
+import csv
 import server/scenarios { CommandResult, run_command, write_file }
 
 fn with_tool(scene: fn()) {
@@ -88,5 +89,76 @@ test "notes, spaces around a name and a column with no name change nothing" with
     plain = run_files(one_machine, five_minutes)
     expect plain.exit_code == 0 and plain.stdout.contains("\nblackouts  0\n")
     expect plain == run_files("{header},\nA,100,400,50,90,\n", "time,kw,\n00:00,40,\n00:05,40,\n")
+  })
+}
+
+// A column to put in a file: where it goes, the spaces around its name, and whether it has text.
+data Extra { heading: Heading, place: u8, before: Spaces, after: Spaces, is_filled: Bool }
+type Spaces = Int where 0 <= it <= 2
+
+// The first three are made from a column that one of the files has.
+type Heading = known(Known) | capitalized(Known) | shortened(Known) | notes | nameless | other(Word)
+type Known = name | kw | volts | hertz | breaker_ms | droop_percent | fails_at | time | notes
+type Word = Text where it.size <= 20 and it.bytes.all(byte => byte is ' '..='~') and it == it.trim()
+
+fn Heading.text(self) -> Text {
+  match self {
+    :known(known) => known.name
+    :capitalized(known) => known.name[..1].upper_ascii() + known.name[1..]
+    :shortened(known) => known.name[..known.name.size - 1]
+    :notes => "notes"
+    :nameless => ""
+    :other(word) => word
+  }
+}
+
+// Each of the file's own columns is there already, so any more with a name is one too many, apart
+// from the first `notes`.
+const full_machines = "{header},droop_percent,fails_at\nA,100,400,50,90,6,00:01\n"
+const one_minute = "time,kw\n00:00,40\n00:01,40\n"
+
+// Returns the file with those columns put in, and the first that it should be refused for.
+fn with_extras(file: Str, extras: [Extra]) -> (Text, Text?) {
+  var rows = csv.rows(file, ',')
+  for extra in extras {
+    at = extra.place % (rows[0].size + 1)
+    heading = " ".repeat(extra.before) + extra.heading.text() + " ".repeat(extra.after)
+    cell = if extra.is_filled { "a \"spare\", on\nloan" } else { "" }
+    for line, edit row in rows {
+      row.insert(at, if line == 0 { heading } else { cell })
+    }
+  }
+
+  var allowed = csv.rows(file, ',')[0] + ["notes"], culprit: Text? = none
+  for heading in rows[0] {
+    if allowed.find(heading.trim()) is some(at) {
+      _ = allowed.remove(at)
+    } else if not heading.is_blank() and culprit is none {
+      culprit = heading.trim()
+    }
+  }
+
+  var writer = csv.Writer.for_programs(',')
+  for row in rows { writer.write_row(row) }
+  (writer.take_text(), culprit)
+}
+
+test "any more columns in either file are refused, unless they're nameless or one is notes" (
+  extras: List<Extra>,
+  is_in_demand: Bool,
+) with scenarios {
+  (text, culprit) = with_extras(if is_in_demand { one_minute } else { full_machines }, extras)
+  with_tool(() => {
+    outcome = if is_in_demand {
+      run_files(full_machines, text)
+    } else {
+      run_files(text, one_minute)
+    }
+
+    if culprit is some(column) {
+      expect_refusal(outcome, if is_in_demand { "demand.csv" } else { "machines.csv" }, column)
+    } else {
+      expect outcome.exit_code == 0 and outcome == run_files(full_machines, one_minute)
+    }
   })
 }
