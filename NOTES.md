@@ -4,7 +4,6 @@
 - **What are the limits for closing?** SPEC.md gives no numbers. We use 5% of the nominal voltage, 0.2 Hz, and 5° of predicted phase. The 5° includes any doubt about the breaker's delay, and is meant to keep the real angle inside the customary 10°.
 - **What does "each prediction made within one electrical cycle" count from?** We count from each wave's latest zero crossing, which gives its phase. The controller runs once a cycle, and makes no prediction from a crossing that's older than that. A frequency can't be had from one cycle's crossings alone, so it's averaged over the last eight that were captured, and those have a limit of their own.
 - **What do technicians do during a run?** Nothing: they change the two files, run the day and read the log.
-- **Should an unknown column be refused?** It's ignored, so that a file can carry notes. But then a misspelled `fails_at` or `droop_percent` is ignored too, and the day runs without that failure or droop.
 - **Should a machine join if it can't quite reach its usual slip?** It doesn't, even within the limits for closing. So a 45.5 Hz machine joins a 50 Hz supply once, at the cautious slip. The next time, it's refused because "its speed hasn't settled", and retired.
 - **How closely must the load be shared while it's moving?** Machines with unlike droops stray from their shares until it levels off. "Has its share" can then be logged minutes after the joining, and a steep rise can take a machine past its rating.
 - **How far may a trip upset the supply?** There's no limit for the first 10 s, and nothing trips on frequency or voltage. Losing a machine that's thousands of times the size of the one that's left can move it by 5 Hz.
@@ -18,8 +17,10 @@
 5. Every prediction is made within one electrical cycle of the zero crossings that it takes its phases from, and its frequencies use no crossing that's more than 250 ms old.
 6. When the contacts really meet, the machine is in step, so no joining causes a blackout.
 7. Every joining, load transfer and refusal is in the log.
+8. No named column but `notes` is ever silently ignored.
 
 ## Other rules
+- A row of empty cells is skipped. One that has a note and nothing else is bad input, since its values are missing.
 - A supply is dead below 10% of its nominal voltage. To claim it, a machine has to be within the voltage and frequency limits of nominal.
 - A machine starts when the next five minutes' peak is above 80% of the ratings of the machines in service that are listed before it. It's shut down when that peak is at most 70% of those that are on the supply. With no demand, every machine stops.
 - An engine warms up for 10 s, and begins each run at its own settings.

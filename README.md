@@ -29,6 +29,8 @@ Both are CSV. List the machines in the order that they should be called on.
 
 The demand has `time` (00:00 to 24:00, rising) and `kw` (0 to 1,000,000). It moves in a straight line between rows, and the day runs from the first row to the last.
 
+Names are matched exactly, capitals included, but spaces around them don't count. Either file may have one column named `notes`, anywhere and with any text, which changes nothing. A column with no name, as a spreadsheet leaves, is ignored. Any other column that isn't one of that file's own is bad input, even if its cells are all empty, and so is a name that's there twice. Nothing runs, and the message names the file and the first such column.
+
 ## What's proved
 These hold for each cycle of the controller, whatever its sensors read.
 

@@ -2,6 +2,7 @@
 part proofs/demand
 
 import csv
+import ./columns
 import ./day_time { DayTime }
 import ./wiring { Demand, Load }
 
@@ -92,9 +93,7 @@ pub fn Profile.new(rows: [Row]) -> Profile {
   Profile { start, end: rows[rows.size - 1].time.since_midnight(), by_minute }
 }
 
-pub fn parse(text: Str) -> Profile {
-  Profile(csv.decode<Row>(text, ',', csv.RecordOptions { trim_cells: true }))
-}
+pub fn parse(text: Str) -> Profile { Profile(columns.decode<Row>(text)) }
 
 // Nothing is wanted after the last row.
 pub fn Profile.at(self, time: Duration) -> Demand {

@@ -77,6 +77,14 @@ test "so is one that isn't the demand's own" with scenarios {
   with_tool(() => expect_refusal(run_files(one_machine, profile), "demand.csv", column))
 }
 
+test "a name isn't trimmed of anything but spaces and tabs, and then skipped" with scenarios {
+  machines = "{header},\"fails_at{each("\n", "\r", "\u{c}", "\u{a0}")}\"\nA,100,400,50,90,00:03\n"
+  with_tool(() => {
+    outcome = run_files(machines, five_minutes)
+    expect outcome.exit_code == 2 and outcome.stderr.contains("the column \"fails_at")
+  })
+}
+
 test "notes, spaces around a name and a column with no name change nothing" with scenarios {
   with_tool(() => {
     failure = run_files("{header},fails_at\nA,100,400,50,90,00:03\n", five_minutes)
@@ -89,6 +97,7 @@ test "notes, spaces around a name and a column with no name change nothing" with
     plain = run_files(one_machine, five_minutes)
     expect plain.exit_code == 0 and plain.stdout.contains("\nblackouts  0\n")
     expect plain == run_files("{header},\nA,100,400,50,90,\n", "time,kw,\n00:00,40,\n00:05,40,\n")
+    expect plain == run_files("{header}, , \nA,100,400,50,90, , \n", five_minutes)
   })
 }
 

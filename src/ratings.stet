@@ -1,5 +1,6 @@
 // Reads the file of machine ratings.
 import csv
+import ./columns
 import ./control/delay
 import ./day_time { DayTime }
 import ./wiring { Rating }
@@ -41,8 +42,7 @@ pub Problem is Shown {
 pub fn Machine.rating(self) -> Rating { @kw.units * 1000 }
 
 pub fn parse(text: Str) -> List<Machine> {
-  options = csv.RecordOptions { allow_missing: ["droop_percent", "fails_at"], trim_cells: true }
-  machines = csv.decode<Machine>(text, ',', options)
+  machines = columns.decode<Machine>(text, optional: ["droop_percent", "fails_at"])
   if machines.is_empty() { fail Problem.no_machines }
 
   var names = Set<Text>()
