@@ -265,6 +265,25 @@ test "a machine that's within the limits isn't retired while it waits for its tu
   expect summary.joinings == 5
 }
 
+const called_twice = "time,kw\n00:00,130\n00:05,130\n00:06,40\n00:15,40\n00:16,130\n00:25,130"
+
+test "a machine that can't reach the usual slip joins again once its breaker has been timed" {
+  (hertz, slow) = each((50, "45.5"), (60, "54.6"))
+  machines = "name,kw,volts,hertz,breaker_ms\nA,100,400,{hertz},90\nB,100,400,{slow},200"
+  (lines, _) = logged(station_for(machines, called_twice, hertz: hertz))
+  expect lines.count(line => line.starts_with("join      B:")) == 2
+  expect not lines.any(line => line.starts_with("retire"))
+  expect lines.filter(line => line.starts_with("shed"))
+    == ["shed      demand has outrun the machines on the supply, at 0.0 kW"]
+}
+
+test "one that can't catch up with the supply is retired" {
+  machines = "name,kw,volts,hertz,breaker_ms\nA,100,400,50,90\nB,100,400,45,200"
+  (lines, summary) = logged(station_for(machines, called_twice))
+  expect lines.has("retire    B: it can't be matched to the supply, and is out of service")
+  expect summary.joinings == 1
+}
+
 test "a day with no demand starts nothing and logs nothing" {
   expect logged(station_for(three_machines, "time,kw\n00:00,0\n00:10,0")) == ([], Summary {})
 }
