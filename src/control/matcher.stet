@@ -135,6 +135,18 @@ pub fn Matcher.step(
     controls.throttle.abs() >= 100_000_000 or (voltage - wanted).abs() * 20 > supply.nominal.voltage
   }
 
+  // On a live supply, that stop has to be what keeps it from running 0.04 Hz fast. Once its breaker
+  // is timed, anything from 0.02 to 0.1 Hz will do, which is all that it could have closed at before.
+  claim if result is :give_up
+      and supply.voltage * 10 >= supply.nominal.voltage
+      and (Int(voltage) - supply.voltage).abs() * 20 <= supply.nominal.voltage
+      and measured is some(wave)
+      and supply.wave is some(live) {
+    (least, most) = if delay.is_learned { (20, 100) } else { (40, 40) }
+    (controls.throttle >= 100_000_000 and wave.frequency - live.frequency < least)
+      or (controls.throttle <= -100_000_000 and wave.frequency - live.frequency > most)
+  }
+
   // Every try ends in an order or a refusal, and only a refusal puts off the next.
   claim if result is not :give_up {
     (result is :close(_) | :refuse(_, _))

@@ -144,6 +144,88 @@ test "a machine that overshoots isn't closed as it sweeps through the right spee
   join_share_and_stop(machines, european, 1, 1)
 }
 
+// How many millihertz above nominal a slow machine runs with its throttle at the stop.
+type Reach = Int where 0 <= it <= 150
+
+data Slow { reach: Reach, breaker_ms: BreakerMs, droop_percent: DroopPercent }
+
+fn Slow.machine(self, nominal: Nominal) -> Machine {
+  hertz = ratings.Hertz.units(((nominal.frequency + @reach) * 10).ceil_div(11))
+  Machine { ..standard, hertz, breaker_ms: @breaker_ms, droop_percent: @droop_percent }
+}
+
+// A standard machine carries a steady load, and the others haven't been called.
+fn bench_with_spares(spares: [Machine], nominal: Nominal, seed: Int) -> Bench {
+  first = Machine { ..standard, hertz: ratings.Hertz.units(nominal.frequency) }
+  var bench = Bench([first] + spares, nominal, seed)
+  bench.run(flat(40 * kw), 1m)
+  bench
+}
+
+// Calls the spares until each has joined or been retired, and then releases them. Returns the slip
+// at which each of those that joined was last ordered closed.
+fn Bench.call_spares(edit self) -> List<Int> {
+  var slips = List.filled(@machines.size, 0)
+  deadline = @panel.uptime + 10m
+  while @panel.units.any(unit => unit.stage is not (:closed(_) | :out_of_service)) {
+    expect @panel.uptime < deadline
+    @step(Demand { now: 40 * kw, peak: @machines.size * 100 * kw })
+    for at, unit in @panel.units {
+      if unit.event is some(:close_ordered(:live_supply(prediction, _))) {
+        slips[at] = prediction.slip
+      }
+    }
+  }
+
+  var joined = List<Int>()
+  for at in 1..@machines.size {
+    if @panel.units[at].stage is :closed(_) { joined.push(slips[at]) }
+  }
+
+  @run_until_closed(flat(40 * kw), 1)
+  @run(flat(40 * kw), 30s)
+  joined
+}
+
+fn call_twice(slow: Slow, nominal: Nominal, seed: Int) {
+  var bench = bench_with_spares([slow.machine(nominal)], nominal, seed)
+  untimed = bench.call_spares()
+  timed = bench.call_spares()
+  if slow.reach >= 40 { expect untimed.size == 1 }
+  expect timed.size == untimed.size
+
+  // It may close a little before its speed has quite leveled off.
+  if slow.reach >= 100 { expect (timed[0] - 100).abs() <= 20 }
+}
+
+test "a machine that can run 0.04 Hz fast joins, and any that has joined does so again" (
+  slow: Slow,
+  is_sixty_hertz: Bool,
+  seed: u16,
+) {
+  call_twice(
+    slow,
+    Nominal { ..european, frequency: if is_sixty_hertz { 60_000 } else { 50_000 } },
+    seed,
+  )
+}
+
+test "that holds on each side of every slip that matters" {
+  reach = each(19, 20, 21, 22, 23, 39, 40, 41, 60, 79, 80, 99, 100)
+  nominal = Nominal { ..european, frequency: each(50_000, 60_000) }
+  call_twice(Slow { reach, breaker_ms: 200, droop_percent: 4 }, nominal, each(0..4))
+}
+
+test "machines that can only just run 0.04 Hz fast aren't retired while they wait their turns" (
+  seed: u16,
+) {
+  // With their throttles at the stops, these run at 50.0401, 50.05 and 50.04 Hz.
+  settings: [ratings.Hertz; 6] = [45.491, 45.5, 55.6, 45.491, 45.5, 55.6]
+  var bench =
+    bench_with_spares(settings.map(hertz => Machine { ..standard, hertz }), european, seed)
+  for _ in 0..2 { expect bench.call_spares().size == settings.size }
+}
+
 // The load heads for `before`, and turns toward `after` about when the second machine's breaker
 // would have been ordered closed.
 fn join_as_load_turns(take bench: Bench, before: Load, after: Load, offset: Duration) {
