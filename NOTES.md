@@ -4,7 +4,6 @@
 - **What are the limits for closing?** SPEC.md gives no numbers. We use 5% of the nominal voltage, 0.2 Hz, and 5° of predicted phase. The 5° includes any doubt about the breaker's delay, and is meant to keep the real angle inside the customary 10°.
 - **What does "each prediction made within one electrical cycle" count from?** We count from each wave's latest zero crossing, which gives its phase. The controller runs once a cycle, and makes no prediction from a crossing that's older than that. A frequency can't be had from one cycle's crossings alone, so it's averaged over the last eight that were captured, and those have a limit of their own.
 - **What do technicians do during a run?** Nothing: they change the two files, run the day and read the log.
-- **Should a machine join if it can't quite reach its usual slip?** It doesn't, even within the limits for closing. So a 45.5 Hz machine joins a 50 Hz supply once, at the cautious slip. The next time, it's refused because "its speed hasn't settled", and retired.
 - **How closely must the load be shared while it's moving?** Machines with unlike droops stray from their shares until it levels off. "Has its share" can then be logged minutes after the joining, and a steep rise can take a machine past its rating.
 - **How far may a trip upset the supply?** There's no limit for the first 10 s, and nothing trips on frequency or voltage. Losing a machine that's thousands of times the size of the one that's left can move it by 5 Hz.
 - **Is it a blackout if the supply is lost while there's no demand?** It isn't counted as one. Demand that comes later is logged as shed.
@@ -18,6 +17,7 @@
 6. When the contacts really meet, the machine is in step, so no joining causes a blackout.
 7. Every joining, load transfer and refusal is in the log.
 8. No named column but `notes` is ever silently ignored.
+9. Having its breaker timed never makes a machine unable to join.
 
 ## Other rules
 - A row of empty cells is skipped. One that has a note and nothing else is bad input, since its values are missing.
@@ -25,10 +25,12 @@
 - A machine starts when the next five minutes' peak is above 80% of the ratings of the machines in service that are listed before it. It's shut down when that peak is at most 70% of those that are on the supply. With no demand, every machine stops.
 - An engine warms up for 10 s, and begins each run at its own settings.
 - An incoming machine is run 0.1 Hz fast. Until its breaker has been timed, the delay is guessed as 260 ± 250 ms, and it's run 0.04 Hz fast. Nothing learned is kept between runs.
+- A machine whose throttle can bring it to 0.04 Hz above a steady supply joins it, and isn't retired for its speed. If its breaker has been timed and it can't reach 0.1 Hz, it closes at whatever slip its throttle's stop gives, so long as it's faster than the supply.
 - A machine tries to close when the waves are about to align, or at once on a dead supply. After a refusal, it waits 5 s before it tries again.
 - Closing is also refused until the machine's speed has held for 1 s, and for 3 s after another breaker has moved or a transfer has begun.
 - While a breaker is on its way to a live supply, each cycle predicts again, and the order is withdrawn if that's out of limits. It's also withdrawn if a wave goes a whole cycle without a crossing, which a slow supply does now and then. The machine then matches again.
-- Matching may move a throttle or a regulator by 10%. A machine is out of service for the day after a minute in which it shows no wave, its throttle is at that stop, or its regulator is and its voltage is still out of limits.
+- Matching may move a throttle or a regulator by 10%. A machine is out of service for the day after a minute in which it shows no wave, its regulator is at that stop with its voltage still out of limits, or its throttle is at that stop without a slip to close at. That slip is 0.04 Hz, or 0.02 to 0.1 Hz once its breaker has been timed, and on a dead supply there's none.
+- The slip is judged against the supply as it is. So a machine that's too slow for a steady supply may join while rising load holds the frequency down, and be retired the next time. And one that's only just fast enough may be retired if falling load holds the frequency up for a minute.
 - A machine's throttle isn't lowered while the others drive it, and no machine is asked for more than 105% of its rating.
 - The connected load moves by at most 2% of the running capacity each second. Demand above it is shed, and that's logged unless the next cycle can make it up. So a day that begins with demand begins with shedding, until the black start is done. If demand falls faster than that, a load bank takes the difference.
 - A failed engine's breaker is tripped without unloading, any order to close is withdrawn, and the load is cut at once to what the rest can carry.

@@ -40,7 +40,7 @@ Closing:
 - Each prediction takes each wave's phase from the latest crossing that its timer captured, which is at most one cycle old. It takes the frequency from the last eight, to the nearest millihertz, and the oldest of those is at most 250 ms old.
 - A breaker's believed delay changes only when it's timed, from the order to its contacts' meeting.
 - A dead supply is claimed only if every breaker reads open, no other has been ordered closed, and the machine is measured to be within 5% and 0.2 Hz of nominal.
-- Matching gives up on a machine that shows a wave only if its throttle is at its stop, or its voltage is out of limits.
+- Matching gives up on a machine that shows a wave only if its throttle is at its stop, or its voltage is out of limits. On a live supply whose wave is measured, that stop has to leave the machine less than 0.04 Hz fast at the top, or more than that at the bottom. Once its breaker has been timed, those limits are 0.02 and 0.1 Hz.
 
 Shutting down:
 - Unless its engine has failed, a machine's closed breaker is ordered open only when it carries at most 5% of its rating, and the machines that stay are healthy and rated for the next five minutes' demand. No connected load that's still wanted is dropped in that cycle.
@@ -61,6 +61,7 @@ Two more proofs suppose something of the equipment:
 ## What's only tested
 - That the simulated breakers and timers are that good, and that the contacts meet within 10° when the speeds aren't steady, as when the load turns from falling to rising during a breaker's stroke.
 - That machines do join, share the load and shut down, and that one that can't be matched gives way to the next.
+- That on a steady supply, a machine that can run 0.04 Hz fast joins, any that has joined it does so again once its breaker is timed, and one that can then reach 0.1 Hz uses that.
 - That there's no blackout while a healthy machine is on the supply, and that the supply stays within 1 Hz and 6% of nominal, except for 10 s after a trip. The generated days run at 50 and 60 Hz, and at 100 to 15,000 V.
 - The log's lines. On generated days, each order and movement of a breaker is compared with the wires, and each shortage with the load. On fixed days, refusals are compared with the times that they're due. The reasons that they give are tested on examples.
 - Reading the input files, the simulation itself, and the wiring that passes the ratings, readings and orders between those and the controller.

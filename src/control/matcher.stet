@@ -136,7 +136,7 @@ pub fn Matcher.step(
   }
 
   // On a live supply, that stop has to be what keeps it from running 0.04 Hz fast. Once its breaker
-  // is timed, anything from 0.02 to 0.1 Hz will do, which is all that it could have closed at before.
+  // is timed, anything from 0.02 to 0.1 Hz will do, since an untimed one can join at 0.02 Hz.
   claim if result is :give_up
       and supply.voltage * 10 >= supply.nominal.voltage
       and (Int(voltage) - supply.voltage).abs() * 20 <= supply.nominal.voltage
@@ -165,7 +165,9 @@ pub fn Matcher.step(
 
   nominal = supply.nominal
   voltage_gap = Int(voltage) - (if supply.is_dead() { nominal.voltage } else { supply.voltage })
-  if measured is not none and not is_stuck(controls, voltage_gap, nominal) {
+  if measured is some(seen)
+      and not is_throttle_stuck(controls, seen, delay, supply)
+      and not is_regulator_stuck(controls, voltage_gap, nominal) {
     @last_hopeful = supply.uptime
   }
 
@@ -183,7 +185,11 @@ pub fn Matcher.step(
   speed_error = live.frequency + wanted_slip(delay) - wave.frequency
   controls.nudge(trims.raising_by(speed_error, -voltage_gap, nominal), matching_travel)
 
-  is_settled = @watch_speed(speed_error, supply.uptime)
+  // A timed breaker doesn't need any one slip, so a machine whose throttle has run out makes do
+  // with what it has. Its speed is steady, since its throttle is.
+  makes_do =
+    delay.is_learned and controls.throttle >= matching_travel and wave.frequency > live.frequency
+  is_settled = @watch_speed(if makes_do { 0 } else { speed_error }, supply.uptime)
   prediction = synchronizer.predict(wave, live, delay, nominal) else return :wait
   if not @is_aligning(prediction, nominal) { return :wait }
   refusal = live_refusal(prediction, voltage_gap, is_settled, supply)
@@ -234,15 +240,33 @@ pub fn reason_to_withdraw(
   none
 }
 
+// A throttle at its stop may still give a slip that's worth waiting with.
+fn is_throttle_stuck(controls: Trims, wave: Wave, delay: Delay, supply: Supply) -> Bool {
+  if controls.throttle.abs() < matching_travel { return false }
+  live = supply.wave else return true
+  slip = wave.frequency - live.frequency
+  if controls.throttle > 0 { slip < least_slip(delay) } else { slip > wanted_slip(delay) }
+}
+
 // A regulator at its stop may still have brought the voltage near enough.
-fn is_stuck(controls: Trims, voltage_gap: Int, nominal: Nominal) -> Bool {
-  controls.throttle.abs() >= matching_travel
-    or (controls.regulator.abs() >= matching_travel
-      and not synchronizer.is_voltage_near(voltage_gap, nominal))
+fn is_regulator_stuck(controls: Trims, voltage_gap: Int, nominal: Nominal) -> Bool {
+  controls.regulator.abs() >= matching_travel
+    and not synchronizer.is_voltage_near(voltage_gap, nominal)
 }
 
 fn wanted_slip(delay: Delay) -> Int {
   if delay.is_learned { usual_slip_millihertz } else { cautious_slip_millihertz }
+}
+
+// Being timed mustn't cost a machine its place, so a timed one keeps trying at the slowest slip
+// that an untimed one can join at. Keep each well above the slowest that counts as settled for it,
+// or a machine could wait all day without joining or giving way.
+fn least_slip(delay: Delay) -> Int {
+  if delay.is_learned {
+    cautious_slip_millihertz - settled_millihertz
+  } else {
+    cautious_slip_millihertz
+  }
 }
 
 fn dead_refusal(

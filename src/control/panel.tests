@@ -232,7 +232,7 @@ fn join_as_load_turns(take bench: Bench, before: Load, after: Load, offset: Dura
   bench.run(flat(80 * kw), 1m)
   var rehearsal = copy bench
   while rehearsal.panel.units[1].stage is not :closing(_) {
-    expect rehearsal.panel.uptime < 5m
+    expect rehearsal.panel.uptime < bench.panel.uptime + 4m
     rehearsal.step(Demand { now: before, peak: 100 * kw })
   }
 
@@ -254,6 +254,18 @@ test "the contacts meet in step however the load turns around the time of the or
   (before, after) = each((0, 100), (100, 0), (80, 0), (80, 100))
   offset = each(-400ms, -200ms, 0ms, 200ms)
   join_as_load_turns(Bench(machines, nominal), before * kw, after * kw, offset)
+}
+
+test "so they do for a timed machine that makes do with less than the usual slip" {
+  nominal = Nominal { ..european, frequency: each(50_000, 60_000) }
+  first = Machine { ..standard, hertz: ratings.Hertz.units(nominal.frequency), droop_percent: 8 }
+  slow = Slow { reach: each(40, 75), breaker_ms: 500, droop_percent: 4 }
+  var bench = Bench([first, slow.machine(nominal)], nominal)
+  bench.run(flat(40 * kw), 1m)
+  expect bench.call_spares().size == 1
+
+  (before, after) = each((0, 100), (100, 0), (80, 0), (80, 100))
+  join_as_load_turns(bench, before * kw, after * kw, each(-400ms, -200ms, 0ms, 200ms))
 }
 
 test "an order to close is withdrawn if any engine fails while the breaker is moving" {
