@@ -1,26 +1,20 @@
 # Notes
 
-## Open questions
-- **What are the limits for closing?** SPEC.md gives no numbers. We use 5% of the nominal voltage, 0.2 Hz, and 5° of predicted phase. The 5° includes any doubt about the breaker's delay, and is meant to keep the real angle inside the customary 10°.
-- **What does "each prediction made within one electrical cycle" count from?** We count from each wave's latest zero crossing, which gives its phase. The controller runs once a cycle, and makes no prediction from a crossing that's older than that. A frequency can't be had from one cycle's crossings alone, so it's averaged over the last eight that were captured, and those have a limit of their own.
-- **What do technicians do during a run?** Nothing: they change the two files, run the day and read the log.
-- **How closely must the load be shared while it's moving?** Machines with unlike droops stray from their shares until it levels off. "Has its share" can then be logged minutes after the joining, and a steep rise can take a machine past its rating.
-- **How far may a trip upset the supply?** There's no limit for the first 10 s, and nothing trips on frequency or voltage. Losing a machine that's thousands of times the size of the one that's left can move it by 5 Hz.
-- **Is it a blackout if the supply is lost while there's no demand?** It isn't counted as one. Demand that comes later is logged as shed.
-
 ## Rules that must always hold
 1. A breaker is never ordered closed onto a live supply unless the voltage, the frequency difference and the predicted phase are all within limits.
 2. Only one generator claims a dead supply, however slow its breaker is.
 3. A normal shutdown never opens the breaker of a machine that's still carrying load, and a healthy engine keeps running until its breaker is really open.
 4. A normal shutdown never leaves the center short of power.
-5. Every prediction is made within one electrical cycle of the zero crossings that it takes its phases from, and its frequencies use no crossing that's more than 250 ms old.
+5. Every prediction is made within one electrical cycle of each wave's newest zero crossing, which gives its phase, and its frequencies use no crossing that's more than 250 ms old.
 6. When the contacts really meet, the machine is in step, so no joining causes a blackout.
 7. Every joining, load transfer and refusal is in the log.
 8. No named column but `notes` is ever silently ignored.
 9. Having its breaker timed never makes a machine unable to join.
 
 ## Other rules
+- Technicians give no orders during a run, for now. They change the two files, run the day and read the log.
 - A row of empty cells is skipped. One that has a note and nothing else is bad input, since its values are missing.
+- The limits for closing are 5% of the nominal voltage, 0.2 Hz, and 5° of predicted phase. The 5° includes any doubt about the breaker's delay.
 - A supply is dead below 10% of its nominal voltage. To claim it, a machine has to be within the voltage and frequency limits of nominal.
 - A machine starts when the next five minutes' peak is above 80% of the ratings of the machines in service that are listed before it. It's shut down when that peak is at most 70% of those that are on the supply. With no demand, every machine stops.
 - An engine warms up for 10 s, and begins each run at its own settings.
@@ -32,7 +26,10 @@
 - Matching may move a throttle or a regulator by 10%. A machine is out of service for the day after a minute in which it shows no wave, its regulator is at that stop with its voltage still out of limits, or its throttle is at that stop without a slip to close at. That slip is 0.04 Hz, or 0.02 to 0.1 Hz once its breaker has been timed, and on a dead supply there's none.
 - The slip is judged against the supply as it is. So a machine that's too slow for a steady supply may join while rising load holds the frequency down, and be retired the next time. And one that's only just fast enough may be retired if falling load holds the frequency up for a minute.
 - A machine's throttle isn't lowered while the others drive it, and no machine is asked for more than 105% of its rating.
+- Machines with unlike droops may stray from their shares while the load moves, and briefly pass their ratings.
 - The connected load moves by at most 2% of the running capacity each second. Demand above it is shed, and that's logged unless the next cycle can make it up. So a day that begins with demand begins with shedding, until the black start is done. If demand falls faster than that, a load bank takes the difference.
 - A failed engine's breaker is tripped without unloading, any order to close is withdrawn, and the load is cut at once to what the rest can carry.
+- The supply has no limit on frequency or voltage for 10 s after a trip.
+- Losing the supply while there's no demand isn't a blackout. Demand that comes later is logged as shed.
 - The load's power factor is 0.9, and a breaker's delay scatters by 2%.
 - The last shutdown follows the last row of demand, so the log can run past 24:00.

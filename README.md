@@ -14,6 +14,8 @@ That day takes a second or two, and its log ends with a summary. Here's one join
 
 The supply is 400 V and 50 Hz, unless you give `--volts N` or `--hertz 60`. `--seed N` changes the rotors' starting angles and the jitter. The exit code is 2 for bad input, and 0 for any day that ran, even one with a blackout.
 
+Machines with unlike droops may stray from their shares while the load moves, and briefly pass their ratings. "Has its share" can then be logged minutes after a joining.
+
 ## The two files
 Both are CSV. List the machines in the order that they should be called on.
 
