@@ -56,6 +56,8 @@ The log:
 Running:
 - Every cycle ends, and uses no heap. Measuring a wave and matching a machine can't panic. Other arithmetic is checked for overflow at run time.
 
+In either input file, the header's names pass their check just when each is empty, or is one of the allowed names and hasn't come before. Reading and trimming the names, and the list of those allowed, are only tested.
+
 Two more proofs suppose something of the equipment:
 - If a breaker always takes within 2% of some time from 20 to 500 ms, the believed delay allows for its next stroke, both before it has been timed and after each timing.
 - With such a breaker, the contacts really meet within 10°, provided that both waves hold a steady speed of 40 to 70 Hz, and that the timers count every crossing and catch it to within 3 µs.
@@ -72,4 +74,5 @@ Two more proofs suppose something of the equipment:
 ## The code
 - src/control is the controller, all in integers. Start at panel.stet, which has most of the claims. accuracy.stet is the proof about the real angle.
 - src/plant simulates the machines, breakers and timers.
+- src/ratings.stet and src/demand.stet read the two files, through src/columns.stet.
 - src/wiring.stet has the signals between those two, src/station.stet connects them, and src/day.stet runs and logs the day.
