@@ -10,9 +10,14 @@
 7. Every joining, load transfer and refusal is in the log.
 8. No named column but `notes` is ever silently ignored.
 9. Having its breaker timed never makes a machine unable to join.
+10. A machine in hand is started or ordered closed only by a technician's accepted order.
+11. Every order is answered once, and a refused one changes nothing.
+12. No order gets around a rule for closing, claiming or shutting down.
 
 ## Other rules
-- Technicians give no orders during a run, for now. They change the two files, run the day and read the log.
+- Technicians give orders in a third file, and README.md has the rules for them. What's said below of starting, matching, trying to close, retiring and releasing is about the machines that aren't in hand.
+- A machine in hand that's off the supply or unloading isn't counted among those in service.
+- A technician's `stop` needs the machines that stay to be rated for the demand, wherever they're listed, and not for the controller's 70% margin.
 - A row of empty cells is skipped. One that has a note and nothing else is bad input, since its values are missing.
 - The limits for closing are 5% of the nominal voltage, 0.2 Hz, and 5° of predicted phase. The 5° includes any doubt about the breaker's delay.
 - A supply is dead below 10% of its nominal voltage. To claim it, a machine has to be within the voltage and frequency limits of nominal.
