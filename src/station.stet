@@ -59,6 +59,7 @@ pub fn Station.step(edit self) {
   @plant.step(@panel.load, at => @panel.units[at].controls())
   @time += @nominal.cycle() * 1us
   demand = @profile.at(@time)
+  @panel.measure(@plant.readings)
   @panel.step(@plant.readings, demand)
   @demand = demand.now
   @change = @notice_change(was_live)

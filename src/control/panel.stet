@@ -67,7 +67,8 @@ spec fn Panel.seen_supply(self, readings: Readings) -> Supply {
   }
 }
 
-pub fn Panel.step(edit self, readings: Readings, demand: Demand) {
+// Call this first in each cycle.
+pub fn Panel.measure(edit self, readings: Readings) {
   require readings.machines.size == @units.size
 
   claim never allocates
@@ -80,7 +81,21 @@ pub fn Panel.step(edit self, readings: Readings, demand: Demand) {
     meter.sampled((old @units)[at].meter, unit.meter, readings.machines[at].terminals.capture)
   }
 
-  // The delays in them are learned from each breaker's own timing.
+  @uptime += @nominal.cycle() * 1us
+  @meter.sample(readings.supply.capture)
+  for at, edit unit in @units { unit.measure(readings.machines[at]) }
+}
+
+// Call this last in each cycle, with the same readings.
+pub fn Panel.step(edit self, readings: Readings, demand: Demand) {
+  require readings.machines.size == @units.size
+
+  claim never allocates
+  claim terminates
+  claim @units.size == old @units.size
+  claim @meter == old @meter and every at, unit in @units { unit.meter == (old @units)[at].meter }
+
+  // The delays in the claims below are learned from each breaker's own timing.
   claim every at, unit in @units {
     timed_breaker((old @units)[at], unit, readings.machines[at], readings.now)
   }
@@ -163,17 +178,7 @@ pub fn Panel.step(edit self, readings: Readings, demand: Demand) {
     reported_refusal((old @units)[at], unit, readings.machines[at], @seen_supply(readings))
   }
 
-  @uptime += @nominal.cycle() * 1us
-  @meter.sample(readings.supply.capture)
-  var supply = Supply {
-    nominal: @nominal,
-    now: readings.now,
-    uptime: @uptime,
-    voltage: readings.supply.voltage,
-    wave: @meter.wave(readings.now),
-    interlock: @interlock(readings),
-  }
-
+  var supply = @supply(readings)
   share = @share(readings)
   var cover = Cover { need: max(demand.peak, @load) }, capacity = 0
   spec seen = @seen_supply(readings)
@@ -220,6 +225,17 @@ pub fn Panel.step(edit self, readings: Readings, demand: Demand) {
 
   @load = dispatch.next_load(@load, demand.now, capacity, @nominal)
   @is_shedding = dispatch.is_shedding(@is_shedding, @load, demand.now, capacity, @nominal)
+}
+
+fn Panel.supply(self, readings: Readings) -> Supply {
+  Supply {
+    nominal: @nominal,
+    now: readings.now,
+    uptime: @uptime,
+    voltage: readings.supply.voltage,
+    wave: @meter.wave(readings.now),
+    interlock: @interlock(readings),
+  }
 }
 
 fn Panel.interlock(self, readings: Readings) -> Interlock {

@@ -29,6 +29,7 @@ fn Bench.loading(self, at: Size) -> F64 {
 
 // Runs one cycle, and checks each joining and each order to open.
 fn Bench.step(edit self, demand: Demand) {
+  @panel.measure(@plant.readings)
   @panel.step(@plant.readings, demand)
   for at, unit in @panel.units {
     if unit.event is some(:open_ordered) { expect @loading(at).abs() <= 0.05 }

@@ -198,9 +198,17 @@ pub spec fn reported_refusal(
       and matcher.tries(wave, after.delay, supply))
 }
 
-// Call this once a cycle.
-pub fn Unit.step(edit self, reading: MachineReading, supply: Supply, share: Share, cover: Cover) {
+// Call this first in each cycle.
+pub fn Unit.measure(edit self, reading: MachineReading) {
   claim meter.sampled(old @meter, @meter, reading.terminals.capture)
+  claim self == Unit { ..old self, meter: @meter }
+
+  @meter.sample(reading.terminals.capture)
+}
+
+// Call this last in each cycle.
+pub fn Unit.step(edit self, reading: MachineReading, supply: Supply, share: Share, cover: Cover) {
+  claim @meter == old @meter
   claim timed_breaker(old self, self, reading, supply.now)
   claim closed_safely(old self, self, reading, supply)
   claim stayed_in_step(self, reading, supply)
@@ -212,7 +220,6 @@ pub fn Unit.step(edit self, reading: MachineReading, supply: Supply, share: Shar
   claim reported_changes(old self, self, reading)
   claim reported_refusal(old self, self, reading, supply)
 
-  @meter.sample(reading.terminals.capture)
   @event = none
   match @stage {
     // A dead engine can't hand its load over, and would drag the others down.
