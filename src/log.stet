@@ -5,6 +5,7 @@ import ./control/synchronizer {
 }
 import ./control/delay { Delay }
 import ./control/unit { Event }
+import ./day_time { Instant }
 import ./station { Change, Station }
 import ./wiring { Micros, Milliwatts, turn }
 
@@ -43,9 +44,7 @@ pub fn supply_line(station: Station, change: Change) -> Text {
 }
 
 fn line(time: Duration, kind: Str, detail: Str) -> Text {
-  seconds = time.seconds()
-  clock = [seconds / 3600, seconds / 60 % 60, seconds % 60].map(part => part.zero_pad(2)).join(":")
-  "{clock}.{(time.ms() % 1000).zero_pad(3)}  {kind.pad_end(8)}  {detail}"
+  "{Instant { since_midnight: time }}  {kind.pad_end(8)}  {detail}"
 }
 
 fn order_text(attempt: Attempt, delay: Delay) -> Text {

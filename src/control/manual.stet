@@ -1,0 +1,3 @@
+// The orders that a technician can give a machine.
+
+pub type Order = start | auto
