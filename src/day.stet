@@ -1,7 +1,16 @@
 // Runs a whole day, logs it and sums it up.
 import ./control/unit { Event }
 import ./log
-import ./station { Station }
+import ./station { Reply, Station }
+
+// How the technicians did with one machine.
+pub data Debrief {
+  name: Text,
+  orders: Int = 0,
+  refused: Int = 0,
+  joinings: Int = 0,
+  worst_degrees: F64 = 0.0,
+}
 
 pub data Summary {
   joinings: Int = 0,
@@ -13,6 +22,7 @@ pub data Summary {
   hertz_range: (F64, F64)? = none,  // while the supply was live
   demanded_kwh: F64 = 0.0,
   unserved_kwh: F64 = 0.0,
+  debriefs: Map<Int, Debrief> = Map(),  // by place in the list of machines
 }
 
 pub fn run(take station: Station, print: fn(Str)) -> Summary {
@@ -40,7 +50,13 @@ fn log_cycle(station: Station, edit summary: Summary, print: fn(Str)) {
       and log_event.calls.size == units[..at].count(unit => unit.event is not none)
   }
 
+  for reply in station.replies {
+    log_order(station, reply, print)
+    summary.count_order(reply, station.machines[reply.entry.machine].name)
+  }
+
   for at, unit in station.panel.units {
+    log_effects(station, at, print)
     event = unit.event else continue
     log_event(station, at, event, print)
     summary.count(event, station.plant.contact_degrees(at))
@@ -49,8 +65,27 @@ fn log_cycle(station: Station, edit summary: Summary, print: fn(Str)) {
   if station.change is some(change) { print(log.supply_line(station, change)) }
 }
 
+fn log_order(station: Station, reply: Reply, print: fn(Str)) {
+  print(log.order_line(station, reply))
+}
+
+// Logs what this cycle's orders did to one machine, which came before what the controller did.
+fn log_effects(station: Station, at: Size, print: fn(Str)) {
+  for reply in station.replies {
+    if reply.entry.machine == at and reply.answer is :accepted(some(event)) {
+      print(log.machine_line(station, at, event))
+    }
+  }
+}
+
 fn log_event(station: Station, at: Size, event: Event, print: fn(Str)) {
   print(log.machine_line(station, at, event))
+}
+
+fn Summary.count_order(edit self, reply: Reply, name: Str) {
+  edit debrief = @debriefs.get_or_insert(reply.entry.machine, Debrief { name })
+  debrief.orders += 1
+  if reply.answer is :refused(_) { debrief.refused += 1 }
 }
 
 fn Summary.count(edit self, event: Event, contact_degrees: F64?) {
@@ -85,12 +120,26 @@ pub fn Summary.text(self) -> Text {
     "the supply was never live"
   }
 
-  """
-    joinings   {@joinings}, the worst {@worst_degrees.to_fixed(1)}° out of phase
+  var text = """
+    joinings   {joinings_text(@joinings, @worst_degrees)}
     refusals   {@refusals}
     shutdowns  {@shutdowns} normal, {@trips} tripped
     blackouts  {@blackouts}
     frequency  {frequency}
     energy     {@demanded_kwh.to_fixed(1)} kWh demanded, {@unserved_kwh.to_fixed(1)} kWh unserved
     """
+  for entry in @debriefs.entry_list().sorted_by(each => each.key) {
+    text.add("\ndebrief    {entry.value.text()}")
+  }
+
+  text
+}
+
+fn Debrief.text(self) -> Text {
+  joinings = joinings_text(@joinings, @worst_degrees)
+  "{@name}: orders {@orders}, refused {@refused}, joinings by hand {joinings}"
+}
+
+fn joinings_text(count: Int, worst_degrees: F64) -> Text {
+  "{count}, the worst {worst_degrees.to_fixed(1)}° out of phase"
 }

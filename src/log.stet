@@ -1,4 +1,5 @@
 // Words the log's lines.
+import ./control/manual { Denial, Order }
 import ./control/matcher { Attempt, Refusal, Withdrawal }
 import ./control/synchronizer {
   Mismatch, Prediction, max_phase_degrees, max_slip_millihertz, max_voltage_percent,
@@ -6,7 +7,7 @@ import ./control/synchronizer {
 import ./control/delay { Delay }
 import ./control/unit { Event }
 import ./day_time { Instant }
-import ./station { Change, Station }
+import ./station { Change, Reply, Station }
 import ./wiring { Micros, Milliwatts, turn }
 
 // The line for what has just happened to the machine at `at`.
@@ -33,6 +34,16 @@ pub fn machine_line(station: Station, at: Size, event: Event) -> Text {
   line(station.time, kind, "{station.machines[at].name}: {detail}")
 }
 
+pub fn order_line(station: Station, reply: Reply) -> Text {
+  outcome = match reply.answer {
+    :accepted(_) => "accepted"
+    :refused(denial) => "refused: {denial_text(denial)}"
+  }
+
+  name = station.machines[reply.entry.machine].name
+  line(station.time, "order", "{name}: {order_words(reply.entry.order)} {outcome}")
+}
+
 pub fn supply_line(station: Station, change: Change) -> Text {
   load = kilowatts(min(station.panel.load, station.demand))
   match change {
@@ -45,6 +56,20 @@ pub fn supply_line(station: Station, change: Change) -> Text {
 
 fn line(time: Duration, kind: Str, detail: Str) -> Text {
   "{Instant { since_midnight: time }}  {kind.pad_end(8)}  {detail}"
+}
+
+fn order_words(order: Order) -> Text {
+  match order {
+    :start => "start"
+    :auto => "auto"
+  }
+}
+
+fn denial_text(denial: Denial) -> Text {
+  match denial {
+    :out_of_service => "it's out of service"
+    :breaker_moving => "its breaker is moving"
+  }
 }
 
 fn order_text(attempt: Attempt, delay: Delay) -> Text {

@@ -171,3 +171,63 @@ test "any more columns in either file are refused, unless they're nameless or on
     }
   })
 }
+
+fn run_orders(machines: Str, profile: Str, given: Str) -> CommandResult {
+  write_file("machines.csv", machines)
+  write_file("demand.csv", profile)
+  write_file("orders.csv", given)
+  run_command("machines.csv demand.csv --orders orders.csv")
+}
+
+fn expect_drill(machines: Str, profile: Str, given: Str, log: Str) {
+  with_tool(() => {
+    expect run_orders(machines, profile, given) == CommandResult { exit_code: 0, stdout: "{log}\n" }
+  })
+}
+
+test "a bad file of orders is named, and nothing runs" with scenarios {
+  with_tool(() => {
+    outcome = run_orders(one_machine, five_minutes, "time,machine,order\n00:01,Perkins,start\n")
+    expect_refusal(outcome, "orders.csv", "Perkins")
+    expect run_command("machines demand --orders x")
+      == CommandResult { exit_code: 2, stderr: "instep: \"x\": no such file or folder\n" }
+  })
+}
+
+test "a file with no orders changes nothing" with scenarios {
+  with_tool(() => {
+    expect run_orders(one_machine, five_minutes, "time,machine,order\n")
+      == run_files(one_machine, five_minutes)
+  })
+}
+
+test "a machine in hand runs until it's handed back or its engine fails" with scenarios {
+  machines = "name,kw,volts,hertz,breaker_ms,fails_at\nA,100,400,50,90,00:02\nB,60,400,50,200,\n"
+  given = """
+    time,machine,order
+    00:00:30,B,start
+    00:01,A,start
+    00:01:30,B,auto
+    00:03,A,start
+    """
+  log = """
+    00:00:30.000  order     B: start accepted
+    00:00:30.000  start     B: engine started
+    00:01:00.000  order     A: start accepted
+    00:01:00.000  start     A: engine started
+    00:01:30.000  order     B: auto accepted
+    00:01:30.000  stop      B: engine stopped
+    00:02:00.020  retire    A: its engine has failed, and it's out of service
+    00:03:00.000  order     A: start refused: it's out of service
+
+    joinings   0, the worst 0.0° out of phase
+    refusals   0
+    shutdowns  0 normal, 0 tripped
+    blackouts  0
+    frequency  the supply was never live
+    energy     0.0 kWh demanded, 0.0 kWh unserved
+    debrief    A: orders 2, refused 1, joinings by hand 0, the worst 0.0° out of phase
+    debrief    B: orders 2, refused 0, joinings by hand 0, the worst 0.0° out of phase
+    """
+  expect_drill(machines, "time,kw\n00:00,0\n00:05,0\n", given, log)
+}

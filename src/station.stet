@@ -1,13 +1,16 @@
 // Wires the controller to the simulated plant, and runs them through a day's demand.
 import ./control/panel { Panel, staying_capacity }
-import ./control/unit { shut_down }
+import ./control/unit { Answer, shut_down }
 import ./demand { Profile }
+import ./orders { Entry }
 import ./plant/plant { Plant }
 import ./ratings { Machine }
 import ./wiring { Load, Nominal }
 
 // Something that the center would notice.
 pub type Change = served | shedding | blackout
+
+pub data Reply { entry: Entry, answer: Answer }
 
 pub type Station {
   pub readonly machines: List<Machine>,
@@ -16,7 +19,10 @@ pub type Station {
   pub readonly plant: Plant,
   pub readonly time: Duration,  // since midnight
   pub readonly demand: Load = 0,
-  pub readonly change: Change? = none,  // in the latest cycle
+  pub readonly change: Change? = none,     // in the latest cycle
+  pub readonly replies: List<Reply> = [],  // to the latest cycle's orders
+  orders: List<Entry>,
+  answered: Size = 0,  // how many of the orders have been
   profile: Profile,
   is_short: Bool? = none,  // none until there has been some demand
 }
@@ -27,10 +33,11 @@ pub fn Station.new(
   take profile: Profile,
   nominal: Nominal,
   seed: Int,
+  take orders: List<Entry> = [],
 ) -> Station {
   panel = Panel(machines.map(machine => machine.rating()), nominal)
   plant = Plant(machines, nominal, seed)
-  Station { machines, nominal, panel, plant, time: profile.start, profile }
+  Station { machines, nominal, panel, plant, time: profile.start, orders, profile }
 }
 
 // The day ends when the demand has, and every machine has been shut down.
@@ -60,9 +67,20 @@ pub fn Station.step(edit self) {
   @time += @nominal.cycle() * 1us
   demand = @profile.at(@time)
   @panel.measure(@plant.readings)
+  @answer_orders()
+  if @time >= @profile.end { @panel.take_back_all() }
   @panel.step(@plant.readings, demand)
   @demand = demand.now
   @change = @notice_change(was_live)
+}
+
+fn Station.answer_orders(edit self) {
+  @replies.clear()
+  while @orders.get(@answered) is some(entry) and entry.time <= @time {
+    answer = @panel.obey(entry.machine, entry.order, @plant.readings)
+    @replies.push(Reply { entry, answer })
+    @answered += 1
+  }
 }
 
 fn Station.notice_change(edit self, was_live: Bool) -> Change? {

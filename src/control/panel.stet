@@ -1,12 +1,13 @@
 // The whole controller. It runs once in each electrical cycle, in integers and without the heap.
 import ../wiring { Demand, Load, Nominal, Power, Rating, Readings }
 import ./dispatch { Cover }
+import ./manual { Order }
 import ./matcher
 import ./meter { Meter }
 import ./sharing
 import ./supply { Interlock, Supply }
 import ./unit {
-  Share, Unit, closed_safely, opened_safely, reported_changes, reported_refusal, shut_down,
+  Answer, Share, Unit, closed_safely, opened_safely, reported_changes, reported_refusal, shut_down,
   stopped_safely, timed_breaker,
 }
 
@@ -84,6 +85,18 @@ pub fn Panel.measure(edit self, readings: Readings) {
   @uptime += @nominal.cycle() * 1us
   @meter.sample(readings.supply.capture)
   for at, edit unit in @units { unit.measure(readings.machines[at]) }
+}
+
+// Answers a technician's order to the machine at `at`. Call this between `measure` and `step`.
+pub fn Panel.obey(edit self, at: Size, order: Order, readings: Readings) -> Answer {
+  require at < @units.size, readings.machines.size == @units.size
+
+  supply = @supply(readings)
+  @units[at].obey(order, readings.machines[at], supply)
+}
+
+pub fn Panel.take_back_all(edit self) {
+  for edit unit in @units { unit.hand_back(@uptime) }
 }
 
 // Call this last in each cycle, with the same readings.
@@ -218,7 +231,7 @@ pub fn Panel.step(edit self, readings: Readings, demand: Demand) {
       @settled_at = @uptime + settling_time
     }
 
-    if unit.stage is not :out_of_service { cover.in_service += unit.rating }
+    if unit.is_in_service() { cover.in_service += unit.rating }
     if unit.is_staying() { cover.staying += unit.rating }
     if unit.stage is :closed(_) { capacity += unit.rating }
   }

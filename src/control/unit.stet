@@ -1,7 +1,10 @@
 // Takes one machine through its sequence: start, match, close, share, unload, open and stop.
+part obey
+
 import ../wiring { Controls, MachineReading, Micros, Milliwatts, Rating, Timestamp }
 import ./delay { Delay }
-import ./dispatch { Cover }
+import ./dispatch { Call, Cover }
+import ./manual { Denial, Order }
 import ./matcher { Attempt, Matcher, Refusal, Withdrawal, may_close, still_in_step }
 import ./meter { Meter }
 import ./sharing { Loading }
@@ -11,6 +14,9 @@ import ./trims { Trims }
 const warm_up = 10s
 
 pub type Duty = loading | sharing | unloading
+
+// Who decides whether the machine runs: the controller, or a technician who has it in hand.
+pub type Control = automatic | kept_running
 
 pub type Stage =
   | stopped
@@ -45,9 +51,10 @@ pub data Share { loading: Loading, is_balanced: Bool, connected: Milliwatts }
 pub type Unit {
   pub readonly rating: Rating,
   pub readonly stage: Stage = :stopped,
+  pub readonly control: Control = :automatic,
   pub readonly meter: Meter,
   pub readonly delay: Delay = delay.unlearned,
-  pub readonly event: Event? = none,  // what happened in the latest cycle
+  pub readonly event: Event? = none,  // what the latest step did
   trims: Trims = Trims {},
 }
 
@@ -80,6 +87,13 @@ pub fn Unit.is_staying(self) -> Bool {
   }
 
   @stage is :closed(:loading | :sharing)
+}
+
+pub fn Unit.is_in_hand(self) -> Bool { @control is not :automatic }
+
+// Whether the controller can rely on having it when it's needed.
+pub fn Unit.is_in_service(self) -> Bool {
+  if @is_in_hand() { @is_staying() } else { @stage is not :out_of_service }
 }
 
 pub fn Unit.disturbs_supply(self) -> Bool {
@@ -183,7 +197,8 @@ pub spec fn reported_changes(before: Unit, after: Unit, reading: MachineReading)
       == (before.stage is not :closed(:sharing) and after.stage is :closed(:sharing))
 }
 
-// A machine that goes on matching makes a refusal's event just when it tried to close.
+// A machine that the controller goes on matching makes a refusal's event just when it tried to
+// close.
 pub spec fn reported_refusal(
   before: Unit,
   after: Unit,
@@ -192,6 +207,7 @@ pub spec fn reported_refusal(
 ) -> Bool {
   (after.event is some(:refused(_, _)))
     == (before.stage is :matching(matcher)
+      and not before.is_in_hand()
       and after.stage is :matching(_)
       and reading.closed_at is none
       and after.meter.wave(supply.now) is some(wave)
@@ -230,13 +246,13 @@ pub fn Unit.step(edit self, reading: MachineReading, supply: Supply, share: Shar
     // A breaker may be closed against its order. Stopping would make the engine a drag on the rest.
     :warming_up(_) | :matching(_) if reading.closed_at is not none => {}
 
-    :stopped => if cover.call() is :start {
-      @trims = Trims {}
-      @enter(:warming_up(supply.uptime + warm_up), :started)
+    :stopped => if @call(cover) is :start {
+      @start_engine(supply.uptime)
+      @event = :started
     }
-    :warming_up(_) | :matching(_) if cover.call() is :release => @enter(:stopped, :stopped)
+    :warming_up(_) | :matching(_) if @call(cover) is :release => @enter(:stopped, :stopped)
     :warming_up(until) => if supply.uptime >= until { @stage = :matching(Matcher(supply.uptime)) }
-    :matching(_) => @match_supply(reading, supply)
+    :matching(_) => if not @is_in_hand() { @match_supply(reading, supply) }
     :closing(ordered_at) => if reading.closed_at is some(closed_at) {
       took = closed_at -% ordered_at
       @delay = @delay.after_timing(took)
@@ -258,6 +274,17 @@ pub fn Unit.step(edit self, reading: MachineReading, supply: Supply, share: Shar
 
 fn Unit.enter(edit self, stage: Stage, event: Event) { (@stage, @event) = (stage, event) }
 
+fn Unit.call(self, cover: Cover) -> Call {
+  match @control {
+    :automatic => cover.call()
+    :kept_running => :keep
+  }
+}
+
+fn Unit.start_engine(edit self, uptime: Duration) {
+  (@stage, @trims) = (:warming_up(uptime + warm_up), Trims {})
+}
+
 fn Unit.match_supply(edit self, reading: MachineReading, supply: Supply) {
   wave = @meter.wave(supply.now)
   :matching(matcher) = edit @stage else panic("only a matching unit is matched")
@@ -277,7 +304,7 @@ fn Unit.review_order(edit self, elapsed: Micros, reading: MachineReading, supply
 }
 
 fn Unit.review_duty(edit self, duty: Duty, reading: MachineReading, share: Share, cover: Cover) {
-  is_released = cover.call() is :release
+  is_released = @call(cover) is :release
   match duty {
     :loading | :sharing if is_released => @enter(:closed(:unloading), :unloading)
     :loading => if share.is_balanced { @enter(:closed(:sharing), :load_shared) }

@@ -1,0 +1,37 @@
+// Answers a technician's orders to one machine.
+part of unit
+
+// An accepted order comes with what it has caused, if that's something for the log.
+pub type Answer = accepted(Event?) | refused(Denial)
+
+// Call this between `measure` and `step`.
+pub fn Unit.obey(edit self, order: Order, reading: MachineReading, supply: Supply) -> Answer {
+  if @hindrance(reading) is some(denial) { return :refused(denial) }
+  match order {
+    :start => @start_by_hand(supply)
+    :auto => {
+      @hand_back(supply.uptime)
+      :accepted(none)
+    }
+  }
+}
+
+pub fn Unit.hand_back(edit self, uptime: Duration) {
+  // What the matcher saw before the machine was taken in hand is stale.
+  if @is_in_hand() and @stage is :matching(_) { @stage = :matching(Matcher(uptime)) }
+  @control = :automatic
+}
+
+// Orders are answered before the controller acts, so the readings may be ahead of the stage.
+fn Unit.hindrance(self, reading: MachineReading) -> Denial? {
+  if @stage is :out_of_service or reading.has_failed { return :out_of_service }
+  if @stage is :closed(_) { return none }
+  if @is_engaged() or reading.closed_at is not none { :breaker_moving } else { none }
+}
+
+fn Unit.start_by_hand(edit self, supply: Supply) -> Answer {
+  @control = :kept_running
+  if @stage is not :stopped { return :accepted(none) }
+  @start_engine(supply.uptime)
+  :accepted(:started)
+}
