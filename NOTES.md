@@ -17,7 +17,9 @@
 ## Other rules
 - Technicians give orders in a third file, and README.md has the rules for them. What's said below of starting, matching, trying to close, retiring and releasing is about the machines that aren't in hand.
 - A machine in hand that's off the supply or unloading isn't counted among those in service.
-- A technician's `stop` needs the machines that stay to be rated for the demand, wherever they're listed, and not for the controller's 70% margin.
+- The last row of demand starts no machine that a technician has stopped.
+- A technician's `stop` needs the machines that stay to be rated for the demand, wherever they're listed, and not for the controller's 70% margin. They also have to be rated for the connected load, if a load bank is taking some.
+- After a `stop`, unloading waits its turn, until 3 s after another breaker has moved or a transfer has begun. The machine no longer counts as staying. If it's needed again by then, the log says that it stays on. A `stop` that's called off isn't tried again.
 - A row of empty cells is skipped. One that has a note and nothing else is bad input, since its values are missing.
 - The limits for closing are 5% of the nominal voltage, 0.2 Hz, and 5° of predicted phase. The 5° includes any doubt about the breaker's delay.
 - A supply is dead below 10% of its nominal voltage. To claim it, a machine has to be within the voltage and frequency limits of nominal.

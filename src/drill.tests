@@ -83,7 +83,97 @@ test "an order is refused while the breaker moves, and from the cycle in which t
     ("00:00:11.120", "its breaker is moving"),
     ("00:02:00.020", "it's out of service"),
   )
-  order = each("start", "auto")
+  order = each("start", "stop", "auto")
   lines = drill("A,100,400,50,90,00:02", light, ["{time},A,{order}"])
   expect lines.has("{time} order A: {order} refused: {reason}") and lines.has("refusals 0")
+}
+
+// The lines that begin from `time` on, until the day's last row at 00:09.
+fn since(lines: [Text], time: Str) -> List<Text> { lines.filter(line => time <= line < "00:09") }
+
+// The same without times and figures, as in "transfer A: unloading".
+fn outline(lines: [Text], time: Str) -> List<Text> {
+  since(lines, time).map(line => line.words().list()[1..4].join(" "))
+}
+
+// Both machines are on the supply from 00:02, and either could carry `then` alone.
+fn both_on(then: Str) -> Text { "00:00,120\n00:02,120\n00:03,{then}\n00:09,{then}" }
+
+test "a stop is a normal shutdown, which may rely on a later machine's whole rating" {
+  lines = drill(pair, both_on("60"), ["00:02,B,start", "00:04,A,stop"])
+  expect outline(lines, "00:04") == [
+    "order A: stop",
+    "transfer A: unloading",
+    "open A: unloaded",
+    "transfer A: off",
+    "stop A: engine",
+  ]
+  expect since(lines, "00:04")[1].starts_with("00:04:00.000")
+  expect with_text(since(lines, "00:05"), "A:") == []
+    and with_text(lines, "engine started").size == 2
+}
+
+test "it's refused if they're a watt short, now or in five minutes" {
+  profile = each(both_on("60.001"), "00:00,120\n00:02,120\n00:03,9\n00:08,9\n00:09,60.001")
+  expect since(drill(pair, profile, ["00:02,B,start", "00:04,A,stop"]), "00:04") == [
+    "00:04:00.000 order A: stop refused: the machines that stay are rated for 60.0 kW, and 60.0 kW is needed",
+  ]
+}
+
+test "two machines can't each be stopped on the strength of the other" {
+  lines = drill(pair, both_on("40"), ["00:02,B,start", "00:04,A,stop", "00:04,B,stop"])
+  expect since(lines, "00:04")[..2] == [
+    "00:04:00.000 order A: stop accepted",
+    "00:04:00.000 order B: stop refused: the machines that stay are rated for 0.0 kW, and 40.0 kW is needed",
+  ]
+}
+
+test "nor can one be on the strength of an engine that has failed in that cycle" {
+  lines = drill("{pair}00:04", both_on("40"), ["00:02,B,start", "00:04:00.02,A,stop"])
+  expect since(lines, "00:04")[0].contains("refused: the machines that stay are rated for 0.0 kW")
+}
+
+test "a machine that's needed while it unloads takes load back, and stays on for good" {
+  // At 00:04, either a peak comes into view or the other engine fails.
+  surge = "00:00,120\n00:02,120\n00:03,60\n00:09,60\n00:10,70\n00:11,10\n00:20,10"
+  (machines, profile) = each((pair, surge), ("{pair}00:04", both_on("40") + "\n00:20,40"))
+  lines = drill(machines, profile, ["00:02,B,start", "00:03:55,A,stop"])
+  own = with_text(lines, " A: ").filter(line => "00:03:55" <= line < "00:20")
+  expect own.size == 4 and own[1].contains("A: unloading") and own[3].contains("has its share")
+  expect own[2].ends_with("A: needed again, and taking load back") and own[2] < "00:04:04"
+}
+
+test "a start or an auto calls off a stop too" {
+  order = each("start", "auto")
+  lines = drill(pair, both_on("40"), ["00:02,B,start", "00:04,A,stop", "00:04:05,A,{order}"])
+  expect lines.has("00:04:05.000 transfer A: needed again, and taking load back")
+}
+
+const trio = "{pair}\nC,60,400,50,200,"
+const all_on = "00:00,200\n00:02,200\n00:03,60\n00:09,60"
+
+test "a stop waits for the transfer before it, and may be needed again by then" {
+  given: [Str] = ["00:02,B,start", "00:02,C,start", "00:03:59,A,stop", "00:03:59,B,stop"]
+  lines = drill(trio, all_on, given)
+  expect with_text(since(lines, "00:03"), "unloading").map(line => line[..24])
+    == ["00:03:59.000 transfer A:", "00:04:02.000 transfer B:"]
+
+  // Here the second stop is the first in the list, and so the first to be looked at again.
+  swapped: [Str] = ["00:02,B,start", "00:02,C,start", "00:03:59,B,stop", "00:03:59.5,A,stop"]
+  with_surge = drill(trio, "{all_on}\n00:10,120", swapped)
+  expect with_text(since(with_surge, "00:03"), "A: ") == [
+    "00:03:59.500 order A: stop accepted",
+    "00:04:02.000 transfer A: needed again, so it stays on",
+  ]
+  expect with_text(since(with_surge, "00:03"), "B: engine stopped").size == 1
+}
+
+test "the last row doesn't start a stopped machine for the load bank" {
+  expect with_text(drill(pair, light, ["00:00,A,stop"]), "started")
+    == ["00:00:00.020 start B: engine started"]
+}
+
+test "orders in one cycle take effect one after another" {
+  expect outline(drill(pair, light, ["00:01,B,start", "00:01,B,stop"]), "00:01")[..4]
+    == ["order B: start", "order B: stop", "start B: engine", "stop B: engine"]
 }

@@ -23,6 +23,7 @@ pub fn machine_line(station: Station, at: Size, event: Event) -> Text {
     :load_shared => ("transfer", "has its share; {outputs(station)}")
     :unloading => ("transfer", "unloading {output} to shut down")
     :reloading => ("transfer", "needed again, and taking load back")
+    :kept_on => ("transfer", "needed again, so it stays on")
     :open_ordered => ("open", "unloaded to {output}, so its breaker is ordered open")
     :failed => ("retire", "its engine has failed, and it's out of service")
     :tripped => ("trip", "its engine has failed at {output}, so its breaker is ordered open")
@@ -61,6 +62,7 @@ fn line(time: Duration, kind: Str, detail: Str) -> Text {
 fn order_words(order: Order) -> Text {
   match order {
     :start => "start"
+    :stop => "stop"
     :auto => "auto"
   }
 }
@@ -69,6 +71,8 @@ fn denial_text(denial: Denial) -> Text {
   match denial {
     :out_of_service => "it's out of service"
     :breaker_moving => "its breaker is moving"
+    :needed(staying, need) =>
+      "the machines that stay are rated for {kilowatts(staying)}, and {kilowatts(need)} is needed"
   }
 }
 

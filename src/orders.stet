@@ -6,7 +6,7 @@ import ./day_time { Instant }
 import ./demand { Profile }
 import ./ratings { Machine }
 
-type Verb = start | auto
+type Verb = start | stop | auto
 data Row { time: Instant, machine: Text, order: Verb }
 
 Row is csv.Csv
@@ -43,6 +43,7 @@ pub fn parse(text: Str, machines: [Machine], profile: Profile) -> List<Entry> {
 fn Row.to_order(self) -> Order {
   match @order {
     :start => :start
+    :stop => :stop
     :auto => :auto
   }
 }

@@ -5,7 +5,7 @@ import ./demand { Profile }
 import ./orders { Entry }
 import ./plant/plant { Plant }
 import ./ratings { Machine }
-import ./wiring { Load, Nominal }
+import ./wiring { Demand, Load, Nominal }
 
 // Something that the center would notice.
 pub type Change = served | shedding | blackout
@@ -67,17 +67,17 @@ pub fn Station.step(edit self) {
   @time += @nominal.cycle() * 1us
   demand = @profile.at(@time)
   @panel.measure(@plant.readings)
-  @answer_orders()
+  @answer_orders(demand)
   if @time >= @profile.end { @panel.take_back_all() }
   @panel.step(@plant.readings, demand)
   @demand = demand.now
   @change = @notice_change(was_live)
 }
 
-fn Station.answer_orders(edit self) {
+fn Station.answer_orders(edit self, demand: Demand) {
   @replies.clear()
   while @orders.get(@answered) is some(entry) and entry.time <= @time {
-    answer = @panel.obey(entry.machine, entry.order, @plant.readings)
+    answer = @panel.obey(entry.machine, entry.order, @plant.readings, demand)
     @replies.push(Reply { entry, answer })
     @answered += 1
   }

@@ -4,11 +4,21 @@ part of unit
 // An accepted order comes with what it has caused, if that's something for the log.
 pub type Answer = accepted(Event?) | refused(Denial)
 
+// What the center needs, and the ratings of the other healthy machines that are staying on.
+pub data Relief { need: Load, staying: Milliwatts }
+
 // Call this between `measure` and `step`.
-pub fn Unit.obey(edit self, order: Order, reading: MachineReading, supply: Supply) -> Answer {
+pub fn Unit.obey(
+  edit self,
+  order: Order,
+  reading: MachineReading,
+  supply: Supply,
+  relief: Relief,
+) -> Answer {
   if @hindrance(reading) is some(denial) { return :refused(denial) }
   match order {
     :start => @start_by_hand(supply)
+    :stop => @stop_by_hand(relief)
     :auto => {
       @hand_back(supply.uptime)
       :accepted(none)
@@ -34,4 +44,16 @@ fn Unit.start_by_hand(edit self, supply: Supply) -> Answer {
   if @stage is not :stopped { return :accepted(none) }
   @start_engine(supply.uptime)
   :accepted(:started)
+}
+
+// On the supply, `step` does the unloading, so that it waits its turn as any other transfer does.
+fn Unit.stop_by_hand(edit self, relief: Relief) -> Answer {
+  if @stage is :closed(_) and relief.staying < relief.need {
+    return :refused(:needed(relief.staying, relief.need))
+  }
+
+  @control = :stopping
+  if @stage is :closed(_) | :stopped { return :accepted(none) }
+  @stage = :stopped
+  :accepted(:stopped)
 }

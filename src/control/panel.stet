@@ -1,5 +1,5 @@
 // The whole controller. It runs once in each electrical cycle, in integers and without the heap.
-import ../wiring { Demand, Load, Nominal, Power, Rating, Readings }
+import ../wiring { Demand, Load, Milliwatts, Nominal, Power, Rating, Readings }
 import ./dispatch { Cover }
 import ./manual { Order }
 import ./matcher
@@ -7,8 +7,8 @@ import ./meter { Meter }
 import ./sharing
 import ./supply { Interlock, Supply }
 import ./unit {
-  Answer, Share, Unit, closed_safely, opened_safely, reported_changes, reported_refusal, shut_down,
-  stopped_safely, timed_breaker,
+  Answer, Relief, Share, Unit, closed_safely, opened_safely, reported_changes, reported_refusal,
+  shut_down, stopped_safely, timed_breaker,
 }
 
 // After a breaker moves or a transfer begins, the rotors swing for a moment.
@@ -88,15 +88,20 @@ pub fn Panel.measure(edit self, readings: Readings) {
 }
 
 // Answers a technician's order to the machine at `at`. Call this between `measure` and `step`.
-pub fn Panel.obey(edit self, at: Size, order: Order, readings: Readings) -> Answer {
+pub fn Panel.obey(edit self, at: Size, order: Order, readings: Readings, demand: Demand) -> Answer {
   require at < @units.size, readings.machines.size == @units.size
 
   supply = @supply(readings)
-  @units[at].obey(order, readings.machines[at], supply)
+  relief = Relief { need: @need(demand), staying: @staying_without(at, readings) }
+  @units[at].obey(order, readings.machines[at], supply, relief)
 }
 
+// For the end of the day. A stopped machine is left alone, or it would be started just for the load
+// bank.
 pub fn Panel.take_back_all(edit self) {
-  for edit unit in @units { unit.hand_back(@uptime) }
+  for edit unit in @units {
+    if unit.stage is not :stopped { unit.hand_back(@uptime) }
+  }
 }
 
 // Call this last in each cycle, with the same readings.
@@ -192,8 +197,8 @@ pub fn Panel.step(edit self, readings: Readings, demand: Demand) {
   }
 
   var supply = @supply(readings)
-  share = @share(readings)
-  var cover = Cover { need: max(demand.peak, @load) }, capacity = 0
+  var share = @share(readings)
+  var cover = Cover { need: @need(demand) }, capacity = 0
   spec seen = @seen_supply(readings)
   for at in 0..@units.size {
     invariant Supply { ..supply, interlock: :steady } == seen
@@ -220,7 +225,9 @@ pub fn Panel.step(edit self, readings: Readings, demand: Demand) {
     }
 
     edit unit = @units[at]
+    if unit.is_staying() { share.staying -= unit.rating }
     unit.step(readings.machines[at], supply, share, cover)
+    if unit.is_staying() { share.staying += unit.rating }
 
     // Stating this for one unit keeps the proof quick.
     prove reported_refusal((old @units)[at], unit, readings.machines[at], seen)
@@ -238,6 +245,20 @@ pub fn Panel.step(edit self, readings: Readings, demand: Demand) {
 
   @load = dispatch.next_load(@load, demand.now, capacity, @nominal)
   @is_shedding = dispatch.is_shedding(@is_shedding, @load, demand.now, capacity, @nominal)
+}
+
+// The connected load may lag behind a falling demand, and has to be carried too.
+fn Panel.need(self, demand: Demand) -> Load { max(demand.peak, @load) }
+
+fn Panel.staying_without(self, leaving: Size, readings: Readings) -> Milliwatts {
+  var total = 0
+  for at, unit in @units {
+    if at != leaving and unit.is_staying() and not readings.machines[at].has_failed {
+      total += unit.rating
+    }
+  }
+
+  total
 }
 
 fn Panel.supply(self, readings: Readings) -> Supply {
@@ -264,21 +285,22 @@ fn Panel.interlock(self, readings: Readings) -> Interlock {
 }
 
 fn Panel.share(self, readings: Readings) -> Share {
-  var total = Power {}, capacity = 0, connected = 0
+  var total = Power {}, capacity = 0, connected = 0, staying = 0
   for at, unit in @units {
     total.real += readings.machines[at].output.real
     total.reactive += readings.machines[at].output.reactive
-    if unit.is_staying() { capacity += unit.rating }
+    if unit.is_sharing() { capacity += unit.rating }
+    if unit.is_staying() { staying += unit.rating }
     if unit.stage is :closed(_) { connected += unit.rating }
   }
 
   loading = sharing.loading(total, capacity)
   for at, unit in @units {
-    if unit.is_staying()
+    if unit.is_sharing()
         and not sharing.loading(readings.machines[at].output, unit.rating).is_near(loading) {
-      return Share { loading, is_balanced: false, connected }
+      return Share { loading, is_balanced: false, connected, staying }
     }
   }
 
-  Share { loading, is_balanced: true, connected }
+  Share { loading, is_balanced: true, connected, staying }
 }

@@ -1,7 +1,7 @@
 // Takes one machine through its sequence: start, match, close, share, unload, open and stop.
 part obey
 
-import ../wiring { Controls, MachineReading, Micros, Milliwatts, Rating, Timestamp }
+import ../wiring { Controls, Load, MachineReading, Micros, Milliwatts, Rating, Timestamp }
 import ./delay { Delay }
 import ./dispatch { Call, Cover }
 import ./manual { Denial, Order }
@@ -16,7 +16,7 @@ const warm_up = 10s
 pub type Duty = loading | sharing | unloading
 
 // Who decides whether the machine runs: the controller, or a technician who has it in hand.
-pub type Control = automatic | kept_running
+pub type Control = automatic | kept_running | stopping
 
 pub type Stage =
   | stopped
@@ -37,6 +37,7 @@ pub type Event =
   | load_shared
   | unloading
   | reloading
+  | kept_on  // it was needed again before a technician's stop had begun to unload it
   | open_ordered
   | opened
   | stopped
@@ -44,9 +45,10 @@ pub type Event =
   | tripped
   | withdrawn(Withdrawal)
 
-// The loading that each staying machine should have, and whether they all have it. `connected` is
-// the capacity on the supply, including machines that are unloading.
-pub data Share { loading: Loading, is_balanced: Bool, connected: Milliwatts }
+// The loading that each sharing machine should have, and whether they all have it. `connected` is
+// the capacity on the supply, and `staying` is what the other machines have of it and aren't
+// about to give up.
+pub data Share { loading: Loading, is_balanced: Bool, connected: Milliwatts, staying: Milliwatts }
 
 pub type Unit {
   pub readonly rating: Rating,
@@ -80,13 +82,15 @@ pub fn Unit.is_engaged(self) -> Bool {
   @stage is :closing(_) | :withdrawing | :closed(_) | :opening
 }
 
+pub fn Unit.is_sharing(self) -> Bool { @stage is :closed(:loading | :sharing) }
+
 pub fn Unit.is_staying(self) -> Bool {
   // Only a machine that's running on the supply is counted on to carry load.
   claim if result {
     @stage is :closed(_) and @controls().runs and @controls().closes_breaker
   }
 
-  @stage is :closed(:loading | :sharing)
+  @is_sharing() and @control is not :stopping
 }
 
 pub fn Unit.is_in_hand(self) -> Bool { @control is not :automatic }
@@ -278,6 +282,7 @@ fn Unit.call(self, cover: Cover) -> Call {
   match @control {
     :automatic => cover.call()
     :kept_running => :keep
+    :stopping => :release
   }
 }
 
@@ -304,15 +309,20 @@ fn Unit.review_order(edit self, elapsed: Micros, reading: MachineReading, supply
 }
 
 fn Unit.review_duty(edit self, duty: Duty, reading: MachineReading, share: Share, cover: Cover) {
+  // A technician's stop may rely on any machine that stays, and is off for good once it can't.
+  is_stop_off = @control is :stopping and share.staying < cover.need
+  if is_stop_off { @control = :kept_running }
+  staying = if @is_in_hand() { share.staying } else { cover.staying }
   is_released = @call(cover) is :release
   match duty {
+    :loading | :sharing if is_stop_off => @event = :kept_on
     :loading | :sharing if is_released => @enter(:closed(:unloading), :unloading)
     :loading => if share.is_balanced { @enter(:closed(:sharing), :load_shared) }
     :sharing => {}
     :unloading if not is_released => @enter(:closed(:loading), :reloading)
     :unloading => {
       // When every machine is shutting down, what's left drops onto those that haven't opened yet.
-      others = if cover.staying > 0 { cover.staying } else { share.connected - @rating }
+      others = if staying > 0 { staying } else { share.connected - @rating }
       if sharing.is_unloaded(reading.output, @rating, others) { @enter(:opening, :open_ordered) }
     }
   }

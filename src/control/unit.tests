@@ -15,6 +15,7 @@ const share = Share {
   loading: Loading { real: 500_000_000 },
   is_balanced: false,
   connected: 200 * kw,
+  staying: 100 * kw,
 }
 
 const needed = Cover { need: 100 * kw, in_service: 100 * kw, staying: 100 * kw }
