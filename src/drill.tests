@@ -14,7 +14,8 @@ const light = "00:00,40\n00:05,40"
 fn drill(machine_rows: Str, demand_rows: Str, order_rows: [Str], hertz: Int = 50) -> List<Text> {
   machines = ratings.parse("{header}\n{machine_rows}")
   profile = demand.parse("time,kw\n{demand_rows}")
-  entries = orders.parse("time,machine,order\n{order_rows.join("\n")}", machines, profile)
+  rows = order_rows.map(row => if row.count(",") == 2 { "{row}," } else { "{row}" })
+  entries = orders.parse("time,machine,order,amount\n{rows.join("\n")}", machines, profile)
   nominal = Nominal { frequency: hertz * 1000, voltage: 400_000 }
   var lines = List<Text>()
   summary = day.run(Station(machines, profile, nominal, 1, entries), line => lines.push(line))
@@ -176,4 +177,36 @@ test "the last row doesn't start a stopped machine for the load bank" {
 test "orders in one cycle take effect one after another" {
   expect outline(drill(pair, light, ["00:01,B,start", "00:01,B,stop"]), "00:01")[..4]
     == ["order B: start", "order B: stop", "start B: engine", "stop B: engine"]
+}
+
+test "a control is moved only on a machine that's in hand, running and off the supply" {
+  (before, machine, reason) = each(
+    ("B,auto", "A", "it isn't in hand"),
+    ("B,auto", "B", "it isn't in hand"),
+    ("B,stop", "B", "its engine isn't running"),
+    ("A,start", "A", "it's on the supply"),
+  )
+  order = each("speed,1", "volts,1")
+  lines = drill(pair, light, ["00:01,{before}", "00:01,{machine},{order}"])
+  expect with_text(lines, " order ")[1].ends_with(" refused: {reason}")
+}
+
+test "the stop is 10% of a machine's own settings, which each start goes back to" {
+  given: [Str] = [
+    "00:01,B,start",
+    "00:01,B,speed,5.15",
+    "00:01,B,speed,0.001",
+    "00:01,B,volts,-42.8",
+    "00:01,B,volts,-0.001",
+    "00:02,B,start",
+    "00:02,B,speed,0.001",
+    "00:03,B,stop",
+    "00:03,B,start",
+    "00:03,B,speed,5.15",
+    "00:03,B,volts,-9223372036854775.808",
+  ]
+  lines = with_text(drill("A,100,400,50,90,\nB,60,428,51.5,200,", light, given), " order ")
+  expect lines.map(line => line.ends_with("refused: that would pass the 10% stop"))
+    == [false, false, true, false, true, false, true, false, false, false, true]
+  expect with_text(lines, "accepted").size == 7
 }

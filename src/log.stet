@@ -62,6 +62,8 @@ fn line(time: Duration, kind: Str, detail: Str) -> Text {
 fn order_words(order: Order) -> Text {
   match order {
     :start => "start"
+    :speed(millihertz) => "speed {hertz(millihertz)}"
+    :volts(millivolts) => "volts {volts(millivolts)}"
     :stop => "stop"
     :auto => "auto"
   }
@@ -71,6 +73,10 @@ fn denial_text(denial: Denial) -> Text {
   match denial {
     :out_of_service => "it's out of service"
     :breaker_moving => "its breaker is moving"
+    :not_in_hand => "it isn't in hand"
+    :not_running => "its engine isn't running"
+    :on_supply => "it's on the supply"
+    :past_stop => "that would pass the 10% stop"
     :needed(staying, need) =>
       "the machines that stay are rated for {kilowatts(staying)}, and {kilowatts(need)} is needed"
   }

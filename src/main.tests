@@ -231,3 +231,35 @@ test "a machine in hand runs until it's handed back or its engine fails" with sc
     """
   expect_drill(machines, "time,kw\n00:00,0\n00:05,0\n", given, log)
 }
+
+test "the last machine can't be stopped, and one that isn't in hand can't be nudged"
+    with scenarios {
+  given = """
+    time,machine,order,amount
+    00:00:05,A,speed,-1
+    00:02,A,stop,
+    """
+  log = """
+    00:00:00.020  start     A: engine started
+    00:00:00.020  shed      demand has outrun the machines on the supply, at 0.0 kW
+    00:00:05.000  order     A: speed -1.000 Hz refused: it isn't in hand
+    00:00:11.020  close     A: claims the dead supply
+    00:00:11.120  join      A: contacts met on a dead supply after 90.6 ms; learned delay 90.6 ms
+    00:00:14.100  transfer  A: has its share; A 6.0 kW
+    00:00:31.100  serve     the whole demand of 40.0 kW is connected
+    00:02:00.000  order     A: stop refused: the machines that stay are rated for 0.0 kW, and 40.0 kW is needed
+    00:05:20.000  transfer  A: unloading 0.0 kW to shut down
+    00:05:23.000  open      A: unloaded to 0.0 kW, so its breaker is ordered open
+    00:05:23.060  transfer  A: off the supply; no machine is left on it
+    00:05:23.080  stop      A: engine stopped
+
+    joinings   1, the worst 0.0° out of phase
+    refusals   0
+    shutdowns  1 normal, 0 tripped
+    blackouts  0
+    frequency  49.95 to 50.05 Hz
+    energy     3.3 kWh demanded, 0.2 kWh unserved
+    debrief    A: orders 2, refused 2, joinings by hand 0, the worst 0.0° out of phase
+    """
+  expect_drill(one_machine, "time,kw\n00:00,40\n00:05,40\n", given, log)
+}

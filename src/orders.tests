@@ -48,3 +48,18 @@ test "the usual rules for columns hold" {
   expect complaint("time,machine,order,time\n") == "two columns are named \"time\""
   expect complaint("time,machine\n").starts_with("order: ")
 }
+
+const with_amounts = "time,machine,order,amount\n"
+
+test "speed and volts need an amount, and no other order takes one" {
+  entries = read_orders("{with_amounts}06:01,A,speed,+0.04\n06:01,A,volts,-40.125\n06:01,A,stop,")
+  expect entries.map(entry => entry.order) == [:speed(40), :volts(-40_125), :stop]
+
+  verb = each(Verb.all).name
+  if verb is "speed" | "volts" {
+    expect complaint("{header}06:01,A,{verb}") == "{verb} at 06:01:00.000 needs an amount"
+    expect complaint("{with_amounts}06:01,A,{verb},0.0001").starts_with("amount: ")
+  } else {
+    expect complaint("{with_amounts}06:01,A,{verb},0") == "{verb} at 06:01:00.000 takes no amount"
+  }
+}

@@ -2,8 +2,9 @@
 import csv
 import ./columns
 import ./control/delay
+import ./control/manual { Settings }
 import ./day_time { DayTime }
-import ./wiring { Rating }
+import ./wiring { Millivolts, Rating }
 
 type Name = Text
   where not it.is_blank() and not it.chars.any(c => c.is_unsafe_to_print()),
@@ -40,6 +41,10 @@ pub Problem is Shown {
 }
 
 pub fn Machine.rating(self) -> Rating { @kw.units * 1000 }
+
+pub fn Machine.settings(self) -> Settings {
+  Settings { frequency: @hertz.units, voltage: Millivolts(@volts * 1000) }
+}
 
 pub fn parse(text: Str) -> List<Machine> {
   machines = columns.decode<Machine>(text, optional: ["droop_percent", "fails_at"])

@@ -77,7 +77,8 @@ pub fn Station.step(edit self) {
 fn Station.answer_orders(edit self, demand: Demand) {
   @replies.clear()
   while @orders.get(@answered) is some(entry) and entry.time <= @time {
-    answer = @panel.obey(entry.machine, entry.order, @plant.readings, demand)
+    own = @machines[entry.machine].settings()
+    answer = @panel.obey(entry.machine, entry.order, own, @plant.readings, demand)
     @replies.push(Reply { entry, answer })
     @answered += 1
   }

@@ -7,7 +7,7 @@ import ./synchronizer { Mismatch, Prediction, in_phase_after }
 import ./trims { Trims }
 
 // Matching may use 10% of each control. The rest of the travel is kept for carrying load.
-const matching_travel = 100_000_000
+pub const matching_travel = 100_000_000
 const patience = 60s
 const pause_after_refusal = 5s
 

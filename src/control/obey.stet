@@ -11,13 +11,20 @@ pub data Relief { need: Load, staying: Milliwatts }
 pub fn Unit.obey(
   edit self,
   order: Order,
+  own: Settings,
   reading: MachineReading,
   supply: Supply,
   relief: Relief,
 ) -> Answer {
   if @hindrance(reading) is some(denial) { return :refused(denial) }
+  if order is :speed(_) | :volts(_) and @bar_to_handling() is some(denial) {
+    return :refused(denial)
+  }
+
   match order {
     :start => @start_by_hand(supply)
+    :speed(millihertz) => @move_throttle(millihertz, own)
+    :volts(millivolts) => @move_regulator(millivolts, own)
     :stop => @stop_by_hand(relief)
     :auto => {
       @hand_back(supply.uptime)
@@ -39,11 +46,29 @@ fn Unit.hindrance(self, reading: MachineReading) -> Denial? {
   if @is_engaged() or reading.closed_at is not none { :breaker_moving } else { none }
 }
 
+fn Unit.bar_to_handling(self) -> Denial? {
+  if not @is_in_hand() { return :not_in_hand }
+  if @stage is :closed(_) { return :on_supply }
+  if @stage is :stopped or @control is :stopping { :not_running } else { none }
+}
+
 fn Unit.start_by_hand(edit self, supply: Supply) -> Answer {
   @control = :kept_running
   if @stage is not :stopped { return :accepted(none) }
   @start_engine(supply.uptime)
   :accepted(:started)
+}
+
+fn Unit.move_throttle(edit self, millihertz: Int, own: Settings) -> Answer {
+  @trims.throttle = trims.moved(@trims.throttle, u32(own.frequency), millihertz, matching_travel)
+    else return :refused(:past_stop)
+  :accepted(none)
+}
+
+fn Unit.move_regulator(edit self, millivolts: Int, own: Settings) -> Answer {
+  @trims.regulator = trims.moved(@trims.regulator, own.voltage, millivolts, matching_travel)
+    else return :refused(:past_stop)
+  :accepted(none)
 }
 
 // On the supply, `step` does the unloading, so that it waits its turn as any other transfer does.

@@ -1,7 +1,7 @@
 // The whole controller. It runs once in each electrical cycle, in integers and without the heap.
 import ../wiring { Demand, Load, Milliwatts, Nominal, Power, Rating, Readings }
 import ./dispatch { Cover }
-import ./manual { Order }
+import ./manual { Order, Settings }
 import ./matcher
 import ./meter { Meter }
 import ./sharing
@@ -88,12 +88,19 @@ pub fn Panel.measure(edit self, readings: Readings) {
 }
 
 // Answers a technician's order to the machine at `at`. Call this between `measure` and `step`.
-pub fn Panel.obey(edit self, at: Size, order: Order, readings: Readings, demand: Demand) -> Answer {
+pub fn Panel.obey(
+  edit self,
+  at: Size,
+  order: Order,
+  own: Settings,
+  readings: Readings,
+  demand: Demand,
+) -> Answer {
   require at < @units.size, readings.machines.size == @units.size
 
   supply = @supply(readings)
   relief = Relief { need: @need(demand), staying: @staying_without(at, readings) }
-  @units[at].obey(order, readings.machines[at], supply, relief)
+  @units[at].obey(order, own, readings.machines[at], supply, relief)
 }
 
 // For the end of the day. A stopped machine is left alone, or it would be started just for the load

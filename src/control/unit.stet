@@ -4,8 +4,10 @@ part obey
 import ../wiring { Controls, Load, MachineReading, Micros, Milliwatts, Rating, Timestamp }
 import ./delay { Delay }
 import ./dispatch { Call, Cover }
-import ./manual { Denial, Order }
-import ./matcher { Attempt, Matcher, Refusal, Withdrawal, may_close, still_in_step }
+import ./manual { Denial, Order, Settings }
+import ./matcher {
+  Attempt, Matcher, Refusal, Withdrawal, matching_travel, may_close, still_in_step,
+}
 import ./meter { Meter }
 import ./sharing { Loading }
 import ./supply { Supply }
