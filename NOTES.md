@@ -17,6 +17,7 @@
 ## Other rules
 - Technicians give orders in a third file, and README.md has the rules for them. What's said below of starting, matching, trying to close, retiring and releasing is about the machines that aren't in hand.
 - A machine in hand that's off the supply or unloading isn't counted among those in service.
+- `look` is also refused for the few cycles in which a newly claimed supply hasn't been measured.
 - An amount of zero is allowed, and moves nothing. The log rounds an order's volts to a tenth, as it does any others.
 - The last row of demand starts no machine that a technician has stopped.
 - A technician's `stop` needs the machines that stay to be rated for the demand, wherever they're listed, and not for the controller's 70% margin. They also have to be rated for the connected load, if a load bank is taking some.

@@ -210,3 +210,39 @@ test "the stop is 10% of a machine's own settings, which each start goes back to
     == [false, false, true, false, true, false, true, false, false, false, true]
   expect with_text(lines, "accepted").size == 7
 }
+
+test "on a dead supply, a look compares a machine with nominal" {
+  given: [Str] = ["00:00,A,start", "00:00,A,speed,-0.5", "00:00,A,volts,-8", "00:01,A,look"]
+  expect since(drill("A,100,428,51.5,90,", light, given), "00:01")[0]
+    == "00:01:00.000 order A: look accepted: +20.0 V, +1.000 Hz from nominal; guessed delay 260.0 ms"
+}
+
+// The word at `at` in a line, as a number.
+fn figure(line: Str, at: Size) -> F64 {
+  line.words().get(at)?.trim_suffix("°").to_float() else panic("there's no figure there")
+}
+
+test "on a live one it gives the present phase too, even in a cycle without a crossing" {
+  looks = List.filled_by(50, at => "00:02:00.{(at * 20).zero_pad(3)},B,look")
+  given = ["00:01,B,start"] + looks.map(look => look[..])
+  lines = with_text(drill("A,100,400,50,90,\nB,60,410,45,200,", light, given), "look accepted")
+  expect lines.size == 50
+  for at in 1..50 {
+    expect lines[at].ends_with("° from the supply; guessed delay 260.0 ms")
+    expect figure(lines[at], 5) == 10.0 and (figure(lines[at], 7) + 5.0).abs() < 0.003
+
+    // At 5 Hz slow, it falls behind by a tenth of a turn in each cycle.
+    fallen = figure(lines[at - 1], 9) - figure(lines[at], 9)
+    expect min((fallen - 36.0).abs(), (fallen + 324.0).abs()) < 0.3
+  }
+}
+
+test "a look is answered while the breaker moves, and changes nothing" {
+  lines = drill(pair, light, ["00:00:11.04,A,look", "00:00:11.12,A,look", "00:01,A,look"])
+  looks = with_text(lines, " order ")
+  expect looks[0].ends_with("from nominal; guessed delay 260.0 ms")
+  expect looks[1].ends_with("refused: the supply's wave hasn't been measured yet")
+  expect looks[2].ends_with(with_text(lines, " join ")[0].cut(';').1 else "its learned delay")
+  expect lines.filter(line => not looks.has(line) and not line.starts_with("debrief"))
+    == drill(pair, light, [])
+}

@@ -1,5 +1,5 @@
 // Words the log's lines.
-import ./control/manual { Denial, Order }
+import ./control/manual { Denial, Order, View }
 import ./control/matcher { Attempt, Refusal, Withdrawal }
 import ./control/synchronizer {
   Mismatch, Prediction, max_phase_degrees, max_slip_millihertz, max_voltage_percent,
@@ -38,6 +38,7 @@ pub fn machine_line(station: Station, at: Size, event: Event) -> Text {
 pub fn order_line(station: Station, reply: Reply) -> Text {
   outcome = match reply.answer {
     :accepted(_) => "accepted"
+    :shown(view) => "accepted: {view_text(view)}"
     :refused(denial) => "refused: {denial_text(denial)}"
   }
 
@@ -66,7 +67,19 @@ fn order_words(order: Order) -> Text {
     :volts(millivolts) => "volts {volts(millivolts)}"
     :stop => "stop"
     :auto => "auto"
+    :look => "look"
   }
+}
+
+fn view_text(view: View) -> Text {
+  rest = if view.phase is some(phase) {
+    ", {signed(degrees(phase), 1)}° from the supply"
+  } else {
+    " from nominal"
+  }
+
+  delay = "{source(view.delay)} delay {millis(view.delay.expected)}"
+  "{volts(view.voltage_gap)}, {hertz(view.slip)}{rest}; {delay}"
 }
 
 fn denial_text(denial: Denial) -> Text {
@@ -77,6 +90,8 @@ fn denial_text(denial: Denial) -> Text {
     :not_running => "its engine isn't running"
     :on_supply => "it's on the supply"
     :past_stop => "that would pass the 10% stop"
+    :no_wave => "it shows no wave"
+    :no_supply_wave => "the supply's wave hasn't been measured yet"
     :needed(staying, need) =>
       "the machines that stay are rated for {kilowatts(staying)}, and {kilowatts(need)} is needed"
   }
@@ -84,9 +99,8 @@ fn denial_text(denial: Denial) -> Text {
 
 fn order_text(attempt: Attempt, delay: Delay) -> Text {
   :live_supply(prediction, voltage_gap) = attempt else return "claims the dead supply"
-  source = if delay.is_learned { "learned" } else { "guessed" }
   gaps = "{volts(voltage_gap)}, {hertz(prediction.slip)}, {signed(degrees(prediction.phase), 1)}°"
-  "ordered {millis(delay.expected)} early ({source}) at {gaps}{age_text(prediction)}"
+  "ordered {millis(delay.expected)} early ({source(delay)}) at {gaps}{age_text(prediction)}"
 }
 
 fn joining_text(took: Micros, contact_degrees: F64?, delay: Delay) -> Text {
@@ -124,6 +138,10 @@ fn mismatch_text(mismatch: Mismatch) -> Text {
     :phase(worst) =>
       "phase could be off by {degrees(worst).to_fixed(1)}°, limit {max_phase_degrees}°"
   }
+}
+
+fn source(delay: Delay) -> Str {
+  if delay.is_learned { "learned" } else { "guessed" }
 }
 
 fn age_text(prediction: Prediction) -> Text { " [crossings {millis(prediction.age)} old]" }

@@ -6,7 +6,7 @@ import ./day_time { Instant }
 import ./demand { Profile }
 import ./ratings { Machine }
 
-type Verb = start | speed | volts | stop | auto
+type Verb = start | speed | volts | stop | auto | look
 type Amount = Decimal(3)
 data Row { time: Instant, machine: Text, order: Verb, amount: Amount? = none }
 
@@ -55,6 +55,7 @@ fn Row.to_order(self) -> Order {
     (:volts, some(volts)) => :volts(volts.units)
     (:stop, none) => :stop
     (:auto, none) => :auto
+    (:look, none) => :look
     (_, none) => fail Problem.missing_amount(@time, @order.name)
     (_, some(_)) => fail Problem.needless_amount(@time, @order.name)
   }

@@ -1,7 +1,11 @@
 // The orders that a technician can give a machine, and the reasons for refusing them.
 import ../wiring { Load, Millihertz, Millivolts, Milliwatts }
+import ./delay { Delay }
+import ./meter { Wave }
+import ./supply { Supply }
+import ./synchronizer { Phase, Slip }
 
-pub type Order = start | speed(millihertz: Int) | volts(millivolts: Int) | stop | auto
+pub type Order = start | speed(millihertz: Int) | volts(millivolts: Int) | stop | auto | look
 
 // A machine's own no-load settings, before any nudge. Its dials are marked from these, so orders
 // can use them, though the controller's own matching can't.
@@ -14,4 +18,15 @@ pub type Denial =
   | not_running
   | on_supply
   | past_stop
+  | no_wave
+  | no_supply_wave
   | needed(staying: Milliwatts, need: Load)
+
+// What a synchroscope would show. On a dead supply there's no phase.
+pub data View { voltage_gap: Int, slip: Slip, phase: Phase?, delay: Delay }
+
+// Returns none if a live supply's wave hasn't been measured.
+pub fn view(wave: Wave, voltage: Millivolts, delay: Delay, supply: Supply) -> View? {
+  phase = if supply.is_dead() { none } else { synchronizer.lead_after(wave, try supply.wave, 0) }
+  View { voltage_gap: supply.voltage_gap(voltage), slip: try supply.slip(wave), phase, delay }
+}

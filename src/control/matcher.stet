@@ -164,7 +164,7 @@ pub fn Matcher.step(
   }
 
   nominal = supply.nominal
-  voltage_gap = Int(voltage) - (if supply.is_dead() { nominal.voltage } else { supply.voltage })
+  voltage_gap = supply.voltage_gap(voltage)
   if measured is some(seen)
       and not is_throttle_stuck(controls, seen, delay, supply)
       and not is_regulator_stuck(controls, voltage_gap, nominal) {

@@ -2,7 +2,7 @@
 part of unit
 
 // An accepted order comes with what it has caused, if that's something for the log.
-pub type Answer = accepted(Event?) | refused(Denial)
+pub type Answer = accepted(Event?) | shown(View) | refused(Denial)
 
 // What the center needs, and the ratings of the other healthy machines that are staying on.
 pub data Relief { need: Load, staying: Milliwatts }
@@ -16,7 +16,7 @@ pub fn Unit.obey(
   supply: Supply,
   relief: Relief,
 ) -> Answer {
-  if @hindrance(reading) is some(denial) { return :refused(denial) }
+  if order is not :look and @hindrance(reading) is some(denial) { return :refused(denial) }
   if order is :speed(_) | :volts(_) and @bar_to_handling() is some(denial) {
     return :refused(denial)
   }
@@ -30,6 +30,7 @@ pub fn Unit.obey(
       @hand_back(supply.uptime)
       :accepted(none)
     }
+    :look => @look(reading, supply)
   }
 }
 
@@ -81,4 +82,11 @@ fn Unit.stop_by_hand(edit self, relief: Relief) -> Answer {
   if @stage is :closed(_) | :stopped { return :accepted(none) }
   @stage = :stopped
   :accepted(:stopped)
+}
+
+fn Unit.look(self, reading: MachineReading, supply: Supply) -> Answer {
+  wave = @meter.wave(supply.now) else return :refused(:no_wave)
+  view = manual.view(wave, reading.terminals.voltage, @delay, supply)
+    else return :refused(:no_supply_wave)
+  :shown(view)
 }

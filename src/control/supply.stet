@@ -1,6 +1,7 @@
 // What the controller knows of the supply in one cycle.
 import ../wiring { Millivolts, Nominal, Timestamp }
 import ./meter { Wave }
+import ./synchronizer { Slip }
 
 pub type Interlock =
   | vacant  // every breaker is open, and none has been ordered closed
@@ -15,6 +16,16 @@ pub data Supply {
   voltage: Millivolts,
   wave: Wave?,
   interlock: Interlock,
+}
+
+// A machine is compared with the supply, or with what a dead one should have.
+pub fn Supply.voltage_gap(self, voltage: Int) -> Int {
+  voltage - (if @is_dead() { @nominal.voltage } else { @voltage })
+}
+
+// Returns none if a live supply's wave hasn't been measured.
+pub fn Supply.slip(self, machine: Wave) -> Slip? {
+  machine.frequency - (if @is_dead() { @nominal.frequency } else { (try @wave).frequency })
 }
 
 pub fn Supply.is_dead(self) -> Bool { Int(@voltage) * 10 < @nominal.voltage }

@@ -38,11 +38,16 @@ pub fn predict(machine: Wave, supply: Wave, delay: Delay, nominal: Nominal) -> P
   age = max(machine.age, supply.age)
   if age > nominal.cycle() { return none }
 
-  wait = Int(delay.expected)
-  lead = machine.frequency * (machine.age + wait) - supply.frequency * (supply.age + wait)
   slip = machine.frequency - supply.frequency
-  phase = (lead + turn / 2).floor_mod(turn) - turn / 2
+  phase = lead_after(machine, supply, delay.expected)
   Prediction { slip, phase, doubt: slip.abs() * delay.doubt, age }
+}
+
+// How far the machine will lead the supply after `micros`, if both hold their speeds.
+pub fn lead_after(machine: Wave, supply: Wave, micros: Micros) -> Phase {
+  wait = Int(micros)
+  lead = machine.frequency * (machine.age + wait) - supply.frequency * (supply.age + wait)
+  (lead + turn / 2).floor_mod(turn) - turn / 2
 }
 
 // What's out of limits, with the difference in millivolts or millihertz, or the worst likely angle.

@@ -4,7 +4,7 @@ part obey
 import ../wiring { Controls, Load, MachineReading, Micros, Milliwatts, Rating, Timestamp }
 import ./delay { Delay }
 import ./dispatch { Call, Cover }
-import ./manual { Denial, Order, Settings }
+import ./manual { Denial, Order, Settings, View }
 import ./matcher {
   Attempt, Matcher, Refusal, Withdrawal, matching_travel, may_close, still_in_step,
 }
