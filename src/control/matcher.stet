@@ -18,8 +18,8 @@ const cautious_slip_millihertz = 40
 
 // A prediction supposes a constant slip. So the speed has to stay near the wanted one for a while,
 // and not just sweep through it.
-const settled_millihertz = 20
-const settled_for = 1s
+pub const settled_millihertz = 20
+pub const settled_for = 1s
 
 pub type Refusal = mismatch(Mismatch) | supply_claimed | supply_busy | speed_unsettled
 
