@@ -10,6 +10,7 @@ pub data Debrief {
   refused: Int = 0,
   joinings: Int = 0,
   worst_degrees: F64 = 0.0,
+  is_closing: Bool = false,  // an accepted order to close is still on its way
 }
 
 pub data Summary {
@@ -60,6 +61,9 @@ fn log_cycle(station: Station, edit summary: Summary, print: fn(Str)) {
     event = unit.event else continue
     log_event(station, at, event, print)
     summary.count(event, station.plant.contact_degrees(at))
+    if edit summary.debriefs.get(at) is some(debrief) {
+      debrief.count(event, station.plant.contact_degrees(at))
+    }
   }
 
   if station.change is some(change) { print(log.supply_line(station, change)) }
@@ -86,6 +90,15 @@ fn Summary.count_order(edit self, reply: Reply, name: Str) {
   edit debrief = @debriefs.get_or_insert(reply.entry.machine, Debrief { name })
   debrief.orders += 1
   if reply.answer is :refused(_) { debrief.refused += 1 }
+  if reply.answer is :accepted(some(:close_ordered(_))) { debrief.is_closing = true }
+}
+
+// The last row may hand a machine back while its breaker is on its way, and that joining counts
+// too.
+fn Debrief.count(edit self, event: Event, contact_degrees: F64?) {
+  if not replace(edit @is_closing, false) or event is not :joined(_) { return }
+  @joinings += 1
+  if contact_degrees is some(degrees) { @worst_degrees = max(@worst_degrees, degrees.abs()) }
 }
 
 fn Summary.count(edit self, event: Event, contact_degrees: F64?) {

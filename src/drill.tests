@@ -84,7 +84,7 @@ test "an order is refused while the breaker moves, and from the cycle in which t
     ("00:00:11.120", "its breaker is moving"),
     ("00:02:00.020", "it's out of service"),
   )
-  order = each("start", "stop", "auto")
+  order = each("start", "close", "stop", "auto")
   lines = drill("A,100,400,50,90,00:02", light, ["{time},A,{order}"])
   expect lines.has("{time} order A: {order} refused: {reason}") and lines.has("refusals 0")
 }
@@ -179,14 +179,14 @@ test "orders in one cycle take effect one after another" {
     == ["order B: start", "order B: stop", "start B: engine", "stop B: engine"]
 }
 
-test "a control is moved only on a machine that's in hand, running and off the supply" {
+test "a machine is nudged or closed only if it's in hand, running and off the supply" {
   (before, machine, reason) = each(
     ("B,auto", "A", "it isn't in hand"),
     ("B,auto", "B", "it isn't in hand"),
     ("B,stop", "B", "its engine isn't running"),
     ("A,start", "A", "it's on the supply"),
   )
-  order = each("speed,1", "volts,1")
+  order = each("speed,1", "volts,1", "close")
   lines = drill(pair, light, ["00:01,{before}", "00:01,{machine},{order}"])
   expect with_text(lines, " order ")[1].ends_with(" refused: {reason}")
 }
@@ -245,4 +245,106 @@ test "a look is answered while the breaker moves, and changes nothing" {
   expect looks[2].ends_with(with_text(lines, " join ")[0].cut(';').1 else "its learned delay")
   expect lines.filter(line => not looks.has(line) and not line.starts_with("debrief"))
     == drill(pair, light, [])
+}
+
+// B is started by hand and nudged at 00:01, and then given `orders`. Returns its lines from 00:02.
+fn practice(nudge: Str, orders: [Str], hertz: Int = 50) -> List<Text> {
+  rows = ["00:01,B,start", "00:01,B,{nudge}"].map(row => "{row}") + orders.map(row => "{row}")
+  machines = "A,100,400,{hertz},90,\nB,60,400,{hertz},200,"
+  with_text(since(drill(machines, light, rows.map(row => row[..]), hertz), "00:02"), " B: ")
+}
+
+fn last_word(line: Str) -> Text { line.words().last() else panic("a line has words") }
+
+// Follows the advice of each refusal, from a first try at `first`, and returns the last time.
+fn best_time(nudge: Str, first: Str, hertz: Int = 50) -> Text {
+  var time: Text = first
+  for _ in 0..3 {
+    answer = practice(nudge, ["{time},B,close"], hertz)[0]
+    if not answer.contains("refused: phase") { break }
+    time = last_word(answer)
+  }
+
+  time
+}
+
+test "a refusal for phase gives the nearest time at which the order lands in step" {
+  (hertz, slip) = (each(50, 60), each("0.04", "-0.04", "0.025"))
+  best = best_time("speed,{slip}", "00:03:00", hertz)
+  expect "00:02:39" < best < "00:03:21"
+  lines = practice("speed,{slip}", ["{best},B,close"], hertz)
+  expect lines[0] == "{best} order B: close accepted" and lines[2].contains(" join ")
+  expect figure(lines[2], 6).abs() < 3.0
+}
+
+test "it gives none when the slip is zero" {
+  tries = List.filled_by(9, at => "00:03:0{at},B,close")
+  lines = practice(
+    "speed,0",
+    tries.flat_map(row => [row.replace("close", "look"), row]).map(row => row[..]),
+  )
+  expect lines.any(line => line.contains("+0.000 Hz"))
+  for at in 0..18 by 2 {
+    expect lines[at + 1].contains("refused: phase could be off by ")
+    expect lines[at + 1].contains("best time") == not lines[at].contains("+0.000 Hz")
+  }
+}
+
+test "a close is refused for the controller's own reasons, and nothing else is logged or counted" {
+  (nudge, reason) = each(
+    ("volts,20.1", "voltage is off by +20.1 V, limit 5%"),
+    ("speed,-0.3", "frequency is off by -0."),
+    ("speed,-5", "frequency is off by -"),
+  )
+  tries = List.filled_by(12, at => "00:03:00.{(at * 20).zero_pad(3)},B,close")
+  lines = practice(nudge, tries.map(row => row[..]))
+  expect lines.size == 13 and lines[12].ends_with("engine stopped")
+  expect lines[..12].all(line => line.contains("refused: {reason}") and not line.contains("best"))
+}
+
+test "no pause follows a refusal, and warm-up lasts just 10 s" {
+  given: [Str] = [
+    "00:00,A,stop", "00:00,B,stop", "00:01,A,start", "00:01:09.98,A,close", "00:01:10,A,close",
+  ]
+  expect since(drill(pair, light, given), "00:01:01")[..3] == [
+    "00:01:09.980 order A: close refused: its engine is warming up",
+    "00:01:10.000 order A: close accepted",
+    "00:01:10.000 close A: claims the dead supply",
+  ]
+}
+
+test "any slip within limits will do, once it has held for a second" {
+  given: [Str] = ["00:00,A,start", "00:01,A,speed,-0.15", "00:01:01,A,close", "00:01:05,A,close"]
+  expect with_text(drill("A,100,400,50,90,", light, given), "A: close") == [
+    "00:01:01.000 order A: close refused: the supply is dead, but its speed hasn't settled",
+    "00:01:05.000 order A: close accepted",
+  ]
+}
+
+test "a technician's claim keeps the controller from claiming in the same cycle" {
+  expect since(
+    drill(pair, "00:00,90\n00:05,90", ["00:00:11.02,B,start", "00:00:11.02,B,close"]),
+    "00:00:11",
+  )[1..4]
+    == [
+      "00:00:11.020 order B: close accepted",
+      "00:00:11.020 refuse A: the supply is dead, but another machine has claimed it",
+      "00:00:11.020 close B: claims the dead supply",
+    ]
+}
+
+test "an accepted close is withdrawn if an engine fails, and isn't a joining by hand" {
+  given: [Str] = ["00:00,A,start", "00:00:59.9,A,close"]
+  lines = drill("A,100,400,50,500,00:01", light, given)
+  expect lines.has(
+    "00:01:00.020 refuse A: an engine has failed, so the order to close is withdrawn"
+  )
+  expect lines.has("refusals 1") and lines[lines.size - 1].contains("refused 0, joinings by hand 0")
+}
+
+test "a joining is by hand if its order was, whoever has the machine by then" {
+  (order, by_hand) = each(("00:04:59.9,A,close", 1), ("00:04,A,auto", 0))
+  lines = drill("A,100,400,50,500,", light, ["00:00,A,start", order])
+  expect with_text(lines, " join ").size == 1
+  expect lines[lines.size - 1].contains("joinings by hand {by_hand}")
 }

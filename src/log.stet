@@ -39,7 +39,7 @@ pub fn order_line(station: Station, reply: Reply) -> Text {
   outcome = match reply.answer {
     :accepted(_) => "accepted"
     :shown(view) => "accepted: {view_text(view)}"
-    :refused(denial) => "refused: {denial_text(denial)}"
+    :refused(denial) => "refused: {denial_text(denial)}{advice(station, denial)}"
   }
 
   name = station.machines[reply.entry.machine].name
@@ -65,6 +65,7 @@ fn order_words(order: Order) -> Text {
     :start => "start"
     :speed(millihertz) => "speed {hertz(millihertz)}"
     :volts(millivolts) => "volts {volts(millivolts)}"
+    :close => "close"
     :stop => "stop"
     :auto => "auto"
     :look => "look"
@@ -90,11 +91,21 @@ fn denial_text(denial: Denial) -> Text {
     :not_running => "its engine isn't running"
     :on_supply => "it's on the supply"
     :past_stop => "that would pass the 10% stop"
+    :warming_up => "its engine is warming up"
     :no_wave => "it shows no wave"
     :no_supply_wave => "the supply's wave hasn't been measured yet"
+    :unpredicted(none) => "a zero crossing is overdue"
+    :unpredicted(some(mismatch)) => mismatch_text(mismatch)
+    :unsafe(attempt, refusal) => refusal_text(attempt, refusal)
     :needed(staying, need) =>
       "the machines that stay are rated for {kilowatts(staying)}, and {kilowatts(need)} is needed"
   }
+}
+
+fn advice(station: Station, denial: Denial) -> Text {
+  :unsafe(:live_supply(prediction, _), :mismatch(:phase(_))) = denial else return ""
+  best = prediction.best_time(station.time, station.nominal) else return ""
+  "; the nearest best time to order is {Instant { since_midnight: best }}"
 }
 
 fn order_text(attempt: Attempt, delay: Delay) -> Text {

@@ -6,7 +6,7 @@ import ./day_time { Instant }
 import ./demand { Profile }
 import ./ratings { Machine }
 
-type Verb = start | speed | volts | stop | auto | look
+type Verb = start | speed | volts | close | stop | auto | look
 type Amount = Decimal(3)
 data Row { time: Instant, machine: Text, order: Verb, amount: Amount? = none }
 
@@ -53,6 +53,7 @@ fn Row.to_order(self) -> Order {
     (:start, none) => :start
     (:speed, some(hertz)) => :speed(hertz.units)
     (:volts, some(volts)) => :volts(volts.units)
+    (:close, none) => :close
     (:stop, none) => :stop
     (:auto, none) => :auto
     (:look, none) => :look

@@ -269,7 +269,7 @@ fn least_slip(delay: Delay) -> Int {
   }
 }
 
-fn dead_refusal(
+pub fn dead_refusal(
   voltage_gap: Int,
   slip: synchronizer.Slip,
   is_settled: Bool,
@@ -283,7 +283,7 @@ fn dead_refusal(
   if is_settled { none } else { :speed_unsettled }
 }
 
-fn live_refusal(
+pub fn live_refusal(
   prediction: Prediction,
   voltage_gap: Int,
   is_settled: Bool,

@@ -17,7 +17,7 @@ pub fn Unit.obey(
   relief: Relief,
 ) -> Answer {
   if order is not :look and @hindrance(reading) is some(denial) { return :refused(denial) }
-  if order is :speed(_) | :volts(_) and @bar_to_handling() is some(denial) {
+  if order is :speed(_) | :volts(_) | :close and @bar_to_handling() is some(denial) {
     return :refused(denial)
   }
 
@@ -25,6 +25,7 @@ pub fn Unit.obey(
     :start => @start_by_hand(supply)
     :speed(millihertz) => @move_throttle(millihertz, own)
     :volts(millivolts) => @move_regulator(millivolts, own)
+    :close => @close_by_hand(reading, supply)
     :stop => @stop_by_hand(relief)
     :auto => {
       @hand_back(supply.uptime)
@@ -70,6 +71,19 @@ fn Unit.move_regulator(edit self, millivolts: Int, own: Settings) -> Answer {
   @trims.regulator = trims.moved(@trims.regulator, own.voltage, millivolts, matching_travel)
     else return :refused(:past_stop)
   :accepted(none)
+}
+
+fn Unit.close_by_hand(edit self, reading: MachineReading, supply: Supply) -> Answer {
+  if @stage is :warming_up(until) and supply.uptime < until { return :refused(:warming_up) }
+  wave = @meter.wave(supply.now) else return :refused(:no_wave)
+  is_settled = @steadiness.has_held(supply.nominal)
+  match manual.try_closing(wave, reading.terminals.voltage, is_settled, @delay, supply) {
+    :failed(denial) => :refused(denial)
+    :passed(attempt) => {
+      @stage = :closing(supply.now)
+      :accepted(:close_ordered(attempt))
+    }
+  }
 }
 
 // On the supply, `step` does the unloading, so that it waits its turn as any other transfer does.

@@ -84,7 +84,8 @@ pub fn Panel.measure(edit self, readings: Readings) {
 
   @uptime += @nominal.cycle() * 1us
   @meter.sample(readings.supply.capture)
-  for at, edit unit in @units { unit.measure(readings.machines[at]) }
+  supply = @supply(readings)
+  for at, edit unit in @units { unit.measure(readings.machines[at], supply) }
 }
 
 // Answers a technician's order to the machine at `at`. Call this between `measure` and `step`.
@@ -100,7 +101,11 @@ pub fn Panel.obey(
 
   supply = @supply(readings)
   relief = Relief { need: @need(demand), staying: @staying_without(at, readings) }
-  @units[at].obey(order, own, readings.machines[at], supply, relief)
+  answer = @units[at].obey(order, own, readings.machines[at], supply, relief)
+
+  // The interlock shuts at once, since another order or the controller may follow in this cycle.
+  if answer is :accepted(some(:close_ordered(_))) { @settled_at = @uptime + settling_time }
+  answer
 }
 
 // For the end of the day. A stopped machine is left alone, or it would be started just for the load

@@ -50,6 +50,16 @@ pub fn lead_after(machine: Wave, supply: Wave, micros: Micros) -> Phase {
   (lead + turn / 2).floor_mod(turn) - turn / 2
 }
 
+// The cycle nearest to `now` in which an order would land in phase, if the slip held. It may have
+// gone by, but isn't before zero. With no slip, one cycle is as good as another.
+pub fn Prediction.best_time(self, now: Duration, nominal: Nominal) -> Duration? {
+  if @slip == 0 { return none }
+  cycle = Int(nominal.cycle())
+  var micros = -@phase / @slip
+  if now.micros() + micros < cycle { micros += turn / @slip.abs() }
+  now + (micros + cycle / 2).floor_div(cycle) * cycle * 1us
+}
+
 // What's out of limits, with the difference in millivolts or millihertz, or the worst likely angle.
 pub type Mismatch = voltage(Int) | frequency(Int) | phase(Int)
 

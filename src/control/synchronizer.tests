@@ -28,3 +28,11 @@ test "each limit holds on both sides" {
   expect at_limit.mismatch(0, nominal) is none
   expect Prediction { ..at_limit, doubt: 1 }.mismatch(0, nominal) == :phase(turn / 72 + 1)
 }
+
+test "the best time to order is the nearest, past or to come, unless that's before midnight" {
+  ahead = Prediction { slip: 10, phase: turn / 4, doubt: 0, age: 0 }
+  expect ahead.best_time(1m, nominal) == 35s
+  expect Prediction { ..ahead, slip: -10 }.best_time(1m, nominal) == 85s
+  expect ahead.best_time(20s, nominal) == 95s
+  expect Prediction { ..ahead, slip: 0 }.best_time(1m, nominal) is none
+}

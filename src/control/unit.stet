@@ -10,6 +10,7 @@ import ./matcher {
 }
 import ./meter { Meter }
 import ./sharing { Loading }
+import ./steadiness { Steadiness }
 import ./supply { Supply }
 import ./trims { Trims }
 
@@ -60,12 +61,13 @@ pub type Unit {
   pub readonly delay: Delay = delay.unlearned,
   pub readonly event: Event? = none,  // what the latest step did
   trims: Trims = Trims {},
+  steadiness: Steadiness,
 }
 
 pub fn Unit.new(rating: Rating) -> Unit {
   claim result.stage is :stopped and result.delay == delay.unlearned
 
-  Unit { rating, meter: Meter() }
+  Unit { rating, meter: Meter(), steadiness: Steadiness() }
 }
 
 pub fn Unit.controls(self) -> Controls {
@@ -221,11 +223,20 @@ pub spec fn reported_refusal(
 }
 
 // Call this first in each cycle.
-pub fn Unit.measure(edit self, reading: MachineReading) {
+pub fn Unit.measure(edit self, reading: MachineReading, supply: Supply) {
   claim meter.sampled(old @meter, @meter, reading.terminals.capture)
-  claim self == Unit { ..old self, meter: @meter }
+  claim self == Unit { ..old self, meter: @meter, steadiness: @steadiness }
 
   @meter.sample(reading.terminals.capture)
+
+  // A technician may take the machine in hand and close it in the same cycle.
+  if @stage is :warming_up(_) | :matching(_)
+      and @meter.wave(supply.now) is some(wave)
+      and supply.slip(wave) is some(slip) {
+    @steadiness.record(slip)
+  } else {
+    @steadiness.forget()
+  }
 }
 
 // Call this last in each cycle.
