@@ -1,5 +1,8 @@
 # Notes
 
+## Open questions
+- Should a `close` straight after a nudge be refused? The readings lag behind the controls, so by the ticket's words alone, `speed,5` and `close` in one cycle would pass, and put a machine that's running away on the supply. Rule 12 comes first, so it's refused. A `speed` that leaves the setting more than 0.02 Hz from the measured speed begins the 1 s again, and the voltage that the regulator is set to has to be within limits too.
+
 ## Rules that must always hold
 1. A breaker is never ordered closed onto a live supply unless the voltage, the frequency difference and the predicted phase are all within limits.
 2. Only one generator claims a dead supply, however slow its breaker is.
@@ -17,7 +20,10 @@
 ## Other rules
 - Technicians give orders in a third file, and README.md has the rules for them. What's said below of starting, matching, trying to close, retiring and releasing is about the machines that aren't in hand.
 - A machine in hand that's off the supply or unloading isn't counted among those in service.
-- `look` is also refused for the few cycles in which a newly claimed supply hasn't been measured.
+- A slip has held if every reading of the last second is within 0.02 Hz of the latest. That second may fall in warm-up, or before the machine was taken in hand.
+- `look` and `close` are also refused for the few cycles in which a newly claimed supply hasn't been measured, and `close` in a cycle when a zero crossing is overdue.
+- The best time to order may have gone by, but is never before 00:00.
+- A joining is by hand if a technician ordered it, even if the last row has handed the machine back since.
 - An amount of zero is allowed, and moves nothing. The log rounds an order's volts to a tenth, as it does any others.
 - The last row of demand starts no machine that a technician has stopped.
 - A technician's `stop` needs the machines that stay to be rated for the demand, wherever they're listed, and not for the controller's 70% margin. They also have to be rated for the connected load, if a load bank is taking some.

@@ -1,6 +1,8 @@
-// Generated stations and days, for the tests of the station and of its log.
+// Generated stations, days and orders, for the tests of the station and of its log.
+import ./control/manual { Order }
 import ./day_time { DayTime }
 import ./demand { Profile, Row }
+import ./orders { Entry }
 import ./ratings { BreakerMs, DroopPercent, Kilowatts, Machine, Volts }
 import ./wiring { Nominal }
 
@@ -54,4 +56,85 @@ pub fn profile(machines: [Machine], legs: [(Percent, Minutes)]) -> Profile {
   }
 
   Profile(rows)
+}
+
+type Place = Int where 0 <= it <= 3
+type Pause = Int where 0 <= it <= 90_000     // in milliseconds
+type Slip = Int where -220 <= it <= 220      // in millihertz
+type PerMille = Int where -100 <= it <= 100  // of the nominal frequency or voltage
+
+// An attempt brings a machine near the supply, and then tries to close it in every cycle for a
+// while, so that it closes at the very edge of what's allowed.
+type Act =
+  | start
+  | speed(PerMille)
+  | volts(PerMille)
+  | close
+  | stop
+  | auto
+  | look
+  | attempt(slip: Slip, volts_off: PerMille, jolt: Jolt)
+
+// A nudge that's made just before each try, and taken back just after it.
+type Jolt = steady | speed(PerMille) | volts(PerMille)
+
+pub data Move { pause: Pause, machine: Place, act: Act }
+
+// Orders that would come after the last row are left out, since the file refuses them.
+pub fn Site.orders(self, moves: [Move], profile: Profile) -> List<Entry> {
+  var entries = List<Entry>(), time = profile.start
+  for move in moves {
+    time += move.pause * 1ms
+    for (wait, order) in move.act.orders(@machines()[move.machine], @nominal()) {
+      entries.push(Entry { time: time + wait, machine: move.machine, order })
+    }
+  }
+
+  entries.filter(entry => entry.time < profile.end).sorted_by(entry => entry.time)
+}
+
+fn Act.orders(self, machine: Machine, nominal: Nominal) -> List<(Duration, Order)> {
+  order: Order = match self {
+    :start => :start
+    :speed(by) => :speed(nominal.frequency * by / 1000)
+    :volts(by) => :volts(Int(nominal.voltage) * by / 1000)
+    :close => :close
+    :stop => :stop
+    :auto => :auto
+    :look => :look
+    :attempt(slip, volts_off, jolt) => return attempt(machine, nominal, slip, volts_off, jolt)
+  }
+
+  [(0s, order)]
+}
+
+fn attempt(
+  machine: Machine,
+  nominal: Nominal,
+  slip: Slip,
+  volts_off: PerMille,
+  jolt: Jolt,
+) -> List<(Duration, Order)> {
+  voltage = Int(nominal.voltage) * (2000 + volts_off) / 2000
+  var timed: List<(Duration, Order)> = [
+    (0s, :stop),
+    (0s, :start),
+    (0s, :speed(nominal.frequency + slip - machine.hertz.units)),
+    (0s, :volts(voltage - machine.volts * 1000)),
+  ]
+  for ms in 9000..35_000 by 20 {
+    if jolt.order(1, nominal) is some(order) { timed.push((ms * 1ms, order)) }
+    timed.push((ms * 1ms, :close))
+    if jolt.order(-1, nominal) is some(order) { timed.push((ms * 1ms, order)) }
+  }
+
+  timed
+}
+
+fn Jolt.order(self, sign: Int, nominal: Nominal) -> Order? {
+  match self {
+    :steady => none
+    :speed(by) => :speed(sign * nominal.frequency * by / 1000)
+    :volts(by) => :volts(sign * Int(nominal.voltage) * by / 1000)
+  }
 }

@@ -348,3 +348,24 @@ test "a joining is by hand if its order was, whoever has the machine by then" {
   expect with_text(lines, " join ").size == 1
   expect lines[lines.size - 1].contains("joinings by hand {by_hand}")
 }
+
+test "a nudge that hasn't shown yet doesn't get a machine past the limits" {
+  (nudge, outcome) = each(
+    ("speed,5", "refused: the supply is dead, but its speed hasn't settled"),
+    ("speed,-0.022", "refused: the supply is dead, but its speed hasn't settled"),
+    ("speed,-0.018", "accepted"),
+    ("volts,-20.1", "refused: voltage is about to be off by -20.1 V, limit 5%"),
+    ("volts,20", "accepted"),
+  )
+  time = each("00:01:00.000", "00:01:00.020")
+  lines = drill("A,100,400,50,90,", light, ["00:00,A,start", "00:01,A,{nudge}", "{time},A,close"])
+  expect lines.has("{time} order A: close {outcome}")
+}
+
+test "nor does one that's taken back a cycle later" {
+  given: [Str] = [
+    "00:00,A,start", "00:01,A,speed,5", "00:01:00.02,A,speed,-5", "00:01:00.02,A,close",
+  ]
+  expect with_text(drill("A,100,400,50,90,", light, given), "A: close")[0]
+    .ends_with("hasn't settled")
+}

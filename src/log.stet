@@ -97,6 +97,8 @@ fn denial_text(denial: Denial) -> Text {
     :unpredicted(none) => "a zero crossing is overdue"
     :unpredicted(some(mismatch)) => mismatch_text(mismatch)
     :unsafe(attempt, refusal) => refusal_text(attempt, refusal)
+    :voltage_leaving(gap) =>
+      "voltage is about to be off by {volts(gap)}, limit {max_voltage_percent}%"
     :needed(staying, need) =>
       "the machines that stay are rated for {kilowatts(staying)}, and {kilowatts(need)} is needed"
   }

@@ -1,5 +1,5 @@
 import ./day_time { DayTime }
-import ./drawn { Minutes, Percent, Site }
+import ./drawn { Minutes, Move, Percent, Site }
 import ./ratings { DroopPercent }
 
 const european = Nominal { frequency: 50_000, voltage: 400_000 }
@@ -11,8 +11,14 @@ fn Station.has_healthy_machine_on(self) -> Bool {
   @plant.readings.machines.any(each => each.closed_at is not none and not each.has_failed)
 }
 
-fn check_day(machines: [Machine], legs: [(Percent, Minutes)], nominal: Nominal, seed: Int) {
-  var station = Station(machines, drawn.profile(machines, legs), nominal, seed)
+fn check_day(
+  machines: [Machine],
+  legs: [(Percent, Minutes)],
+  nominal: Nominal,
+  seed: Int,
+  entries: [Entry] = [],
+) {
+  var station = Station(machines, drawn.profile(machines, legs), nominal, seed, entries)
   deadline = (legs.sum(leg => leg.1) + 10) * 1m
   var recovered_at = 0s
   while not station.is_finished() {
@@ -45,6 +51,16 @@ test "on any day, machines join in step, and only a trip upsets the supply" (
   seed: u16,
 ) {
   check_day(site.machines(), legs, site.nominal(), seed)
+}
+
+test "that holds whatever technicians order" (
+  site: Site,
+  legs: [(Percent, Minutes); 4],
+  moves: [Move; 12],
+  seed: u16,
+) {
+  entries = site.orders(moves, drawn.profile(site.machines(), legs))
+  check_day(site.machines(), legs, site.nominal(), seed, entries)
 }
 
 test "a machine that overshoots doesn't claim a dead supply as it sweeps through 50 Hz" {

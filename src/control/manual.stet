@@ -5,6 +5,7 @@ import ./matcher { Attempt, Refusal }
 import ./meter { Wave }
 import ./supply { Supply }
 import ./synchronizer { Mismatch, Phase, Slip }
+import ./trims { Trims }
 
 pub type Order =
   | start
@@ -19,6 +20,14 @@ pub type Order =
 // can use them, though the controller's own matching can't.
 pub data Settings { frequency: Millihertz, voltage: Millivolts } where frequency > 0, voltage > 0
 
+// What a machine with no load settles at.
+pub fn Settings.nudged(self, by: Trims) -> Settings {
+  Settings {
+    frequency: @frequency + trims.offset(by.throttle, u32(@frequency)),
+    voltage: Millivolts(@voltage + trims.offset(by.regulator, @voltage)),
+  }
+}
+
 pub type Denial =
   | out_of_service
   | breaker_moving
@@ -31,6 +40,7 @@ pub type Denial =
   | no_supply_wave
   | unpredicted(Mismatch?)  // a crossing is overdue, whatever else is wrong
   | unsafe(Attempt, Refusal)
+  | voltage_leaving(gap: Int)
   | needed(staying: Milliwatts, need: Load)
 
 // What a synchroscope would show. On a dead supply there's no phase.

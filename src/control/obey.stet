@@ -23,9 +23,9 @@ pub fn Unit.obey(
 
   match order {
     :start => @start_by_hand(supply)
-    :speed(millihertz) => @move_throttle(millihertz, own)
+    :speed(millihertz) => @move_throttle(millihertz, own, supply)
     :volts(millivolts) => @move_regulator(millivolts, own)
-    :close => @close_by_hand(reading, supply)
+    :close => @close_by_hand(own, reading, supply)
     :stop => @stop_by_hand(relief)
     :auto => {
       @hand_back(supply.uptime)
@@ -61,9 +61,16 @@ fn Unit.start_by_hand(edit self, supply: Supply) -> Answer {
   :accepted(:started)
 }
 
-fn Unit.move_throttle(edit self, millihertz: Int, own: Settings) -> Answer {
+fn Unit.move_throttle(edit self, millihertz: Int, own: Settings, supply: Supply) -> Answer {
   @trims.throttle = trims.moved(@trims.throttle, u32(own.frequency), millihertz, matching_travel)
     else return :refused(:past_stop)
+
+  // The engine takes a moment to respond, and until then its slip only seems to be holding.
+  if @meter.wave(supply.now) is some(wave)
+      and (own.nudged(@trims).frequency - wave.frequency).abs() > settled_millihertz {
+    @steadiness.forget()
+  }
+
   :accepted(none)
 }
 
@@ -73,13 +80,19 @@ fn Unit.move_regulator(edit self, millivolts: Int, own: Settings) -> Answer {
   :accepted(none)
 }
 
-fn Unit.close_by_hand(edit self, reading: MachineReading, supply: Supply) -> Answer {
+fn Unit.close_by_hand(edit self, own: Settings, reading: MachineReading, supply: Supply) -> Answer {
   if @stage is :warming_up(until) and supply.uptime < until { return :refused(:warming_up) }
   wave = @meter.wave(supply.now) else return :refused(:no_wave)
   is_settled = @steadiness.has_held(supply.nominal)
   match manual.try_closing(wave, reading.terminals.voltage, is_settled, @delay, supply) {
     :failed(denial) => :refused(denial)
     :passed(attempt) => {
+      // The voltage lags behind the regulator too.
+      coming_gap = supply.voltage_gap(own.nudged(@trims).voltage)
+      if not synchronizer.is_voltage_near(coming_gap, supply.nominal) {
+        return :refused(:voltage_leaving(coming_gap))
+      }
+
       @stage = :closing(supply.now)
       :accepted(:close_ordered(attempt))
     }

@@ -6,12 +6,14 @@ import ./delay { Delay }
 import ./dispatch { Call, Cover }
 import ./manual { Denial, Order, Settings, View }
 import ./matcher {
-  Attempt, Matcher, Refusal, Withdrawal, matching_travel, may_close, still_in_step,
+  Attempt, Matcher, Refusal, Withdrawal, matching_travel, may_close, settled_millihertz,
+  still_in_step,
 }
 import ./meter { Meter }
 import ./sharing { Loading }
 import ./steadiness { Steadiness }
 import ./supply { Supply }
+import ./synchronizer
 import ./trims { Trims }
 
 const warm_up = 10s
