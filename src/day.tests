@@ -1,5 +1,6 @@
 import ./demand
-import ./drawn { Minutes, Percent, Site }
+import ./drawn { Minutes, Move, Percent, Site }
+import ./orders { Entry }
 import ./ratings
 import ./wiring { Nominal }
 
@@ -102,6 +103,8 @@ fn timed_lines(take station: Station) -> List<(Int, Text)> {
   lines
 }
 
+fn is_order(line: Str) -> Bool { line.starts_with("order") }
+
 fn is_about_a_breaker(line: Str) -> Bool {
   ["close", "join", "open", "trip"].any(kind => line.starts_with(kind))
     or line.contains("withdrawn")
@@ -148,7 +151,7 @@ fn check_log(station: Station) {
 
   // The last word on a machine before its breaker is ordered open is that it's unloading.
   for machine in station.machines {
-    own = lines.filter(line => line.1.contains("  {machine.name}: "))
+    own = lines.filter(line => line.1.contains("  {machine.name}: ") and not is_order(line.1))
     for at, (_, line) in own {
       if line.starts_with("open") { expect own[at - 1].1.contains(": unloading") }
     }
@@ -162,6 +165,74 @@ test "on any day, each order, movement of a breaker and shortage is logged in it
 ) {
   machines = site.machines()
   check_log(Station(machines, drawn.profile(machines, legs), site.nominal(), seed))
+}
+
+// Who has each machine is worked out from the log alone.
+fn check_hands(lines: [(Int, Text)], end: Duration) {
+  var last_taken = Map<Text, Text>()  // the latest start or stop, for each machine in hand
+  var granted = List<(Int, Text, Text)>()
+  for (ms, line) in lines {
+    [kind, name, verb, ..] = line.words().list() else continue
+    if kind == "order" {
+      if line.contains(" refused: ") { continue }
+      if verb is "start" | "close" { granted.push((ms, name, verb)) }
+      if verb is "start" | "stop" { last_taken[name] = verb }
+      if verb == "auto" { _ = last_taken.swap_remove(name) }
+    } else if granted.find((ms, name, kind)) is some(at) {
+      _ = granted.remove(at)
+    } else if last_taken.get(name) is some(taken) and ms < end.ms() {
+      expect kind is not ("start" | "close") and not line.contains("can't be matched")
+      expect kind != "refuse" or line.ends_with("withdrawn")
+      if kind == "open" or verb == "unloading" { expect taken == "stop" }
+    }
+  }
+
+  expect granted.all(order => order.2 == "start")  // A machine that's running isn't started.
+}
+
+test "in any drill, each order is answered once and on time, and the controller keeps its hands off" (
+  site: Site,
+  legs: [(Percent, Minutes); 3],
+  moves: [Move; 8],
+  seed: u16,
+) {
+  profile = drawn.profile(site.machines(), legs)
+  entries = site.orders(moves, profile)
+  station = Station(site.machines(), profile, site.nominal(), seed, entries)
+  check_log(station)
+  lines = timed_lines(station)
+  check_hands(lines, profile.end)
+
+  answers = lines.filter(line => is_order(line.1))
+  expect answers.size == entries.size
+  for at, (ms, line) in answers {
+    expect line.starts_with("order     M{entries[at].machine}: ")
+    expect 0 <= ms - entries[at].time.ms() <= 20
+  }
+}
+
+test "without its looks and its refused orders, any drill has the same log" (
+  site: Site,
+  legs: [(Percent, Minutes); 3],
+  moves: [Move; 8],
+  seed: u16,
+) {
+  profile = drawn.profile(site.machines(), legs)
+  entries = site.orders(moves, profile)
+  var kept_entries = List<Entry>(), kept_lines = List<(Int, Text)>(), answered = 0
+  for line in timed_lines(Station(site.machines(), profile, site.nominal(), seed, entries)) {
+    if is_order(line.1) {
+      entry = entries[answered]
+      answered += 1
+      if entry.order is :look or line.1.contains(" refused: ") { continue }
+      kept_entries.push(entry)
+    }
+
+    kept_lines.push(line)
+  }
+
+  expect timed_lines(Station(site.machines(), profile, site.nominal(), seed, kept_entries))
+    == kept_lines
 }
 
 // The load comes only after two minutes, so until then a live supply holds exactly 50 Hz.

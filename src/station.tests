@@ -130,3 +130,40 @@ test "no machine keeps the center waiting for one that fits" (
 test "nor does one whose voltage is too low for its timer to see" {
   check_stand_in(plain, 11_000, 50)
 }
+
+data Sized { kw: ratings.Kilowatts, droop_percent: DroopPercent }
+type Loading = Int where 1 <= it <= 100
+
+fn check_handover(leaving: Sized, staying: Sized, percent: Loading, seed: Int) {
+  machines = [("A", leaving), ("B", staying)].map(((name, set)) => {
+    Machine { ..plain, name, kw: set.kw, droop_percent: set.droop_percent }
+  })
+
+  // B is called because A is in hand, and taken in hand itself before A is handed back.
+  entries = [
+    Entry { time: 0s, machine: 0, order: :stop },
+    Entry { time: 1m, machine: 1, order: :start },
+    Entry { time: 1m, machine: 0, order: :auto },
+    Entry { time: 4m, machine: 0, order: :stop },
+  ]
+  load = demand.Kilowatts.units(staying.kw.units * percent / 100)
+  var station =
+    Station(machines, demand.parse("time,kw\n00:00,{load}\n00:10,{load}"), european, seed, entries)
+  while station.time < 4m - 20ms { station.step() }
+  expect station.panel.units.all(unit => unit.is_staying())
+  while station.panel.units[0].stage is not :stopped {
+    station.step()
+    expect station.time < 8m and station.panel.load == station.demand
+    expect (station.plant.hertz() - 50.0).abs() <= 1.0
+    expect (Int(station.plant.readings.supply.voltage) - 400_000).abs() <= 24_000
+  }
+}
+
+test "a technician's stop hands any load that the other machine is rated for over to it" (
+  leaving: Sized,
+  staying: Sized,
+  percent: Loading,
+  seed: u16,
+) {
+  check_handover(leaving, staying, percent, seed)
+}
