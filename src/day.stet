@@ -51,6 +51,18 @@ fn log_cycle(station: Station, edit summary: Summary, print: fn(Str)) {
       and log_event.calls.size == units[..at].count(unit => unit.event is not none)
   }
 
+  // Before those, each order gets one line, in the order that they were answered.
+  claim log_order.calls.size == station.replies.size
+  claim before log_order(_, reply, _) {
+    station.replies.get(log_order.calls.size) == reply
+      and log_event.calls.size == 0
+      and log_effects.calls.size == 0
+  }
+
+  // What they did to each machine is logged too.
+  claim log_effects.calls.size == units.size
+  claim before log_effects(_, at, _) { at == log_effects.calls.size }
+
   for reply in station.replies {
     log_order(station, reply, print)
     summary.count_order(reply, station.machines[reply.entry.machine].name)
@@ -75,6 +87,10 @@ fn log_order(station: Station, reply: Reply, print: fn(Str)) {
 
 // Logs what this cycle's orders did to one machine, which came before what the controller did.
 fn log_effects(station: Station, at: Size, print: fn(Str)) {
+  claim log.machine_line.calls.size == station.replies.count(
+    reply => reply.entry.machine == at and reply.answer is :accepted(some(_))
+  )
+
   for reply in station.replies {
     if reply.entry.machine == at and reply.answer is :accepted(some(event)) {
       print(log.machine_line(station, at, event))

@@ -58,6 +58,11 @@ pub fn Station.step(edit self) {
     }
   }
 
+  // Orders and the controller go by this cycle's waves, and the orders come first.
+  claim Panel.measure.calls.size == 1
+  claim before Station.answer_orders { Panel.measure returned _ }
+  claim before Panel.step { Station.answer_orders returned _ }
+
   for at, machine in @machines {
     if machine.fails_at is some(time) and @time >= time.since_midnight() { @plant.fail_engine(at) }
   }
@@ -75,6 +80,20 @@ pub fn Station.step(edit self) {
 }
 
 fn Station.answer_orders(edit self, demand: Demand) {
+  // The orders that have come due are each answered once, in order, and the next isn't due.
+  claim @answered == old @answered + @replies.size and Panel.obey.calls.size == @replies.size
+  claim every at, reply in @replies {
+    @orders.get(old @answered + at) == reply.entry and reply.entry.time <= @time
+  }
+
+  claim if @orders.get(@answered) is some(next) { next.time > @time }
+
+  // No order moves a machine on or off the supply by itself.
+  claim @panel.units.size == old @panel.units.size
+  claim every at, unit in @panel.units {
+    (unit.stage is :closed(_)) == ((old @panel.units)[at].stage is :closed(_))
+  }
+
   @replies.clear()
   while @orders.get(@answered) is some(entry) and entry.time <= @time {
     own = @machines[entry.machine].settings()

@@ -1,10 +1,10 @@
 // The orders that a technician can give a machine, and the reasons for refusing them.
 import ../wiring { Load, Millihertz, Millivolts, Milliwatts }
 import ./delay { Delay }
-import ./matcher { Attempt, Refusal }
+import ./matcher { Attempt, Refusal, may_close }
 import ./meter { Wave }
 import ./supply { Supply }
-import ./synchronizer { Mismatch, Phase, Slip }
+import ./synchronizer { Mismatch, Phase, Slip, in_phase_after }
 import ./trims { Trims }
 
 pub type Order =
@@ -62,6 +62,8 @@ pub fn try_closing(
   delay: Delay,
   supply: Supply,
 ) -> Trial {
+  claim if result is :passed(_) { is_settled and may_close(wave, voltage, delay, supply) }
+
   voltage_gap = supply.voltage_gap(voltage)
   slip = supply.slip(wave) else return :failed(:no_supply_wave)
   if supply.is_dead() {
@@ -73,6 +75,14 @@ pub fn try_closing(
     :unpredicted(synchronizer.level_mismatch(voltage_gap, slip, supply.nominal))
   )
   refusal = matcher.live_refusal(prediction, voltage_gap, is_settled, supply)
+  prove every wait: Int {
+    if refusal is none and (wait - delay.expected).abs() <= delay.doubt {
+      in_phase_after(wave, live, wait)
+    }
+  } by {
+    synchronizer.passing_covers_every_delay(wave, live, delay, supply.nominal, wait)
+  }
+
   trial(:live_supply(prediction, voltage_gap), refusal)
 }
 

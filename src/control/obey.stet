@@ -7,6 +7,32 @@ pub type Answer = accepted(Event?) | shown(View) | refused(Denial)
 // What the center needs, and the ratings of the other healthy machines that are staying on.
 pub data Relief { need: Load, staying: Milliwatts }
 
+// An engine starts, and a breaker is ordered closed, only for an accepted order that says so. Each
+// of those, and each stop, comes back as its event. No order opens a breaker or cuts a stroke
+// short.
+pub spec fn did_as_told(
+  before: Unit,
+  after: Unit,
+  order: Order,
+  answer: Answer,
+  now: Timestamp,
+) -> Bool {
+  (was, controls) = (before.controls(), after.controls())
+  starts = not was.runs and controls.runs
+  closes = not was.closes_breaker and controls.closes_breaker
+  (answer is :accepted(some(:started))) == starts
+    and (answer is :accepted(some(:close_ordered(_)))) == closes
+    and (answer is :accepted(some(:stopped))) == (was.runs and not controls.runs)
+    and (not starts or (order is :start and after.is_in_hand()))
+    and (not closes or (order is :close and before.is_in_hand() and after.stage == :closing(now)))
+    and if before.is_engaged() {
+      after.stage == before.stage
+    } else {
+      closes or not after.is_engaged()
+    }
+    and (after.meter, after.delay, after.rating) == (before.meter, before.delay, before.rating)
+}
+
 // Call this between `measure` and `step`.
 pub fn Unit.obey(
   edit self,
@@ -16,6 +42,23 @@ pub fn Unit.obey(
   supply: Supply,
   relief: Relief,
 ) -> Answer {
+  claim if result is not :accepted(_) or order is :look { self == old self }
+  claim did_as_told(old self, self, order, result, supply.now)
+  claim closed_safely(old self, self, reading, supply)
+  claim stopped_safely(old self, self, reading)
+  claim if result is :accepted(_) {
+    @control == match order {
+      :start => Control.kept_running
+      :stop => Control.stopping
+      :auto => Control.automatic
+      else => old @control
+    }
+  }
+
+  claim if order is :stop and @stage is :closed(_) {
+    (result is :accepted(_)) == (not reading.has_failed and relief.need <= relief.staying)
+  }
+
   if order is not :look and @hindrance(reading) is some(denial) { return :refused(denial) }
   if order is :speed(_) | :volts(_) | :close and @bar_to_handling() is some(denial) {
     return :refused(denial)

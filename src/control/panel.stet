@@ -7,8 +7,8 @@ import ./meter { Meter }
 import ./sharing
 import ./supply { Interlock, Supply }
 import ./unit {
-  Answer, Relief, Share, Unit, closed_safely, opened_safely, reported_changes, reported_refusal,
-  shut_down, stopped_safely, timed_breaker,
+  Answer, Relief, Share, Unit, closed_safely, did_as_told, kept_hands_off, opened_safely,
+  reported_changes, reported_refusal, shut_down, stopped_safely, timed_breaker,
 }
 
 // After a breaker moves or a transfer begins, the rotors swing for a moment.
@@ -32,8 +32,30 @@ pub spec fn staying_capacity(units: [Unit]) -> Int {
   units.sum(unit => if unit.is_staying() { unit.rating } else { 0 })
 }
 
+spec fn healthy_capacity_without(units: [Unit], leaving: Int, readings: Readings) -> Int {
+  range_list(0, units.size).sum(at => {
+    if at != leaving
+        and readings.machines.get(at)?.has_failed == false
+        and units.get(at) is some(unit)
+        and unit.is_staying() {
+      unit.rating
+    } else {
+      0
+    }
+  })
+}
+
 spec fn orders_close(before: Unit, after: Unit) -> Bool {
   not before.controls().closes_breaker and after.controls().closes_breaker
+}
+
+// Nothing changes on the wires, or in what the machine's next prediction rests on.
+spec fn handed_back(before: Unit, after: Unit) -> Bool {
+  (after.stage is :stopped or not after.is_in_hand())
+    and (after.stage == before.stage
+      or (before.stage is :matching(_) and after.stage is :matching(_)))
+    and after.controls() == before.controls()
+    and (after.meter, after.delay) == (before.meter, before.delay)
 }
 
 spec fn only_engaged(units: [Unit], at: Int) -> Bool {
@@ -76,6 +98,12 @@ pub fn Panel.measure(edit self, readings: Readings) {
   claim terminates
   claim @units.size == old @units.size
 
+  claim every at, unit in @units {
+    before = (old @units)[at]
+    (unit.stage, unit.control, unit.delay) == (before.stage, before.control, before.delay)
+      and unit.controls() == before.controls()
+  }
+
   // The waves in the claims below are measured from the supply's timer and each machine's own.
   claim meter.sampled(old @meter, @meter, readings.supply.capture)
   claim every at, unit in @units {
@@ -99,6 +127,43 @@ pub fn Panel.obey(
 ) -> Answer {
   require at < @units.size, readings.machines.size == @units.size
 
+  claim never allocates
+  claim terminates
+
+  // A refused order or a look changes nothing, and any other touches only its own machine.
+  claim if result is not :accepted(_) or order is :look { identical(self, old self) }
+  claim @units.size == old @units.size and @meter == old @meter and @load == old @load
+  claim every other, unit in @units { other == at or unit == (old @units)[other] }
+  claim did_as_told((old @units)[at], @units[at], order, result, readings.now)
+  claim stopped_safely((old @units)[at], @units[at], readings.machines[at])
+
+  // The rules for closing and claiming are those that `step` keeps.
+  spec voltage = readings.machines[at].terminals.voltage
+  claim if orders_close((old @units)[at], @units[at]) {
+    @units[at].meter.wave(readings.now) is some(wave)
+      and if readings.supply.voltage * 10 >= @nominal.voltage {
+        @meter.wave(readings.now) is some(live)
+          and matcher.in_step(
+            wave,
+            live,
+            voltage - readings.supply.voltage,
+            @units[at].delay,
+            @nominal,
+          )
+      } else {
+        only_engaged(@units, at)
+          and all_open(readings)
+          and matcher.near_nominal(wave, voltage, @nominal)
+      }
+  }
+
+  // A healthy machine's stop is accepted just when the healthy ones that stay can carry it all.
+  claim if order is :stop and @units[at].stage is :closed(_) {
+    (result is :accepted(_))
+      == (not readings.machines[at].has_failed
+        and max(demand.peak, @load) <= healthy_capacity_without(old @units, at, readings))
+  }
+
   supply = @supply(readings)
   relief = Relief { need: @need(demand), staying: @staying_without(at, readings) }
   answer = @units[at].obey(order, own, readings.machines[at], supply, relief)
@@ -111,6 +176,11 @@ pub fn Panel.obey(
 // For the end of the day. A stopped machine is left alone, or it would be started just for the load
 // bank.
 pub fn Panel.take_back_all(edit self) {
+  claim never allocates
+  claim terminates
+  claim @units.size == old @units.size and @meter == old @meter
+  claim every at, unit in @units { handed_back((old @units)[at], unit) }
+
   for edit unit in @units {
     if unit.stage is not :stopped { unit.hand_back(@uptime) }
   }
@@ -199,6 +269,11 @@ pub fn Panel.step(edit self, readings: Readings, demand: Demand) {
     stopped_safely((old @units)[at], unit, readings.machines[at])
   }
 
+  // A machine in hand is left to its technician.
+  claim every at, unit in @units {
+    kept_hands_off((old @units)[at], unit, readings.machines[at])
+  }
+
   // Every order, joining, transfer and refusal leaves an event for the log.
   claim every at, unit in @units {
     reported_changes((old @units)[at], unit, readings.machines[at])
@@ -217,12 +292,18 @@ pub fn Panel.step(edit self, readings: Readings, demand: Demand) {
 
     invariant cover.staying == staying_capacity(@units[..at])
 
+    invariant share.staying == staying_capacity(@units)
     invariant cover.staying <= capacity and cover.need >= @load
     invariant supply.interlock is :upset or none_closed_has_failed(old @units, readings)
 
     invariant every done in 0..at {
+      supply.interlock is :upset
+        or not (@units[done].is_staying() and readings.machines[done].has_failed)
+    }
+
+    invariant every done in 0..at {
       if shut_down((old @units)[done], @units[done], readings.machines[done]) {
-        supply.interlock is not :upset and cover.need <= capacity
+        supply.interlock is :busy and cover.need <= share.staying
       }
     }
 
@@ -263,8 +344,12 @@ pub fn Panel.step(edit self, readings: Readings, demand: Demand) {
 fn Panel.need(self, demand: Demand) -> Load { max(demand.peak, @load) }
 
 fn Panel.staying_without(self, leaving: Size, readings: Readings) -> Milliwatts {
+  claim result == healthy_capacity_without(@units, leaving, readings)
+
   var total = 0
   for at, unit in @units {
+    invariant total == healthy_capacity_without(@units[..at], leaving, readings)
+
     if at != leaving and unit.is_staying() and not readings.machines[at].has_failed {
       total += unit.rating
     }
@@ -286,6 +371,9 @@ fn Panel.supply(self, readings: Readings) -> Supply {
 
 fn Panel.interlock(self, readings: Readings) -> Interlock {
   claim result is :upset or none_closed_has_failed(@units, readings)
+  claim if result is :vacant {
+    all_open(readings) and every unit in @units { not unit.is_engaged() }
+  }
 
   for at, unit in @units {
     if readings.machines[at].has_failed and unit.controls().closes_breaker { return :upset }
@@ -297,6 +385,8 @@ fn Panel.interlock(self, readings: Readings) -> Interlock {
 }
 
 fn Panel.share(self, readings: Readings) -> Share {
+  claim result.staying == staying_capacity(@units)
+
   var total = Power {}, capacity = 0, connected = 0, staying = 0
   for at, unit in @units {
     total.real += readings.machines[at].output.real

@@ -224,6 +224,22 @@ pub spec fn reported_refusal(
       and matcher.tries(wave, after.delay, supply))
 }
 
+// The controller doesn't start, match, close or give up on a machine in hand, and releases it only
+// for a technician's stop.
+pub spec fn kept_hands_off(before: Unit, after: Unit, reading: MachineReading) -> Bool {
+  if not before.is_in_hand() { return not after.is_in_hand() }
+  (was, controls) = (before.controls(), after.controls())
+  is_released = (was.runs and not controls.runs)
+    or shut_down(before, after, reading)
+    or (before.is_sharing() and not after.is_sharing())
+  after.is_in_hand()
+    and (before.control is :stopping or after.control is :kept_running)
+    and (was.runs or not controls.runs)
+    and (was.closes_breaker or not controls.closes_breaker)
+    and (before.stage is :closed(_) or after.trims == before.trims)
+    and (not is_released or before.control is :stopping or reading.has_failed)
+}
+
 // Call this first in each cycle.
 pub fn Unit.measure(edit self, reading: MachineReading, supply: Supply) {
   claim meter.sampled(old @meter, @meter, reading.terminals.capture)
@@ -247,7 +263,12 @@ pub fn Unit.step(edit self, reading: MachineReading, supply: Supply, share: Shar
   claim timed_breaker(old self, self, reading, supply.now)
   claim closed_safely(old self, self, reading, supply)
   claim stayed_in_step(self, reading, supply)
-  claim opened_safely(old self, self, reading, cover.need, cover.staying)
+  claim opened_safely(old self, self, reading, cover.need, (old self).relied_on(share, cover))
+  claim kept_hands_off(old self, self, reading)
+  claim if (old self).is_staying() and not reading.has_failed and supply.interlock is not :steady {
+    @is_staying()
+  }
+
   claim if shut_down(old self, self, reading) { supply.interlock is :steady }
   claim if @is_staying() { (old self).controls().closes_breaker }
   claim @rating == old @rating
@@ -301,6 +322,11 @@ fn Unit.call(self, cover: Cover) -> Call {
   }
 }
 
+// The controller counts on the machines that are listed earlier, and a technician on any.
+pub fn Unit.relied_on(self, share: Share, cover: Cover) -> Milliwatts {
+  if @is_in_hand() { share.staying } else { cover.staying }
+}
+
 fn Unit.start_engine(edit self, uptime: Duration) {
   (@stage, @trims) = (:warming_up(uptime + warm_up), Trims {})
 }
@@ -324,10 +350,10 @@ fn Unit.review_order(edit self, elapsed: Micros, reading: MachineReading, supply
 }
 
 fn Unit.review_duty(edit self, duty: Duty, reading: MachineReading, share: Share, cover: Cover) {
-  // A technician's stop may rely on any machine that stays, and is off for good once it can't.
+  // A technician's stop is off for good once the machines that stay aren't enough.
   is_stop_off = @control is :stopping and share.staying < cover.need
   if is_stop_off { @control = :kept_running }
-  staying = if @is_in_hand() { share.staying } else { cover.staying }
+  staying = @relied_on(share, cover)
   is_released = @call(cover) is :release
   match duty {
     :loading | :sharing if is_stop_off => @event = :kept_on
