@@ -112,8 +112,18 @@ pub fn Panel.measure(edit self, readings: Readings) {
 
   @uptime += @nominal.cycle() * 1us
   @meter.sample(readings.supply.capture)
+  var is_any_free = false
+  for at, edit unit in @units {
+    unit.measure(readings.machines[at])
+    if unit.is_running_free() { is_any_free = true }
+  }
+
+  // For most of a day, no machine has a slip to watch.
+  if not is_any_free { return }
   supply = @supply(readings)
-  for at, edit unit in @units { unit.measure(readings.machines[at], supply) }
+  for edit unit in @units {
+    if unit.is_running_free() { unit.watch_slip(supply) }
+  }
 }
 
 // Answers a technician's order to the machine at `at`. Call this between `measure` and `step`.
@@ -320,7 +330,6 @@ pub fn Panel.step(edit self, readings: Readings, demand: Demand) {
     edit unit = @units[at]
     if unit.is_staying() { share.staying -= unit.rating }
     unit.step(readings.machines[at], supply, share, cover)
-    if unit.is_staying() { share.staying += unit.rating }
 
     // Stating this for one unit keeps the proof quick.
     prove reported_refusal((old @units)[at], unit, readings.machines[at], seen)
@@ -332,7 +341,11 @@ pub fn Panel.step(edit self, readings: Readings, demand: Demand) {
     }
 
     if unit.is_in_service() { cover.in_service += unit.rating }
-    if unit.is_staying() { cover.staying += unit.rating }
+    if unit.is_staying() {
+      cover.staying += unit.rating
+      share.staying += unit.rating
+    }
+
     if unit.stage is :closed(_) { capacity += unit.rating }
   }
 

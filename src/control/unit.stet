@@ -88,6 +88,8 @@ pub fn Unit.is_engaged(self) -> Bool {
   @stage is :closing(_) | :withdrawing | :closed(_) | :opening
 }
 
+pub fn Unit.is_running_free(self) -> Bool { @stage is :warming_up(_) | :matching(_) }
+
 pub fn Unit.is_sharing(self) -> Bool { @stage is :closed(:loading | :sharing) }
 
 pub fn Unit.is_staying(self) -> Bool {
@@ -241,16 +243,20 @@ pub spec fn kept_hands_off(before: Unit, after: Unit, reading: MachineReading) -
 }
 
 // Call this first in each cycle.
-pub fn Unit.measure(edit self, reading: MachineReading, supply: Supply) {
+pub fn Unit.measure(edit self, reading: MachineReading) {
   claim meter.sampled(old @meter, @meter, reading.terminals.capture)
   claim self == Unit { ..old self, meter: @meter, steadiness: @steadiness }
 
   @meter.sample(reading.terminals.capture)
+  if not @is_running_free() { @steadiness.forget() }
+}
 
-  // A technician may take the machine in hand and close it in the same cycle.
-  if @stage is :warming_up(_) | :matching(_)
-      and @meter.wave(supply.now) is some(wave)
-      and supply.slip(wave) is some(slip) {
+// Call this next, if the machine is running free. Even if it isn't in hand, a technician may take
+// it and close it in one cycle.
+pub fn Unit.watch_slip(edit self, supply: Supply) {
+  claim self == Unit { ..old self, steadiness: @steadiness }
+
+  if @meter.wave(supply.now) is some(wave) and supply.slip(wave) is some(slip) {
     @steadiness.record(slip)
   } else {
     @steadiness.forget()
