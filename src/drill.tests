@@ -1,5 +1,6 @@
 // Runs days with technicians' orders, and reads their logs.
 import ./day
+import ./day_time { Instant }
 import ./demand
 import ./orders
 import ./ratings
@@ -368,4 +369,36 @@ test "nor does one that's taken back a cycle later" {
   ]
   expect with_text(drill("A,100,400,50,90,", light, given), "A: close")[0]
     .ends_with("hasn't settled")
+}
+
+// An order in each cycle for `seconds` from the start of minute `minute`.
+fn every_cycle(minute: Int, seconds: Int, order: Str) -> List<Text> {
+  List.filled_by(
+    seconds * 50,
+    at => "{Instant { since_midnight: minute * 1m + at * 20ms }},{order}",
+  )
+}
+
+test "a timed breaker is closed at any slip within limits, from either side, and timed again" {
+  slip = each("0.195", "-0.195")
+  first: List<Text> = ["00:03,B,stop", "00:04,B,start", "00:04,B,speed,{slip}"]
+  rows = first + every_cycle(5, 6, "B,close")
+  lines = since(drill(pair, both_on("40"), rows.map(row => row[..])), "00:05")
+  [close] = with_text(lines, " close B: ") else panic("it's closed once")
+  expect close.contains("(learned)") and (figure(close, 11).abs() - 0.195).abs() < 0.002
+  expect figure(with_text(lines, " join B: ")[0], 6).abs() <= 5.0
+}
+
+test "a close is refused for 3 s after a transfer has begun, like the controller's" {
+  first: List<Text> = ["00:00,C,stop", "00:02,B,start", "00:04,C,start", "00:04,C,speed,0.04"]
+  rehearsal = first + every_cycle(5, 30, "C,close")
+  accepted =
+    with_text(drill(trio, both_on("1"), rehearsal.map(row => row[..])), "C: close accepted")
+  time = Instant.read(accepted[0][..12]) else panic("a line begins with its time")
+
+  // The phase stays within limits for about 0.2 s.
+  later = Instant { since_midnight: time.since_midnight + 100ms }
+  rows = first + ["{time},B,stop", "{later},C,close"]
+  expect with_text(drill(trio, both_on("1"), rows.map(row => row[..])), "C: close")[0]
+    .contains("refused: another machine is joining or leaving")
 }

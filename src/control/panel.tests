@@ -281,3 +281,25 @@ test "an order to close is withdrawn if any engine fails while the breaker is mo
   expect not bench.is_closed(2)
   bench.run_until_closed(demand, 2)
 }
+
+test "a technician's close shuts the interlock for the rest of its cycle, and the next 3 s" {
+  var bench = Bench([standard, standard])
+  bench.run_until_closed(flat(90 * kw), 1)
+  own = standard.settings()
+  loop {
+    expect bench.panel.uptime < 5m
+
+    // The controller matches the machine, and a technician takes it at the first chance to close.
+    var panel = copy bench.panel
+    readings = bench.plant.readings
+    panel.measure(readings)
+    _ = panel.obey(1, :start, own, readings, flat(90 * kw))
+    if panel.obey(1, :close, own, readings, flat(90 * kw)) is :accepted(_) {
+      expect bench.is_closed(0) and panel.interlock(readings) is :busy
+      expect panel.settled_at == panel.uptime + 3s
+      break
+    }
+
+    bench.step(flat(90 * kw))
+  }
+}
