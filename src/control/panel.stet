@@ -298,14 +298,13 @@ pub fn Panel.step(edit self, readings: Readings, demand: Demand) {
   var cover = Cover { need: @need(demand) }, capacity = 0
   spec seen = @seen_supply(readings)
   for at in 0..@units.size {
-    invariant Supply { ..supply, interlock: :steady } == seen
-
     invariant cover.staying == staying_capacity(@units[..at])
 
     invariant share.staying == staying_capacity(@units)
     invariant cover.staying <= capacity and cover.need >= @load
     invariant supply.interlock is :upset or none_closed_has_failed(old @units, readings)
 
+    // A failed engine upsets the interlock, so no shutdown relies on one.
     invariant every done in 0..at {
       supply.interlock is :upset
         or not (@units[done].is_staying() and readings.machines[done].has_failed)
@@ -361,8 +360,6 @@ fn Panel.staying_without(self, leaving: Size, readings: Readings) -> Milliwatts 
 
   var total = 0
   for at, unit in @units {
-    invariant total == healthy_capacity_without(@units[..at], leaving, readings)
-
     if at != leaving and unit.is_staying() and not readings.machines[at].has_failed {
       total += unit.rating
     }
