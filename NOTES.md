@@ -1,7 +1,7 @@
 # Notes
 
 ## Open questions
-- Should a `close` straight after a nudge be refused? The readings lag behind the controls, so by the ticket's words alone, `speed,5` and `close` in one cycle would pass, and put a machine that's running away on the supply. Rule 12 comes first, so it's refused. A `speed` that leaves the setting more than 0.02 Hz from the measured speed begins the 1 s again, and the voltage that the regulator is set to has to be within limits too.
+- Should a breaker be testable while the supply is live? By the ticket's words alone it would be, but its contacts would put a stopped machine on the supply, which rules 1, 6 and 12 forbid. Those come first, so `test` is refused while the supply is live, or another machine is on its way to it or from it. On a day that begins with demand, that leaves only the 11 s before the black start. Testing later would need a way to isolate a breaker from the supply, which the station doesn't have.
 
 ## Rules that must always hold
 1. A breaker is never ordered closed onto a live supply unless the voltage, the frequency difference and the predicted phase are all within limits.
@@ -16,11 +16,19 @@
 10. A machine in hand is started or ordered closed only by a technician's accepted order.
 11. Every order is answered once, and a refused one changes nothing.
 12. No order gets around a rule for closing, claiming or shutting down.
+13. A test never starts an engine, and never counts as a joining.
+14. A breaker's believed delay changes only when that breaker is timed.
+15. A stopped machine is never connected to a live supply.
 
 ## Other rules
 - Technicians give orders in a third file, and README.md has the rules for them. What's said below of starting, matching, trying to close, retiring and releasing is about the machines that aren't in hand.
 - A machine in hand that's off the supply or unloading isn't counted among those in service.
 - A slip has held if every reading of the last second is within 0.02 Hz of the latest. That second may fall in warm-up, or before the machine was taken in hand.
+- A `close` that follows a nudge too soon for it to show is refused. A `speed` that leaves the setting more than 0.02 Hz from the measured speed begins the 1 s again, and the voltage that the regulator is set to has to be within limits too.
+- A test doesn't claim the supply, so several breakers may be tested at once. A machine that tries to claim it meanwhile is refused, and the controller then waits its usual 5 s.
+- A breaker that has opened, after a test or a shutdown, still counts as moving in the cycle that first reads it open.
+- A stopped engine is at rest at once, so `test` may follow `stop` in the same cycle.
+- If an engine fails during its breaker's test, the test is finished, and the machine is retired once the breaker is open.
 - `look` and `close` are also refused for the few cycles in which a newly claimed supply hasn't been measured, and `close` in a cycle when a zero crossing is overdue.
 - The best time to order may have gone by, but is never before 00:00.
 - A joining is by hand if a technician ordered it, even if the last row has handed the machine back since.
@@ -43,7 +51,7 @@
 - A machine's throttle isn't lowered while the others drive it, and no machine is asked for more than 105% of its rating.
 - Machines with unlike droops may stray from their shares while the load moves, and briefly pass their ratings.
 - The connected load moves by at most 2% of the running capacity each second. Demand above it is shed, and that's logged unless the next cycle can make it up. So a day that begins with demand begins with shedding, until the black start is done. If demand falls faster than that, a load bank takes the difference.
-- A failed engine's breaker is tripped without unloading, any order to close is withdrawn, and the load is cut at once to what the rest can carry.
+- A failed engine's breaker is tripped without unloading, any order to close but a test's is withdrawn, and the load is cut at once to what the rest can carry.
 - The supply has no limit on frequency or voltage for 10 s after a trip.
 - Losing the supply while there's no demand isn't a blackout. Demand that comes later is logged as shed.
 - The load's power factor is 0.9, and a breaker's delay scatters by 2%.
