@@ -402,3 +402,76 @@ test "a close is refused for 3 s after a transfer has begun, like the controller
   expect with_text(drill(trio, both_on("1"), rows.map(row => row[..])), "C: close")[0]
     .contains("refused: another machine is joining or leaving")
 }
+
+const idle = "00:00,0\n00:05,0"
+
+test "a test is refused on a live supply, or on a dead one that another machine has claimed" {
+  (time, machine, reason) = each(
+    ("00:00:11.040", "B", "another machine is joining or leaving"),
+    ("00:00:11.120", "B", "the supply is live"),
+    ("00:01:00.000", "B", "the supply is live"),
+    ("00:00:11.040", "A", "its breaker is moving"),
+    ("00:00:11.000", "A", "its engine is running"),
+    ("00:01:00.000", "A", "its engine is running"),
+  )
+  lines = drill(pair, light, ["{time},{machine},test"])
+  refusal = "{time} order {machine}: test refused: {reason}"
+  expect lines.has(refusal)
+  expect lines.filter(line => line != refusal and not line.starts_with("debrief"))
+    == drill(pair, light, [])
+}
+
+test "no machine claims the supply until a tested breaker has opened again" {
+  // A's first try is at 00:00:11.020. B's contacts are then about to leave, meet or part.
+  lines = drill(pair, light, ["00:00:{each("11.02", "10.9", "10.78")},B,test"])
+  expect with_text(lines, " A: ")[1..3] == [
+    "00:00:11.020 refuse A: the supply is dead, but another machine's breaker is being tested",
+    "00:00:16.020 close A: claims the dead supply",
+  ]
+  expect with_text(lines, " timed B: ").size == 1 and lines.has("blackouts 0")
+}
+
+test "of a test and a technician's claim in one cycle, the first is accepted" {
+  (first, second, refusal) = each(
+    ("A,close", "B,test", "B: test refused: another machine is joining or leaving"),
+    (
+      "B,test",
+      "A,close",
+      "A: close refused: the supply is dead, but another machine's breaker is being tested",
+    ),
+  )
+  lines = since(drill(pair, idle, ["00:00,A,start", "00:01,{first}", "00:01,{second}"]), "00:01")
+  expect lines[0].ends_with("accepted") and lines[1] == "00:01:00.000 order {refusal}"
+}
+
+test "several breakers may be tested at once" {
+  lines = drill(trio, idle, ["00:01,B,test", "00:01,A,test", "00:01:00.1,C,test"])
+  expect with_text(lines, " timed ").map(line => line[13..21])
+    == ["timed A:", "timed B:", "timed C:"]
+  expect lines.has("frequency the supply was never live")
+}
+
+test "the controller starts a machine only once its tested breaker is open" {
+  expect with_text(drill(pair, light, ["00:00,A,test"]), "started")
+    == ["00:00:00.200 start A: engine started"]
+}
+
+test "a breaker that's being tested counts as moving until it has opened" {
+  order = each("start", "stop", "auto", "close", "test", "speed,1")
+  time = each("00:01:00.000", "00:01:00.100", "00:01:00.160")
+  lines = drill(pair, idle, ["00:01,A,test", "{time},A,{order}", "00:01:00.18,A,start"])
+  answers = with_text(lines, " order ")
+  expect answers[1].ends_with("refused: its breaker is moving") and answers[2].ends_with("accepted")
+}
+
+test "an engine that fails during a test is retired after it, and doesn't hold up another" {
+  lines = drill("{pair}00:01", idle, ["00:00:59.9,B,test", "00:01:00.04,A,test"])
+  expect outline(lines, "00:01")
+    == ["order A: test", "timed B: contacts", "timed A: contacts", "retire B: its"]
+  expect lines.has("refusals 0") and lines.has("shutdowns 0 normal, 0 tripped")
+}
+
+test "the last row starts no stopped machine whose test is under way" {
+  lines = drill("A,100,400,50,500,", light, ["00:00,A,stop", "00:04:59.9,A,test"])
+  expect with_text(lines, " timed ").size == 1 and with_text(lines, "started") == []
+}

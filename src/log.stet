@@ -20,6 +20,7 @@ pub fn machine_line(station: Station, at: Size, event: Event) -> Text {
     :gave_up => ("retire", "it can't be matched to the supply, and is out of service")
     :close_ordered(attempt) => ("close", order_text(attempt, delay))
     :joined(took) => ("join", joining_text(took, station.plant.contact_degrees(at), delay))
+    :timed(took) => ("timed", "contacts met {timing_text(took, delay)}")
     :load_shared => ("transfer", "has its share; {outputs(station)}")
     :unloading => ("transfer", "unloading {output} to shut down")
     :reloading => ("transfer", "needed again, and taking load back")
@@ -69,6 +70,7 @@ fn order_words(order: Order) -> Text {
     :stop => "stop"
     :auto => "auto"
     :look => "look"
+    :test => "test"
   }
 }
 
@@ -89,6 +91,9 @@ fn denial_text(denial: Denial) -> Text {
     :breaker_moving => "its breaker is moving"
     :not_in_hand => "it isn't in hand"
     :not_running => "its engine isn't running"
+    :running => "its engine is running"
+    :supply_live => "the supply is live"
+    :supply_busy => "another machine is joining or leaving"
     :on_supply => "it's on the supply"
     :past_stop => "that would pass the 10% stop"
     :warming_up => "its engine is warming up"
@@ -118,13 +123,18 @@ fn order_text(attempt: Attempt, delay: Delay) -> Text {
 
 fn joining_text(took: Micros, contact_degrees: F64?, delay: Delay) -> Text {
   place = if contact_degrees is some(lead) { "at {signed(lead, 1)}°" } else { "on a dead supply" }
-  "contacts met {place} after {millis(took)}; learned delay {millis(delay.expected)}"
+  "contacts met {place} {timing_text(took, delay)}"
+}
+
+fn timing_text(took: Micros, delay: Delay) -> Text {
+  "after {millis(took)}; learned delay {millis(delay.expected)}"
 }
 
 fn refusal_text(attempt: Attempt, refusal: Refusal) -> Text {
   reason = match refusal {
     :mismatch(mismatch) => mismatch_text(mismatch)
     :supply_claimed => "another machine has claimed it"
+    :breaker_test => "another machine's breaker is being tested"
     :supply_busy => "another machine is joining or leaving"
     :speed_unsettled => "its speed hasn't settled"
   }
@@ -140,6 +150,7 @@ fn withdrawal_text(withdrawal: Withdrawal) -> Text {
     :engine_failed => "an engine has failed"
     :crossing_overdue => "a zero crossing is overdue"
     :drifted(mismatch) => mismatch_text(mismatch)
+    :supply_live => "the supply is live"
   }
 }
 

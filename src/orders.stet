@@ -6,7 +6,7 @@ import ./day_time { Instant }
 import ./demand { Profile }
 import ./ratings { Machine }
 
-type Verb = start | speed | volts | close | stop | auto | look
+type Verb = start | speed | volts | close | stop | auto | look | test
 type Amount = Decimal(3)
 data Row { time: Instant, machine: Text, order: Verb, amount: Amount? = none }
 
@@ -57,6 +57,7 @@ fn Row.to_order(self) -> Order {
     (:stop, none) => :stop
     (:auto, none) => :auto
     (:look, none) => :look
+    (:test, none) => :test
     (_, none) => fail Problem.missing_amount(@time, @order.name)
     (_, some(_)) => fail Problem.needless_amount(@time, @order.name)
   }

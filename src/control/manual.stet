@@ -15,6 +15,7 @@ pub type Order =
   | stop
   | auto
   | look
+  | test
 
 // A machine's own no-load settings, before any nudge. Its dials are marked from these, so orders
 // can use them, though the controller's own matching can't.
@@ -33,6 +34,9 @@ pub type Denial =
   | breaker_moving
   | not_in_hand
   | not_running
+  | running
+  | supply_live
+  | supply_busy
   | on_supply
   | past_stop
   | warming_up

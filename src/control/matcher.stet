@@ -21,7 +21,12 @@ const cautious_slip_millihertz = 40
 pub const settled_millihertz = 20
 pub const settled_for = 1s
 
-pub type Refusal = mismatch(Mismatch) | supply_claimed | supply_busy | speed_unsettled
+pub type Refusal =
+  | mismatch(Mismatch)
+  | supply_claimed
+  | breaker_test
+  | supply_busy
+  | speed_unsettled
 
 // `voltage_gap` is how many millivolts the machine is above the supply.
 pub type Attempt = dead_supply | live_supply(prediction: Prediction, voltage_gap: Int)
@@ -29,7 +34,7 @@ pub type Attempt = dead_supply | live_supply(prediction: Prediction, voltage_gap
 pub type Verdict = wait | refuse(Attempt, Refusal) | close(Attempt) | give_up
 
 // Why an order to close is taken back while the breaker is still on its way.
-pub type Withdrawal = engine_failed | crossing_overdue | drifted(Mismatch)
+pub type Withdrawal = engine_failed | crossing_overdue | drifted(Mismatch) | supply_live
 
 // A predicted phase, plus the slip in half a cycle.
 type Lead = Int where -2 * turn <= it <= 2 * turn
@@ -275,6 +280,7 @@ pub fn dead_refusal(
   is_settled: Bool,
   supply: Supply,
 ) -> Refusal? {
+  if supply.interlock is :testing { return :breaker_test }
   if supply.interlock is not :vacant { return :supply_claimed }
   if synchronizer.level_mismatch(voltage_gap, slip, supply.nominal) is some(mismatch) {
     return :mismatch(mismatch)

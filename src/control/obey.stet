@@ -75,6 +75,7 @@ pub fn Unit.obey(
       :accepted(none)
     }
     :look => @look(reading, supply)
+    :test => @test_breaker(supply)
   }
 }
 
@@ -159,4 +160,13 @@ fn Unit.look(self, reading: MachineReading, supply: Supply) -> Answer {
   view = manual.view(wave, reading.terminals.voltage, @delay, supply)
     else return :refused(:no_supply_wave)
   :shown(view)
+}
+
+// The contacts really meet, so the supply has to be dead, and to stay dead until they've parted.
+fn Unit.test_breaker(edit self, supply: Supply) -> Answer {
+  if @stage is not :stopped { return :refused(:running) }
+  if not supply.is_dead() { return :refused(:supply_live) }
+  if supply.interlock is not (:vacant | :testing) { return :refused(:supply_busy) }
+  @stage = :testing(supply.now)
+  :accepted(none)
 }

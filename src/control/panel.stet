@@ -385,13 +385,23 @@ fn Panel.interlock(self, readings: Readings) -> Interlock {
     all_open(readings) and every unit in @units { not unit.is_engaged() }
   }
 
+  var is_testing = false, is_taken = false
   for at, unit in @units {
-    if readings.machines[at].has_failed and unit.controls().closes_breaker { return :upset }
+    reading = readings.machines[at]
+    if unit.is_under_test() {
+      is_testing = true
+    } else if reading.has_failed and unit.controls().closes_breaker {
+      return :upset
+    } else if unit.is_engaged() or reading.closed_at is not none {
+      is_taken = true
+    }
   }
 
-  is_vacant = @units.all(unit => not unit.is_engaged())
-    and readings.machines.all(machine => machine.closed_at is none)
-  if is_vacant { :vacant } else if @uptime < @settled_at { :busy } else { :steady }
+  if not is_taken {
+    return if is_testing { :testing } else { :vacant }
+  }
+
+  if is_testing or @uptime < @settled_at { :busy } else { :steady }
 }
 
 fn Panel.share(self, readings: Readings) -> Share {

@@ -4,7 +4,8 @@ import ./meter { Wave }
 import ./synchronizer { Slip }
 
 pub type Interlock =
-  | vacant  // every breaker is open, and none has been ordered closed
+  | vacant   // every breaker is open, and none has been ordered closed
+  | testing  // the same, but for the breakers of stopped machines that are being timed
   | steady
   | busy   // a breaker or a load transfer has just been set moving
   | upset  // the engine has just failed behind a breaker that's closed or closing

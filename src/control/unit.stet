@@ -31,6 +31,8 @@ pub type Stage =
   | withdrawing
   | closed(Duty)
   | opening
+  | testing(ordered_at: Timestamp)  // its breaker is closing, with the engine stopped
+  | ending_test
   | out_of_service
 
 pub type Event =
@@ -39,6 +41,7 @@ pub type Event =
   | gave_up
   | close_ordered(Attempt)
   | joined(took: Micros)
+  | timed(took: Micros)
   | load_shared
   | unloading
   | reloading
@@ -74,8 +77,8 @@ pub fn Unit.new(rating: Rating) -> Unit {
 
 pub fn Unit.controls(self) -> Controls {
   Controls {
-    runs: @stage is not (:stopped | :out_of_service),
-    closes_breaker: @stage is :closing(_) | :closed(_),
+    runs: @stage is not (:stopped | :testing(_) | :ending_test | :out_of_service),
+    closes_breaker: @stage is :closing(_) | :closed(_) | :testing(_),
     throttle: @trims.throttle,
     regulator: @trims.regulator,
   }
@@ -85,8 +88,10 @@ pub fn Unit.controls(self) -> Controls {
 pub fn Unit.is_engaged(self) -> Bool {
   claim if @controls().closes_breaker { result }
 
-  @stage is :closing(_) | :withdrawing | :closed(_) | :opening
+  @stage is :closing(_) | :withdrawing | :closed(_) | :opening or @is_under_test()
 }
+
+pub fn Unit.is_under_test(self) -> Bool { @stage is :testing(_) | :ending_test }
 
 pub fn Unit.is_running_free(self) -> Bool { @stage is :warming_up(_) | :matching(_) }
 
@@ -300,9 +305,7 @@ pub fn Unit.step(edit self, reading: MachineReading, supply: Supply, share: Shar
     :warming_up(until) => if supply.uptime >= until { @stage = :matching(Matcher(supply.uptime)) }
     :matching(_) => if not @is_in_hand() { @match_supply(reading, supply) }
     :closing(ordered_at) => if reading.closed_at is some(closed_at) {
-      took = closed_at -% ordered_at
-      @delay = @delay.after_timing(took)
-      @enter(:closed(:loading), :joined(took))
+      @enter(:closed(:loading), :joined(@time_stroke(ordered_at, closed_at)))
     } else {
       @review_order(supply.now -% ordered_at, reading, supply)
     }
@@ -314,6 +317,12 @@ pub fn Unit.step(edit self, reading: MachineReading, supply: Supply, share: Shar
       if supply.interlock is :steady { @review_duty(duty, reading, share, cover) }
     }
     :opening => if reading.closed_at is none { @enter(:matching(Matcher(supply.uptime)), :opened) }
+    :testing(ordered_at) => if reading.closed_at is some(closed_at) {
+      @enter(:ending_test, :timed(@time_stroke(ordered_at, closed_at)))
+    } else if not supply.is_dead() {
+      @enter(:ending_test, :withdrawn(:supply_live))
+    }
+    :ending_test => if reading.closed_at is none { @stage = :stopped }
     :out_of_service => {}
   }
 }
@@ -335,6 +344,13 @@ pub fn Unit.relied_on(self, share: Share, cover: Cover) -> Milliwatts {
 
 fn Unit.start_engine(edit self, uptime: Duration) {
   (@stage, @trims) = (:warming_up(uptime + warm_up), Trims {})
+}
+
+// Learns from a stroke, and returns how long it took.
+fn Unit.time_stroke(edit self, ordered_at: Timestamp, closed_at: Timestamp) -> Micros {
+  took = closed_at -% ordered_at
+  @delay = @delay.after_timing(took)
+  took
 }
 
 fn Unit.match_supply(edit self, reading: MachineReading, supply: Supply) {

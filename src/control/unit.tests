@@ -73,3 +73,10 @@ test "with no machine staying, what's left has to be small for those that haven'
   unit.step(carrying(-kw / 2), steady, beside_a_small_one, Cover { need: 0 })
   expect unit.event == :open_ordered
 }
+
+test "a test is withdrawn if the supply should come alive during its stroke" {
+  var unit = unit_in(:testing(0))
+  unit.step(MachineReading {}, steady, share, needed)
+  expect unit.event == :withdrawn(:supply_live) and unit.delay == delay.unlearned
+  expect not unit.controls().closes_breaker and not unit.controls().runs
+}
