@@ -475,3 +475,11 @@ test "the last row starts no stopped machine whose test is under way" {
   lines = drill("A,100,400,50,500,", light, ["00:00,A,stop", "00:04:59.9,A,test"])
   expect with_text(lines, " timed ").size == 1 and with_text(lines, "started") == []
 }
+
+test "a test in the cycle of a stop doesn't make the supply live, however quick its breaker is" {
+  machines = "A,100,400,50,{each(20, 21, 90)},"
+  time = each("00:01", "00:02", "00:03", "00:04")
+  lines = drill(machines, light, ["00:00,A,start", "{time},A,stop", "{time},A,test"])
+  expect with_text(lines, " timed ").size == 1 and lines.has("blackouts 0")
+  expect lines.has("frequency the supply was never live")
+}

@@ -48,12 +48,16 @@ internal fn Generator.new(machine: Machine, nominal: Nominal, phase: F64) -> Gen
 
 internal fn Generator.is_connected(self) -> Bool { @breaker.closed_at() is not none }
 
+// Coasting down isn't simulated.
+internal fn Generator.come_to_rest(edit self) {
+  (@drive, @speed, @emf, @voltage) = (0.0, 0.0, 0.0, 0.0)
+}
+
 // Moves the rotor and the field on by one nominal cycle, under the load that they had.
 internal fn Generator.spin(edit self, controls: Controls, seconds: F64, hertz: F64) {
   has_fuel = controls.runs and not @has_failed
   if not has_fuel and not @is_connected() {
-    // Nothing depends on how a machine coasts down.
-    (@drive, @speed, @emf) = (0.0, 0.0, 0.0)
+    @come_to_rest()
     return
   }
 

@@ -67,6 +67,9 @@ fn Plant.move_machines(edit self, controls: fn(Size) -> Controls) {
       slipped = (generator.speed - @busbar.speed) * hertz * F64(micros) * 1.0e-6
       lead = centered(generator.phase - @busbar.phase + slipped)
       generator.contact_angle = if is_live { lead } else { none }
+
+      // A quick breaker's test can close it in the very cycle that its engine was stopped.
+      if not orders.runs { generator.come_to_rest() }
     }
 
     generator.spin(orders, F64(cycle) * 1.0e-6, hertz)
