@@ -1,5 +1,5 @@
 import ./demand
-import ./drawn { Minutes, Move, Percent, Site }
+import ./drawn { Minutes, Move, Percent, Scramble, Site }
 import ./orders { Entry }
 import ./ratings
 import ./wiring { Nominal }
@@ -73,6 +73,12 @@ fn lines_owed(take station: Station) -> List<(Int, Text)> {
       wires[at] = Wires { is_ordered, is_closed }
 
       ms = station.time.ms()
+      if not station.panel.units[at].controls().runs {
+        // It's a test, which owes just one line.
+        if is_closed and not before.is_closed { owed.push((ms, "timed     {machine.name}:")) }
+        continue
+      }
+
       if is_ordered and not before.is_ordered { owed.push((ms, "close     {machine.name}:")) }
       if is_closed and not before.is_closed { owed.push((ms, "join      {machine.name}:")) }
       if is_dropped {
@@ -106,7 +112,7 @@ fn timed_lines(take station: Station) -> List<(Int, Text)> {
 fn is_order(line: Str) -> Bool { line.starts_with("order") }
 
 fn is_about_a_breaker(line: Str) -> Bool {
-  ["close", "join", "open", "trip"].any(kind => line.starts_with(kind))
+  ["close", "join", "open", "trip", "timed"].any(kind => line.starts_with(kind))
     or line.contains("withdrawn")
     or line.contains("off the supply")
 }
@@ -208,6 +214,24 @@ test "in any drill, each order is answered once and on time, and the controller 
   for at, (ms, line) in answers {
     expect line.starts_with("order     M{entries[at].machine}: ")
     expect 0 <= ms - entries[at].time.ms() <= 20
+  }
+}
+
+test "each accepted test is timed once, and is no joining" (
+  site: Site,
+  legs: [(Percent, Minutes); 2],
+  bursts: [[Scramble; 8]; 2],
+  seed: u16,
+) {
+  profile = drawn.profile(site.machines(), legs)
+  station = Station(site.machines(), profile, site.nominal(), seed, drawn.scramble(bursts))
+  check_log(station)
+  check_hands(timed_lines(station), profile.end)
+  (lines, summary) = logged(station)
+  expect summary.joinings == lines.count(line => line.starts_with("join"))
+  for machine in station.machines {
+    expect lines.count(line => line == "order     {machine.name}: test accepted")
+      == lines.count(line => line.starts_with("timed     {machine.name}:"))
   }
 }
 

@@ -73,12 +73,41 @@ type Act =
   | stop
   | auto
   | look
+  | test
   | attempt(slip: Slip, volts_off: PerMille, jolt: Jolt)
 
 // A nudge that's made just before each try, and taken back just after it.
 type Jolt = steady | speed(PerMille) | volts(PerMille)
 
 pub data Move { pause: Pause, machine: Place, act: Act }
+
+type Gap = Int where 0 <= it <= 700  // in milliseconds
+type Quick = test | stop_and_test | start | close | auto
+
+pub data Scramble { gap: Gap, machine: Place, act: Quick }
+
+// Crowds orders around the black start, since a test is accepted only on a dead supply. There's one
+// burst as the day begins, and another as the engines finish warming up.
+pub fn scramble(bursts: [[Scramble; 8]; 2]) -> List<Entry> {
+  var entries = List<Entry>()
+  for at, burst in bursts {
+    var time = at * 9500ms
+    for step in burst {
+      time += step.gap * 1ms
+      orders: List<Order> = match step.act {
+        :test => [:test]
+        :stop_and_test => [:stop, :test]
+        :start => [:start]
+        :close => [:start, :close]
+        :auto => [:auto]
+      }
+
+      for order in orders { entries.push(Entry { time, machine: step.machine, order }) }
+    }
+  }
+
+  entries
+}
 
 // Orders that would come after the last row are left out, since the file refuses them.
 pub fn Site.orders(self, moves: [Move], profile: Profile) -> List<Entry> {
@@ -102,6 +131,7 @@ fn Act.orders(self, machine: Machine, nominal: Nominal) -> List<(Duration, Order
     :stop => :stop
     :auto => :auto
     :look => :look
+    :test => :test
     :attempt(slip, volts_off, jolt) => return attempt(machine, nominal, slip, volts_off, jolt)
   }
 

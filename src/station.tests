@@ -1,5 +1,5 @@
 import ./day_time { DayTime }
-import ./drawn { Minutes, Move, Percent, Site }
+import ./drawn { Minutes, Move, Percent, Scramble, Site }
 import ./ratings { DroopPercent }
 
 const european = Nominal { frequency: 50_000, voltage: 400_000 }
@@ -8,7 +8,18 @@ const european = Nominal { frequency: 50_000, voltage: 400_000 }
 const recovery = 10s
 
 fn Station.has_healthy_machine_on(self) -> Bool {
-  @plant.readings.machines.any(each => each.closed_at is not none and not each.has_failed)
+  for at, reading in @plant.readings.machines {
+    if reading.closed_at is not none and not reading.has_failed and not @is_at_rest(at) {
+      return true
+    }
+  }
+
+  false
+}
+
+// Its engine is stopped, and there's no voltage at its terminals.
+fn Station.is_at_rest(self, at: Size) -> Bool {
+  not @panel.units[at].controls().runs and @plant.readings.machines[at].terminals.voltage == 0
 }
 
 fn check_day(
@@ -26,6 +37,10 @@ fn check_day(
     was_carried = station.has_healthy_machine_on()
     station.step()
     for at, unit in station.panel.units {
+      if not unit.controls().runs and station.plant.readings.machines[at].closed_at is not none {
+        expect not station.plant.is_live()
+      }
+
       if unit.event is some(:tripped) { recovered_at = station.time + recovery }
       if unit.event is some(:joined(_)) and station.plant.contact_degrees(at) is some(degrees) {
         expect degrees.abs() <= 10.0
@@ -61,6 +76,15 @@ test "that holds whatever technicians order" (
 ) {
   entries = site.orders(moves, drawn.profile(site.machines(), legs))
   check_day(site.machines(), legs, site.nominal(), seed, entries)
+}
+
+test "or however their tests fall around the black start" (
+  site: Site,
+  legs: [(Percent, Minutes); 2],
+  bursts: [[Scramble; 8]; 2],
+  seed: u16,
+) {
+  check_day(site.machines(), legs, site.nominal(), seed, drawn.scramble(bursts))
 }
 
 test "a machine that overshoots doesn't claim a dead supply as it sweeps through 50 Hz" {

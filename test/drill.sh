@@ -13,13 +13,13 @@ diff expected shown
 # Only the black start sheds load.
 [ "$(grep -c '  shed  ' log)" -eq 1 ]
 
-# Every second, each machine gets an order, and they go round all seven kinds.
+# Every second, each machine gets an order, and they go round all eight kinds.
 awk 'BEGIN {
   split("Lister Perkins Cummins", names, " ")
-  split("start, speed,0.001 volts,-0.1 look, close, auto, stop,", kinds, " ")
+  split("start, speed,0.001 volts,-0.1 look, close, auto, stop, test,", kinds, " ")
   print "time,machine,order,amount"
   for (second = 0; second < 86400; second++) for (at = 1; at <= 3; at++) {
-    kind = kinds[1 + int(second / (13 * at)) % 7]
+    kind = kinds[1 + int(second / (13 * at)) % 8]
     printf "%02d:%02d:%02d,%s,%s\n", second / 3600, second / 60 % 60, second % 60, names[at], kind
   }
 }' > many.csv

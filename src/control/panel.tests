@@ -217,6 +217,28 @@ test "that holds on each side of every slip that matters" {
   call_twice(Slow { reach, breaker_ms: 200, droop_percent: 4 }, nominal, each(0..4))
 }
 
+// Tests the second machine's breaker before the black start.
+fn Bench.test_spare(edit self) {
+  @panel.measure(@plant.readings)
+  expect @panel.obey(1, :test, @machines[1].settings(), @plant.readings, flat(0)) is :accepted(_)
+  @plant.step(0, at => @panel.units[at].controls())
+  @run(flat(0), 1s)
+  expect @panel.units[1].delay.is_learned
+}
+
+test "a machine that would have joined untimed also joins after a test" (
+  slow: Slow,
+  is_sixty_hertz: Bool,
+  seed: u16,
+) {
+  nominal = Nominal { ..european, frequency: if is_sixty_hertz { 60_000 } else { 50_000 } }
+  var untimed = bench_with_spares([slow.machine(nominal)], nominal, seed)
+  var tested = Bench(untimed.machines, nominal, seed)
+  tested.test_spare()
+  tested.run(flat(40 * kw), 1m)
+  expect tested.call_spares().size >= untimed.call_spares().size
+}
+
 test "machines that can only just run 0.04 Hz fast aren't retired while they wait their turns" (
   seed: u16,
 ) {
