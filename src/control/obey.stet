@@ -8,8 +8,8 @@ pub type Answer = accepted(Event?) | shown(View) | refused(Denial)
 pub data Relief { need: Load, staying: Milliwatts }
 
 // An engine starts, and a breaker is ordered closed, only for an accepted order that says so. Each
-// of those, and each stop, comes back as its event. No order opens a breaker or cuts a stroke
-// short.
+// of those but a test, and each stop, comes back as its event. No order opens a breaker or cuts a
+// stroke short.
 pub spec fn did_as_told(
   before: Unit,
   after: Unit,
@@ -19,16 +19,19 @@ pub spec fn did_as_told(
 ) -> Bool {
   (was, controls) = (before.controls(), after.controls())
   starts = not was.runs and controls.runs
-  closes = not was.closes_breaker and controls.closes_breaker
+  tests = order is :test and answer is :accepted(_)
+  closes = not was.closes_breaker and controls.closes_breaker and not tests
   (answer is :accepted(some(:started))) == starts
     and (answer is :accepted(some(:close_ordered(_)))) == closes
     and (answer is :accepted(some(:stopped))) == (was.runs and not controls.runs)
     and (not starts or (order is :start and after.is_in_hand()))
     and (not closes or (order is :close and before.is_in_hand() and after.stage == :closing(now)))
+    and (not tests
+      or (before.stage is :stopped and after == Unit { ..before, stage: :testing(now) }))
     and if before.is_engaged() {
       after.stage == before.stage
     } else {
-      closes or not after.is_engaged()
+      closes or tests or not after.is_engaged()
     }
     and (after.meter, after.delay, after.rating) == (before.meter, before.delay, before.rating)
 }
@@ -57,6 +60,15 @@ pub fn Unit.obey(
 
   claim if order is :stop and @stage is :closed(_) {
     (result is :accepted(_)) == (not reading.has_failed and relief.need <= relief.staying)
+  }
+
+  claim if order is :test {
+    (result is :accepted(_))
+      == (old @stage is :stopped
+        and not reading.has_failed
+        and reading.closed_at is none
+        and supply.voltage * 10 < supply.nominal.voltage
+        and supply.interlock is :vacant | :testing)
   }
 
   if order is not :look and @hindrance(reading) is some(denial) { return :refused(denial) }

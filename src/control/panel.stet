@@ -8,7 +8,7 @@ import ./sharing
 import ./supply { Interlock, Supply }
 import ./unit {
   Answer, Relief, Share, Unit, closed_safely, did_as_told, kept_hands_off, opened_safely,
-  reported_changes, reported_refusal, shut_down, stopped_safely, timed_breaker,
+  reported_changes, reported_refusal, shut_down, stopped_safely, tested_safely, timed_breaker,
 }
 
 // After a breaker moves or a transfer begins, the rotors swing for a moment.
@@ -23,6 +23,8 @@ pub type Panel {
   uptime: Duration = 0s,
   settled_at: Duration = 0s,
 }
+  // No machine is on the supply, or on its way in or out, while a stopped one's breaker is tested.
+  claim none_under_test(@units) or only_tests_engaged(@units)
 
 pub fn Panel.new(ratings: [Rating], nominal: Nominal) -> Panel {
   Panel { units: ratings.map(rating => Unit(rating)), nominal, meter: Meter() }
@@ -62,6 +64,20 @@ spec fn only_engaged(units: [Unit], at: Int) -> Bool {
   every other, unit in units { other == at or not unit.is_engaged() }
 }
 
+spec fn none_under_test(units: [Unit]) -> Bool {
+  every unit in units { not unit.is_under_test() }
+}
+
+spec fn only_tests_engaged(units: [Unit]) -> Bool {
+  every unit in units { unit.is_under_test() or not unit.is_engaged() }
+}
+
+spec fn only_tests_closed(units: [Unit], readings: Readings) -> Bool {
+  every at, unit in units {
+    unit.is_under_test() or readings.machines.get(at)?.closed_at is none
+  }
+}
+
 spec fn all_open(readings: Readings) -> Bool {
   every machine in readings.machines { machine.closed_at is none }
 }
@@ -74,7 +90,8 @@ spec fn none_staying_has_failed(units: [Unit], readings: Readings) -> Bool {
 
 spec fn none_closed_has_failed(units: [Unit], readings: Readings) -> Bool {
   every at, unit in units {
-    not (unit.controls().closes_breaker and readings.machines.get(at)?.has_failed == true)
+    unit.is_under_test()
+      or not (unit.controls().closes_breaker and readings.machines.get(at)?.has_failed == true)
   }
 }
 
@@ -149,7 +166,7 @@ pub fn Panel.obey(
 
   // The rules for closing and claiming are those that `step` keeps.
   spec voltage = readings.machines[at].terminals.voltage
-  claim if orders_close((old @units)[at], @units[at]) {
+  claim if orders_close((old @units)[at], @units[at]) and order is not :test {
     @units[at].meter.wave(readings.now) is some(wave)
       and if readings.supply.voltage * 10 >= @nominal.voltage {
         @meter.wave(readings.now) is some(live)
@@ -165,6 +182,17 @@ pub fn Panel.obey(
           and all_open(readings)
           and matcher.near_nominal(wave, voltage, @nominal)
       }
+  }
+
+  // A test is accepted just when a healthy machine is stopped and the supply is dead, and every
+  // breaker is open and at rest, but for others that are being tested.
+  claim if order is :test {
+    (result is :accepted(_))
+      == ((old @units)[at].stage is :stopped
+        and not readings.machines[at].has_failed
+        and readings.supply.voltage * 10 < @nominal.voltage
+        and only_tests_engaged(old @units)
+        and only_tests_closed(old @units, readings))
   }
 
   // A healthy machine's stop is accepted just when the healthy ones that stay can carry it all.
@@ -279,6 +307,16 @@ pub fn Panel.step(edit self, readings: Readings, demand: Demand) {
     stopped_safely((old @units)[at], unit, readings.machines[at])
   }
 
+  // A test starts no engine and joins no machine.
+  claim every at, unit in @units {
+    tested_safely(
+      (old @units)[at],
+      unit,
+      readings.machines[at],
+      readings.supply.voltage * 10 < @nominal.voltage,
+    )
+  }
+
   // A machine in hand is left to its technician.
   claim every at, unit in @units {
     kept_hands_off((old @units)[at], unit, readings.machines[at])
@@ -296,6 +334,7 @@ pub fn Panel.step(edit self, readings: Readings, demand: Demand) {
   var supply = @supply(readings)
   var share = @share(readings)
   var cover = Cover { need: @need(demand) }, capacity = 0
+  spec had_test = not none_under_test(@units)
   spec seen = @seen_supply(readings)
   for at in 0..@units.size {
     invariant cover.staying == staying_capacity(@units[..at])
@@ -324,6 +363,13 @@ pub fn Panel.step(edit self, readings: Readings, demand: Demand) {
       if supply.is_dead() and orders_close((old @units)[done], @units[done]) {
         supply.interlock is :busy and only_engaged(@units, done) and all_open(readings)
       }
+    }
+
+    // While a breaker is tested, the interlock lets no other close.
+    invariant if had_test {
+      supply.interlock is not (:vacant | :steady) and only_tests_engaged(@units)
+    } else {
+      none_under_test(@units)
     }
 
     edit unit = @units[at]
@@ -380,10 +426,16 @@ fn Panel.supply(self, readings: Readings) -> Supply {
 }
 
 fn Panel.interlock(self, readings: Readings) -> Interlock {
+  require readings.machines.size == @units.size
+
   claim result is :upset or none_closed_has_failed(@units, readings)
   claim if result is :vacant {
     all_open(readings) and every unit in @units { not unit.is_engaged() }
   }
+
+  claim (result is :vacant | :testing)
+    == (only_tests_engaged(@units) and only_tests_closed(@units, readings))
+  claim if result is :vacant | :steady { none_under_test(@units) }
 
   var is_testing = false, is_taken = false
   for at, unit in @units {

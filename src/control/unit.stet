@@ -125,9 +125,30 @@ pub spec fn closed_safely(
   supply: Supply,
 ) -> Bool {
   if before.controls().closes_breaker or not after.controls().closes_breaker { return true }
+  if after.stage is :testing(_) {
+    return supply.voltage * 10 < supply.nominal.voltage and supply.interlock is :vacant | :testing
+  }
+
   after.stage is :closing(_)
     and after.meter.wave(supply.now) is some(wave)
     and may_close(wave, reading.terminals.voltage, after.delay, supply)
+}
+
+// A test is begun only by an order. It leaves the engine stopped and in the same hands, is no
+// joining, and lasts until the breaker reads open. Its order to close stands only on a dead supply.
+pub spec fn tested_safely(
+  before: Unit,
+  after: Unit,
+  reading: MachineReading,
+  is_dead: Bool,
+) -> Bool {
+  if not before.is_under_test() { return not after.is_under_test() }
+  not after.controls().runs
+    and after.control == before.control
+    and after.event is none | some(:timed(_) | :withdrawn(_))
+    and (after.is_under_test() or (after.stage is :stopped and reading.closed_at is none))
+    and after.controls().closes_breaker
+      == (before.controls().closes_breaker and reading.closed_at is none and is_dead)
 }
 
 // If the breaker is on its way to a live supply, this cycle's prediction still allows that.
@@ -157,7 +178,8 @@ pub spec fn opened_safely(
 ) -> Bool {
   if not before.controls().closes_breaker or after.controls().closes_breaker { return true }
   if reading.has_failed { return true }
-  if before.stage is :closing(_) { return reading.closed_at is none }  // The order is withdrawn.
+  if before.stage is :closing(_) { return reading.closed_at is none }   // The order is withdrawn.
+  if before.stage is :testing(_) { return not before.controls().runs }  // It has nothing to unload.
   reading.output.real.abs() * 20 <= before.rating
     and reading.output.reactive.abs() * 20 <= before.rating
     and need <= staying
@@ -179,29 +201,32 @@ pub spec fn timed_breaker(
   reading: MachineReading,
   now: Timestamp,
 ) -> Bool {
-  :closing(ordered_at) = before.stage
+  :closing(ordered_at) | :testing(ordered_at) = before.stage
     else return after.delay == before.delay
-      and (after.stage is not :closing(_) or after.stage == :closing(now))
+      and (after.stage is not (:closing(_) | :testing(_)) or after.stage == :closing(now))
 
   closed_at = reading.closed_at
     else return after.delay == before.delay
-      and (after.stage == before.stage or after.stage is :withdrawing)
+      and (after.stage == before.stage or after.stage is :withdrawing | :ending_test)
 
-  after.stage is :closed(_)
+  (if before.is_under_test() { after.stage is :ending_test } else { after.stage is :closed(_) })
     and after.delay
       == before.delay.after_timing(Micros(meter.micros_between(ordered_at, closed_at)))
 }
 
-// Each change in the breaker's order, each joining and leaving, and each stage of a load transfer
-// makes its event, and nothing else makes that event.
+// Each change in the breaker's order, each joining, leaving and test, and each stage of a load
+// transfer makes its event, and nothing else makes that event.
 pub spec fn reported_changes(before: Unit, after: Unit, reading: MachineReading) -> Bool {
   was_ordered = before.controls().closes_breaker
   is_ordered = after.controls().closes_breaker
   was_on = before.stage is :closed(_)
   was_unloading = before.stage is :closed(:unloading)
   is_unloading = after.stage is :closed(:unloading)
+  is_timed = before.stage is :testing(_) and reading.closed_at is not none
   (after.event is some(:close_ordered(_))) == (not was_ordered and is_ordered)
-    and (after.event is some(:withdrawn(_))) == (was_ordered and not was_on and not is_ordered)
+    and (after.event is some(:withdrawn(_)))
+      == (was_ordered and not was_on and not is_ordered and not is_timed)
+    and (after.event is some(:timed(_))) == is_timed
     and (after.event is some(:open_ordered)) == shut_down(before, after, reading)
     and (after.event is some(:tripped)) == (was_on and reading.has_failed)
     and (after.event is some(:joined(_))) == (not was_on and after.stage is :closed(_))
@@ -273,6 +298,7 @@ pub fn Unit.step(edit self, reading: MachineReading, supply: Supply, share: Shar
   claim @meter == old @meter
   claim timed_breaker(old self, self, reading, supply.now)
   claim closed_safely(old self, self, reading, supply)
+  claim tested_safely(old self, self, reading, supply.voltage * 10 < supply.nominal.voltage)
   claim stayed_in_step(self, reading, supply)
   claim opened_safely(old self, self, reading, cover.need, (old self).relied_on(share, cover))
   claim kept_hands_off(old self, self, reading)
@@ -281,6 +307,7 @@ pub fn Unit.step(edit self, reading: MachineReading, supply: Supply, share: Shar
   }
 
   claim if shut_down(old self, self, reading) { supply.interlock is :steady }
+  claim if @is_engaged() { (old self).is_engaged() or @controls().closes_breaker }
   claim if @is_staying() { (old self).controls().closes_breaker }
   claim @rating == old @rating
   claim stopped_safely(old self, self, reading)
