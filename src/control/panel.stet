@@ -359,6 +359,7 @@ pub fn Panel.step(edit self, readings: Readings, demand: Demand) {
       all_open(readings) and every each in @units { not each.is_engaged() }
     }
 
+    // A claim shuts the interlock, so no later unit makes a second.
     invariant every done in 0..at {
       if supply.is_dead() and orders_close((old @units)[done], @units[done]) {
         supply.interlock is :busy and only_engaged(@units, done) and all_open(readings)
