@@ -27,6 +27,7 @@
 - A `close` that follows a nudge too soon for it to show is refused. A `speed` that leaves the setting more than 0.02 Hz from the measured speed begins the 1 s again, and the voltage that the regulator is set to has to be within limits too.
 - A test doesn't claim the supply, so several breakers may be tested at once. A machine that tries to claim it meanwhile is refused, and the controller then waits its usual 5 s.
 - A breaker that has opened, after a test or a shutdown, still counts as moving in the cycle that first reads it open.
+- A test is withdrawn if the supply should read live before its contacts meet.
 - A stopped engine is at rest at once, so `test` may follow `stop` in the same cycle.
 - If an engine fails during its breaker's test, the test is finished, and the machine is retired once the breaker is open.
 - `look` and `close` are also refused for the few cycles in which a newly claimed supply hasn't been measured, and `close` in a cycle when a zero crossing is overdue.

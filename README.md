@@ -46,12 +46,17 @@ Each order is answered in the first cycle whose logged time is at or after its o
 | `stop` | Takes the machine in hand and stops it. On the supply, that's a normal shutdown, which is refused unless the other healthy machines staying on it, wherever they're listed, are rated for the next five minutes' demand. If that ceases to be so while it unloads, it takes load back and stays on. |
 | `auto` | Hands it back to the controller, as the demand's last row does for all. |
 | `look` | Changes nothing. It gives the machine's differences from the supply in voltage, frequency and present phase, and its breaker's believed delay. On a dead supply it compares with nominal, without phase. It's refused if the machine shows no wave. |
+| `test` | Times a stopped machine's breaker, by ordering it closed and opening it again as soon as the contacts have met. It's refused if the engine is running, the supply is live, or another machine is joining or leaving. The machine needn't be in hand, and stays in the same hands. |
 
 `speed`, `volts` and `close` are refused unless the machine is in hand, running and off the supply. All but `look` are refused while its breaker is moving or it's out of service.
 
 `close` is refused during warm-up, and has to pass the controller's own checks: 5% of the nominal voltage, 0.2 Hz, 5° of predicted phase, and no other machine joining or leaving. But any slip within limits will do once it has held within 0.02 Hz for 1 s, and no pause follows a refusal. A nudge that hasn't shown in the readings yet counts against it too. An accepted `close` is watched, withdrawn and timed as usual.
 
 A refusal for phase also gives the nearest time at which ordering would be best, which may have gone by, unless the slip is zero. That's an estimate from the measured slip, so it's better the nearer it is. Until a breaker has been timed, the doubt about its delay alone passes 5° at a slip above 0.055 Hz, so aim for 0.04 Hz.
+
+A test teaches the believed delay just as a joining does, which gives `close` a wider window. Its contacts really meet, so give it before the black start, as in `00:00,Perkins,test`, or whenever else the supply is dead. Until the breaker reads open again, it counts as moving, the engine stays stopped, and no machine may claim the supply. A test that's under way at the last row is finished. It counts in the debrief as an order, is no joining, transfer or shutdown, and logs one `timed` line when the contacts meet:
+
+    00:00:00.460  timed     Perkins: contacts met after 423.3 ms; learned delay 423.3 ms
 
 The controller never starts, matches, closes, releases or gives up on a machine in hand, even if load is shed. Off the supply or unloading, that machine counts as no capacity, so the next may be called. Otherwise it counts as usual, and is given its share. A failed engine is handled as any other is.
 
@@ -107,24 +112,26 @@ Closing:
 - A breaker is ordered closed onto a live supply only if the measured voltages are within 5% of nominal of each other, the measured frequencies are within 0.2 Hz, and the predicted phases are within 5° for every delay that the breaker is believed able to have.
 - Until the breaker reads closed, that order stands only while each cycle's new prediction is within those limits too.
 - Each prediction takes each wave's phase from the latest crossing that its timer captured, which is at most one cycle old. It takes the frequency from the last eight, to the nearest millihertz, and the oldest of those is at most 250 ms old.
-- A breaker's believed delay changes only when it's timed, from the order to its contacts' meeting.
+- A breaker's believed delay changes only when it's timed, by a joining or a test, from the order to its contacts' meeting.
 - A dead supply is claimed only if every breaker reads open, no other has been ordered closed, and the machine is measured to be within 5% and 0.2 Hz of nominal.
 - Matching gives up on a machine that shows a wave only if its throttle is at its stop, or its voltage is out of limits. On a live supply whose wave is measured, that stop has to leave the machine less than 0.04 Hz fast at the top, or more than that at the bottom. Once its breaker has been timed, those limits are 0.02 and 0.1 Hz.
 
 Shutting down:
-- Unless its engine has failed, a machine's closed breaker is ordered open only when it carries at most 5% of its rating, and the machines that stay are healthy and rated for the next five minutes' demand. No connected load that's still wanted is dropped in that cycle.
+- Unless its engine has failed, the breaker of a machine that has joined is ordered open only when it carries at most 5% of its rating, and the machines that stay are healthy and rated for the next five minutes' demand. No connected load that's still wanted is dropped in that cycle.
 - That demand is within 2 mW of the straight line between its rows, and the forecast peak is the most that it reaches in those five minutes.
 - A healthy engine keeps running until its breaker reads open.
 
 Orders:
 - The controller doesn't start a machine in hand, order it closed, or move its controls while it's off the supply. Unless its engine has failed, it doesn't unload, open or stop one either, except after a technician's `stop`.
-- An order starts an engine only if it's an accepted `start`, and orders a breaker closed only if it's an accepted `close` to a machine in hand. No order opens a breaker by itself.
+- An order starts an engine only if it's an accepted `start`, and orders a breaker closed only if it's an accepted `close` to a machine in hand, or an accepted `test`. No order opens a breaker by itself.
 - A refused order or a `look` leaves the controller just as it was, and no order changes any machine but its own.
 - A healthy machine's `stop` on the supply is accepted just when the other healthy machines that stay are rated for the forecast peak and the connected load.
+- A `test` is accepted just when its machine is healthy and stopped, the supply reads dead, and every breaker is open and at rest, but for others that are being tested. Its order to close stands only until the contacts meet, and while the supply reads dead.
+- A test never starts an engine or makes a joining, and neither takes a machine in hand nor hands it back. It lasts until its breaker reads open, and meanwhile no machine is on the supply or ordered onto it.
 - Each cycle answers the orders that have come due, once each and in the file's order, after the waves are measured and before the controller acts.
 
 The log:
-- Each order to close or open, each withdrawal, joining and leaving, and each start, end or reversal of a load transfer makes its own kind of event. So does each of the controller's tries to close that's refused. Only a machine that has joined can leave.
+- Each order to close or open, each withdrawal, joining and leaving, and each start, end or reversal of a load transfer makes its own kind of event, and so does each of the controller's tries to close that's refused. A test makes just one, when its contacts meet or it's withdrawn. Only a machine that has joined can leave.
 - Each cycle's answers to orders, and then the controller's events, are passed on to be logged, once each and in order. The events that orders cause are proved only to be as many as their lines. Wording and printing is only tested.
 
 Running:
@@ -142,6 +149,7 @@ Two more proofs suppose something of the equipment:
 - That on a steady supply, a machine that can run 0.04 Hz fast joins, any that has joined it does so again once its breaker is timed, and one that can then reach 0.1 Hz uses that.
 - That there's no blackout while a healthy machine is on the supply, and that the supply stays within 1 Hz and 6% of nominal, except for 10 s after a trip. The generated days run at 50 and 60 Hz, and at 100 to 15,000 V.
 - The rest of the rules for orders: the other reasons for refusing one, that a slip has held, how far a nudge moves a setting, what `look` shows, the best time to order, that a machine in hand counts as no capacity, and the debrief. On generated days with generated orders, the contacts and the supply keep the limits above, and leaving out the refused orders leaves the rest of the log the same.
+- That a stopped machine is never really connected to a live supply, that each accepted `test` logs one `timed` line, and that a machine that would have joined a steady supply untimed also joins after a test.
 - The log's lines. On generated days, each order and movement of a breaker is compared with the wires, and each shortage with the load. On fixed days, refusals are compared with the times that they're due. The reasons that they give are tested on examples.
 - Reading the input files, the simulation itself, and the wiring that passes the ratings, readings and orders between those and the controller.
 - That a prediction is ready in time. No bound on a cycle's steps is proved, and its work grows with the number of machines. test/deadline.stet times every cycle of a busy day with a hundred machines, and fails if the slowest needs more than a tenth of a 60 Hz cycle. With the simulation, it takes about 20 µs. That leaves out technicians' orders, printing, and any pause by the operating system.
