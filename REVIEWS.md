@@ -1,0 +1,60 @@
+# Reviews
+
+## 2027-01-08, of dca74a9
+One bug was found, and the program wasn't changed.
+
+### Bug: at some steady demands, a machine that runs a little slow can't be joined by hand
+machines.csv:
+
+    name,kw,volts,hertz,breaker_ms
+    A,100,400,50,100
+    B,100,400,50,420
+
+demand.csv:
+
+    time,kw
+    00:00,36
+    00:30,36
+
+orders.csv:
+
+    time,machine,order,amount
+    00:00,B,test,
+    00:01,B,start,
+    00:01,B,speed,-0.1
+    00:02:09.92,B,close,
+    00:02:19.92,B,close,
+    00:02:29.92,B,close,
+
+Run `instep machines.csv demand.csv --orders orders.csv`.
+
+**The right answer** is that B joins, if not at the first try then at a later one. The supply is steady, B's breaker is timed, and each `close` is within 0.3° of in phase. README.md says that "any slip within limits will do once it has held". NOTES.md allows a withdrawal for a missed crossing, but as something that "a slow supply does now and then".
+
+**What it did.** Each `close` is accepted and then withdrawn, and the debrief has no joining by hand:
+
+    00:02:09.920  close     B: ordered 418.2 ms early (learned) at +0.0 V, -0.100 Hz, -0.1° [crossings 19.7 ms old]
+    00:02:10.200  refuse    B: a zero crossing is overdue, so the order to close is withdrawn
+
+No other time works either. Each of the 3,000 cycles from 00:02 to 00:03 was tried in a run of its own: 68 were accepted, and none joined. The "nearest best time to order" was followed for each of the 166 turns to the end of the day, and none joined. So the program keeps sending a technician to a time that fails, and nothing says to change the slip. With `speed,0.1`, all 166 join.
+
+A demand of 75 kW does the same. At 50 kW, a `close` at the advised time failed for 51 of 982 seeds with B 0.1 Hz slow, and for 2 of 973 with it 0.1 Hz fast. The controller's own joinings weren't seen to be held up.
+
+### For the owner to decide
+These follow README.md or NOTES.md, or come close, so they aren't counted as bugs.
+1. **Should the controller claim a dead supply with a machine that's within limits, but can't reach nominal?** Take the one machine `A,100,400,45.4,100` and a demand of 20 kW. It holds 49.94 Hz, is refused every 5 s because "its speed hasn't settled", and is retired at 00:01:15. The center gets no power all day. NOTES.md gives that rule, but the logged reason misleads, since the speed is steady.
+2. **Should an overload be logged?** With `A,100,400,50,100,8`, `B,20,400,50,100,2` and a demand that rises from 70 to 120 kW between 00:03 and 00:04, B is above 102% of its rating for 12 s. On generated days, the longest such spell was 57 s. The highest peak was 147%, for about 0.1 s, as a 5,000 kW machine joined small ones. README.md says only "briefly", and no line of the log warns of it. These figures came from a scratch copy that printed more.
+3. **Should a machine that only just joined be shut down?** Take `A,100,400,50,100,8` and `B,100,400,45.45,100,4`, with 0 kW at 00:00, 100 at 00:01 and 00:02, 20 at 00:03 and 00:12, and 150 at 00:13 and 00:18. B joins while the load rises, is shut down, and is retired when it's called again. A third of the 150 kW then goes unserved.
+4. **Should a breaker be testable on a live supply?** This is the open question in NOTES.md. On a day that begins with demand, a `test` at 00:00:30 is refused, and one at 00:00:10.9 delays the black start by 5 s.
+
+Three small things:
+- `look` is accepted 40 ms after a `stop`, and shows -400.0 V with a normal frequency.
+- A machine that's running in hand at the last row may then be joined just for the load bank, and that counts in `joinings`.
+- A row of empty cells above the header isn't skipped, and the file is refused.
+
+### What was tried, and held
+- 80,000 generated days of up to 30 minutes, with 1 to 6 machines of 1 to 10,000 kW, settings at the stops, failing engines, and bursts of orders around the black start and the last row. A separate checker of the log found no panic, hang, lost order, untimed test, contact beyond 7°, or blackout without a trip.
+- 30,000 of those in the scratch copy, cycle by cycle. Except for 10 s after a trip, the supply kept within 0.5 Hz and about 5%. No stopped machine was on a live supply.
+- 6,000 days with a machine near its stops, with and without a `test`. A test never cost it its joining.
+- 400 days with 10 to 100 machines, and a whole day of 120 machines at 1,000,000 kW, which took 24 s.
+- Files with a byte order mark, CRLF, blank rows, stray quotes, ragged rows, names in other scripts, and numbers and times at their limits. Also a link, a pipe, a folder, and the log as input.
+- The log lines that README.md quotes, which all match.
