@@ -106,15 +106,16 @@ At 03:00 the controller joins Lister again, and at 03:05 it releases Perkins. Th
     debrief    Perkins: orders 7, refused 1, joinings by hand 1, the worst 2.7° out of phase
 
 ## What's proved
-These hold for each cycle of the controller and for each technician's order, whatever the sensors read.
+These hold for each cycle of the controller and for each technician's order, whatever the sensors read. They're about what the controller reads and orders, and not what the machines really do. They don't promise that a joining, a shutdown or a test ever finishes, even after an accepted order.
 
 Closing:
 - A breaker is ordered closed onto a live supply only if the measured voltages are within 5% of nominal of each other, the measured frequencies are within 0.2 Hz, and the predicted phases are within 5° for every delay that the breaker is believed able to have.
-- Until the breaker reads closed, that order stands only while each cycle's new prediction is within those limits too.
+- While the breaker is on its way and the supply reads live, each cycle predicts again, and the order is withdrawn unless that's within those limits too.
 - Each prediction takes each wave's phase from the latest crossing that its timer captured, which is at most one cycle old. It takes the frequency from the last eight, to the nearest millihertz, and the oldest of those is at most 250 ms old.
 - A breaker's believed delay changes only when it's timed, by a joining or a test, from the order to its contacts' meeting.
 - A dead supply is claimed only if every breaker reads open, no other has been ordered closed, and the machine is measured to be within 5% and 0.2 Hz of nominal.
-- Matching gives up on a machine that shows a wave only if its throttle is at its stop, or its voltage is out of limits. On a live supply whose wave is measured, that stop has to leave the machine less than 0.04 Hz fast at the top, or more than that at the bottom. Once its breaker has been timed, those limits are 0.02 and 0.1 Hz.
+- Matching gives up on a machine that shows a wave only if its voltage is out of limits, or its throttle is at a stop. That it first tries for a minute is only tested.
+- Beside a live supply whose wave is measured, a stop counts only if the machine is less than 0.04 Hz fast at full throttle, or more than 0.04 Hz fast at the lowest. Once its breaker has been timed, those limits are 0.02 and 0.1 Hz.
 
 Shutting down:
 - Unless its engine has failed, the breaker of a machine that has joined is ordered open only when it carries at most 5% of its rating, and the machines that stay are healthy and rated for the next five minutes' demand. No connected load that's still wanted is dropped in that cycle.
@@ -127,12 +128,13 @@ Orders:
 - A refused order or a `look` leaves the controller just as it was, and no order changes any machine but its own.
 - A healthy machine's `stop` on the supply is accepted just when the other healthy machines that stay are rated for the forecast peak and the connected load.
 - A `test` is accepted just when its machine is healthy and stopped, the supply reads dead, and every breaker is open and at rest, but for others that are being tested. Its order to close stands only until the contacts meet, and while the supply reads dead.
-- A test never starts an engine or makes a joining, and neither takes a machine in hand nor hands it back. It lasts until its breaker reads open, and meanwhile no machine is on the supply or ordered onto it.
+- A test never starts an engine or makes a joining, and neither takes a machine in hand nor hands it back. It doesn't end before its breaker reads open, and meanwhile the controller has no machine on the supply, and orders none onto it.
 - Each cycle answers the orders that have come due, once each and in the file's order, after the waves are measured and before the controller acts.
 
 The log:
-- Each order to close or open, each withdrawal, joining and leaving, and each start, end or reversal of a load transfer makes its own kind of event, and so does each of the controller's tries to close that's refused. A test makes just one, when its contacts meet or it's withdrawn. Only a machine that has joined can leave.
-- Each cycle's answers to orders, and then the controller's events, are passed on to be logged, once each and in order. The events that orders cause are proved only to be as many as their lines. Wording and printing is only tested.
+- The controller reports each order to close or open, each withdrawal, joining and leaving, each start, end or reversal of a load transfer, and each of its own tries to close that's refused. Only a machine that has joined can leave.
+- A test is reported just once, when its contacts meet or it's withdrawn.
+- In each cycle, the answers to technicians' orders and then those reports are passed to the log, once each and in order. Of the lines that an order adds, such as "engine started", only the number is proved. Wording and printing are only tested.
 
 Running:
 - The controller's part of every cycle and of every order ends, and uses no heap. Measuring a wave and matching a machine can't panic. Other arithmetic is checked for overflow at run time.
@@ -145,10 +147,10 @@ Two more proofs suppose something of the equipment:
 
 ## What's only tested
 - That the simulated breakers and timers are that good, and that the contacts meet within 10° when the speeds aren't steady, as when the load turns from falling to rising during a breaker's stroke.
-- That machines do join, share the load and shut down, and that one that can't be matched gives way to the next.
+- That machines do join, share the load and shut down, that one that can't be matched gives way to the next, and that the day ends. One that's run slow can't always be joined by hand: see REVIEWS.md.
 - That on a steady supply, a machine that can run 0.04 Hz fast joins, any that has joined it does so again once its breaker is timed, and one that can then reach 0.1 Hz uses that.
 - That there's no blackout while a healthy machine is on the supply, and that the supply stays within 1 Hz and 6% of nominal, except for 10 s after a trip. The generated days run at 50 and 60 Hz, and at 100 to 15,000 V.
-- The rest of the rules for orders: the other reasons for refusing one, that a slip has held, how far a nudge moves a setting, what `look` shows, the best time to order, that a machine in hand counts as no capacity, and the debrief. On generated days with generated orders, the contacts and the supply keep the limits above, and leaving out the refused orders leaves the rest of the log the same.
+- The rest of the rules for orders: the other reasons for refusing one, that a slip has held, how far a nudge moves a setting, what `look` shows, the best time to order, that a machine in hand counts as no capacity, that it stays in hand until an `auto` or the last row, and the debrief. On generated days with generated orders, the contacts and the supply keep the limits above, and leaving out the refused orders leaves the rest of the log the same.
 - That a stopped machine is never really connected to a live supply, that each accepted `test` logs one `timed` line, and that a machine that would have joined a steady supply untimed also joins after a test.
 - The log's lines. On generated days, each order and movement of a breaker is compared with the wires, and each shortage with the load. On fixed days, refusals are compared with the times that they're due. The reasons that they give are tested on examples.
 - Reading the input files, the simulation itself, and the wiring that passes the ratings, readings and orders between those and the controller.
