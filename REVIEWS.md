@@ -42,7 +42,7 @@ A demand of 75 kW does the same. At 50 kW, a `close` at the advised time failed 
 ### For the owner to decide
 These follow README.md or NOTES.md, or come close, so they aren't counted as bugs.
 1. **Should the controller claim a dead supply with a machine that's within limits, but can't reach nominal?** Take the one machine `A,100,400,45.4,100` and a demand of 20 kW. It holds 49.94 Hz, is refused every 5 s because "its speed hasn't settled", and is retired at 00:01:15. The center gets no power all day. NOTES.md gives that rule, but the logged reason misleads, since the speed is steady.
-2. **Should an overload be logged?** With `A,100,400,50,100,8`, `B,20,400,50,100,2` and a demand that rises from 70 to 120 kW between 00:03 and 00:04, B is above 102% of its rating for 12 s. On generated days, the longest such spell was 57 s. The highest peak was 147%, for about 0.1 s, as a 5,000 kW machine joined small ones. README.md says only "briefly", and no line of the log warns of it. These figures came from a scratch copy that printed more.
+2. **Should an overload be logged?** With `A,100,400,50,100,8`, `B,20,400,50,100,2` and a demand that rises from 70 to 120 kW between 00:03 and 00:04, B is above 102% of its rating for 12 s. On generated days, the longest such spell was 48 s. The highest peak was 147%, for about 0.1 s, as a 5,000 kW machine joined by hand. README.md says only "briefly", and no line of the log warns of it. These figures came from a scratch copy that printed more.
 3. **Should a machine that only just joined be shut down?** Take `A,100,400,50,100,8` and `B,100,400,45.45,100,4`, with 0 kW at 00:00, 100 at 00:01 and 00:02, 20 at 00:03 and 00:12, and 150 at 00:13 and 00:18. B joins while the load rises, is shut down, and is retired when it's called again. A third of the 150 kW then goes unserved.
 4. **Should a breaker be testable on a live supply?** This is the open question in NOTES.md. On a day that begins with demand, a `test` at 00:00:30 is refused, and one at 00:00:10.9 delays the black start by 5 s.
 
