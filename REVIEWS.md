@@ -58,3 +58,86 @@ Three small things:
 - 400 days with 10 to 100 machines, and a whole day of 120 machines at 1,000,000 kW, which took 24 s.
 - Files with a byte order mark, CRLF, blank rows, stray quotes, ragged rows, names in other scripts, and numbers and times at their limits. Also a link, a pipe, a folder, and the log as input.
 - The log lines that README.md quotes, which all match.
+
+## 2027-01-08, of 48028e1
+This one looked where the last didn't. Two small bugs were found, and the program wasn't changed. The last review's bug is still open.
+
+### Bug: claiming the supply just after a shutdown can swing it by 1.5 Hz
+machines.csv:
+
+    name,kw,volts,hertz,breaker_ms
+    A,100,400,50,100
+    B,100,400,50,20
+
+demand.csv:
+
+    time,kw
+    00:00,20
+    00:01,20
+    00:02,0
+    00:20,0
+
+orders.csv:
+
+    time,machine,order
+    00:00:30,B,start
+    00:02:03.1,B,close
+    00:02:03.2,B,look
+
+Run `instep machines.csv demand.csv --orders orders.csv --seed 7`.
+
+**The right answer** is a supply that stays near 50 Hz, since B is running at 50 Hz with no load. README.md says that it stays within 1 Hz except after a trip, and nothing trips. The `look` should show no slip, since B is the only machine on the supply, or be refused, as NOTES.md says of a supply that hasn't been measured yet.
+
+**What it did.** B claims the supply, and then:
+
+    00:02:03.200  order     B: look accepted: +0.0 V, +12.823 Hz, +44.7° from the supply; learned delay 19.7 ms
+    frequency  49.48 to 51.51 Hz
+
+The swing is there without the `look`. With the `close` one cycle later, the range is 49.95 to 50.01 Hz. It passed 1 Hz for 28 of 100 seeds, and the worst reached 51.67 Hz. The case is narrow: the `close` is in the first cycle that accepts it, and it wasn't seen with a breaker of 21, 30 or 100 ms, or at 60 Hz.
+
+An ordinary black start gives a wrong `look` too, for one cycle. Give B a 100 ms breaker, and the orders `00:00,B,start` and `00:00:11.26,B,look`, with `--seed 4`. Both machines are at 50 Hz, but it shows -1.090 Hz, and +0.003 Hz a cycle later. Of 500 seeds, 151 had a cycle that was more than 0.2 Hz out.
+
+### Bug: demand that comes after the supply is lost isn't always logged as shed
+machines.csv:
+
+    name,kw,volts,hertz,breaker_ms,fails_at
+    A,100,400,50,100,00:10
+
+demand.csv:
+
+    time,kw
+    00:00,20
+    00:02,0
+    00:20,0
+    00:21,50
+    01:00,50
+
+orders.csv:
+
+    time,machine,order
+    00:00,A,stop
+    00:05,A,start
+    00:05:20,A,close
+
+Run `instep machines.csv demand.csv --orders orders.csv`.
+
+**The right answer** has a `shed` line at 00:20. A is on the supply from 00:05:20, and trips at 00:10 with no demand. NOTES.md says of that case, "Demand that comes later is logged as shed."
+
+**What it did.** The log ends at 00:10:00.100, and the summary has `blackouts  0`. No line tells of the 40 minutes without power, though the summary's unserved energy is right. The only `shed` line is at 00:00, for demand that ended at 00:02. With 0 kW in the first row, `shed` is logged at 00:20:00.020.
+
+Without any orders, demand that ends after a blackout and later comes back gets no new line either.
+
+### For the owner to decide
+1. **Should a note be able to hide a row?** If two neighboring rows have a ditto mark (`"`) as their note, CSV makes the second row part of the first one's note. In an orders file, that dropped a `stop` without a word. It's valid CSV, and a spreadsheet wouldn't write it that way, but a person might.
+2. **Should `--orders` given twice be refused?** Only the last file is used, so a drill that's kept in two files loses the first without a word.
+
+Two small things:
+- A `close` in the cycle that first reads the last machine's breaker open is refused because "another machine has claimed it". That machine is leaving. To see it, move the first bug's `close` to 00:02:03.08.
+- The missed crossing in the last review's bug can hold up the controller too, but rarely. With a 480 ms breaker for B, and a flat 35.402 kW that rises to 150 kW from 00:10 to 00:11, two orders were withdrawn and B joined 50 s late. In a sweep of 29,325 such days, two had a withdrawal, and none shed load for it.
+
+### What was tried, and held
+- Whether things finish, on 8,000 generated days of 30 minutes to over two hours, at 50 and 60 Hz and 120 to 11,000 V, with 2 to 7 machines within 8% of nominal. None was retired as unmatchable, and no day without orders or a failure shed any load. The slowest unloading took 187 s, the slowest sharing 387 s, and on days without orders, the slowest joining 115 s.
+- On the same days, the summary's counts matched the log's lines, and its demanded energy was within 0.2 kWh of the rows'.
+- 5,000 drills by a script that follows README.md: `look`, nudge to a fast slip, `close`, follow the advised time, and `stop` the other machine. `look` was right each time, and 4,949 handed over with nothing shed. The other 51 were the script's own mistakes, such as a nudge past the stop.
+- Stations of 8 to 100 like machines that shut down, and are then needed again within one minute's rise. Nothing was shed.
+- 125 odd files and command lines: lines above the header, other separators, encodings and line ends, a file pasted twice, ways of writing numbers, and names like `NA` and `#1`. No misspelled column got through.
