@@ -564,3 +564,48 @@ test "a test takes no amount" with scenarios {
     }
   })
 }
+
+test "a machine that runs a little slow is joined by hand" with scenarios {
+  machines = "name,kw,volts,hertz,breaker_ms\nA,100,400,50,100\nB,100,400,50,420\n"
+  given = """
+    time,machine,order,amount
+    00:00,B,test,
+    00:01,B,start,
+    00:01,B,speed,-0.1
+    00:02:05.88,B,close,
+    """
+  log = """
+    00:00:00.020  order     B: test accepted
+    00:00:00.020  start     A: engine started
+    00:00:00.020  shed      demand has outrun the machines on the supply, at 0.0 kW
+    00:00:00.460  timed     B: contacts met after 422.0 ms; learned delay 422.0 ms
+    00:00:11.020  close     A: claims the dead supply
+    00:00:11.140  join      A: contacts met on a dead supply after 101.4 ms; learned delay 101.4 ms
+    00:00:14.120  transfer  A: has its share; A 6.0 kW
+    00:00:29.120  serve     the whole demand of 36.0 kW is connected
+    00:01:00.000  order     B: start accepted
+    00:01:00.000  order     B: speed -0.100 Hz accepted
+    00:01:00.000  start     B: engine started
+    00:02:05.880  order     B: close accepted
+    00:02:05.880  close     B: ordered 422.0 ms early (learned) at +0.0 V, -0.100 Hz, -0.1° [crossings 19.8 ms old]
+    00:02:06.300  join      B: contacts met at +0.1° after 414.7 ms; learned delay 420.2 ms
+    00:02:24.700  transfer  B: has its share; A 20.0 kW, B 16.0 kW
+    00:05:00.000  transfer  B: unloading 18.0 kW to shut down
+    00:05:03.880  open      B: unloaded to 5.0 kW, so its breaker is ordered open
+    00:05:03.940  transfer  B: off the supply; A 20.1 kW
+    00:05:03.960  stop      B: engine stopped
+    00:05:14.120  transfer  A: unloading 0.0 kW to shut down
+    00:05:17.120  open      A: unloaded to 0.0 kW, so its breaker is ordered open
+    00:05:17.180  transfer  A: off the supply; no machine is left on it
+    00:05:17.200  stop      A: engine stopped
+
+    joinings   2, the worst 0.1° out of phase
+    refusals   0
+    shutdowns  2 normal, 0 tripped
+    blackouts  0
+    frequency  49.91 to 50.05 Hz
+    energy     3.0 kWh demanded, 0.2 kWh unserved
+    debrief    B: orders 4, refused 0, joinings by hand 1, the worst 0.1° out of phase
+    """
+  expect_drill(machines, "time,kw\n00:00,36\n00:05,36\n", given, log, "--seed 29")
+}
