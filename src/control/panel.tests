@@ -27,9 +27,21 @@ fn Bench.loading(self, at: Size) -> F64 {
   F64(@plant.readings.machines[at].output.real) / F64(@machines[at].rating())
 }
 
-// Runs one cycle, and checks each joining and each order to open.
 fn Bench.step(edit self, demand: Demand) {
   @panel.measure(@plant.readings)
+  @finish_cycle(demand)
+}
+
+// Runs one cycle, in which the second machine is given an order.
+fn Bench.order_spare(edit self, order: Order, demand: Demand) -> Answer {
+  @panel.measure(@plant.readings)
+  answer = @panel.obey(1, order, @machines[1].settings(), @plant.readings, demand)
+  @finish_cycle(demand)
+  answer
+}
+
+// Checks each joining and each order to open.
+fn Bench.finish_cycle(edit self, demand: Demand) {
   @panel.step(@plant.readings, demand)
   for at, unit in @panel.units {
     if unit.event is some(:open_ordered) { expect @loading(at).abs() <= 0.05 }
@@ -219,9 +231,7 @@ test "that holds on each side of every slip that matters" {
 
 // Tests the second machine's breaker before the black start.
 fn Bench.test_spare(edit self) {
-  @panel.measure(@plant.readings)
-  expect @panel.obey(1, :test, @machines[1].settings(), @plant.readings, flat(0)) is :accepted(_)
-  @plant.step(0, at => @panel.units[at].controls())
+  expect @order_spare(:test, flat(0)) is :accepted(_)
   @run(flat(0), 1s)
   expect @panel.units[1].delay.is_learned
 }
@@ -324,4 +334,53 @@ test "a technician's close shuts the interlock for the rest of its cycle, and th
 
     bench.step(flat(90 * kw))
   }
+}
+
+// In millihertz. Nearer to the limit, a timer's jitter can put a reading outside it.
+type SafeSlip = Int where 20 <= it <= 195
+
+// Tries a close in each cycle of one whole turn, each on a copy of the bench.
+fn close_all_round(take bench: Bench, slip: Int, demand: Demand) {
+  bench.test_spare()
+  bench.run(demand, 90s)
+  _ = bench.order_spare(:start, demand)
+  _ = bench.order_spare(:speed(slip), demand)
+  bench.run(demand, 15s)
+
+  var joinings = 0
+  for _ in 0..=bench.panel.nominal.frequency / slip.abs() {
+    var trial = copy bench
+    bench.step(demand)
+    answer = trial.order_spare(:close, demand)
+    :accepted(some(:close_ordered(:live_supply(prediction, _)))) = answer else {
+      expect answer is :refused(:unsafe(_, :mismatch(:phase(_))))
+      continue
+    }
+
+    while trial.panel.units[1].stage is :closing(_) { trial.step(demand) }
+    if trial.is_closed(1) {
+      joinings += 1
+    } else {
+      // Only an order at the very edge of the 5° can drift out of it.
+      expect trial.panel.units[1].event is some(:withdrawn(:drifted(:phase(_))))
+      expect (prediction.phase.abs() + prediction.doubt) * 360 > 4 * wiring.turn
+    }
+  }
+
+  expect joinings > 0
+}
+
+test "on a steady supply, only the phase keeps a fast or a slow machine from being joined" (
+  slip: SafeSlip,
+  breaker_ms: BreakerMs,
+  is_sixty_hertz: Bool,
+  percent: Percent,
+  seed: u16,
+) {
+  nominal = Nominal { ..european, frequency: if is_sixty_hertz { 60_000 } else { 50_000 } }
+  first = Machine { ..standard, hertz: ratings.Hertz.units(nominal.frequency) }
+  bench = Bench([first, Machine { ..first, breaker_ms }], nominal, seed)
+
+  // The first machine is always needed, and the second never is.
+  close_all_round(bench, each(slip, -slip), Demand { now: percent * kw * 7 / 10, peak: 70 * kw })
 }

@@ -1,3 +1,7 @@
+import random
+import ../plant/timer { Timer }
+import ./meter { Meter }
+
 const nominal = Nominal { frequency: 50_000, voltage: 400_000 }
 const supply = Wave { frequency: 50_000, age: 1000 }
 const known = Delay { expected: 500_000, doubt: 10_000, is_learned: true }
@@ -35,4 +39,35 @@ test "the best time to order is the nearest, past or to come, unless that's befo
   expect Prediction { ..ahead, slip: -10 }.best_time(1m, nominal) == 85s
   expect ahead.best_time(20s, nominal) == 95s
   expect Prediction { ..ahead, slip: 0 }.best_time(1m, nominal) is none
+}
+
+// Times a wave that slows by `slowing` millihertz in each cycle, and predicts from it in each.
+fn expect_predictions(millihertz: Int, slowing: Int, seed: Int) {
+  var timer = Timer(), meter = Meter(), rng = random.new(seed), turns = 0.0
+  for done in 1..=150 {
+    turns += F64(millihertz - slowing * done) * 20_000.0e-9
+    timer.follow(turns, 1.0, u32(done - 1) * 20_000, 20_000, edit rng)
+    meter.sample(timer.capture)
+    if done <= 12 { continue }
+    wave = meter.wave(u32(done) * 20_000) else panic("the window is full")
+    expect predict(wave, supply, known, nominal) is not none
+    expect predict(supply, wave, known, nominal) is not none
+  }
+}
+
+type Steady = Int where 40_000 <= it <= 70_000
+type NearNominal = Int where 50_000 <= it <= 52_000
+
+test "a steady wave is never overdue, whether it's the machine's or the supply's" (
+  millihertz: Steady,
+  seed: u16,
+) {
+  expect_predictions(millihertz, 0, seed)
+}
+
+test "nor is one that slows through nominal as fast as an engine can" (
+  millihertz: NearNominal,
+  seed: u16,
+) {
+  expect_predictions(millihertz, 17, seed)
 }
