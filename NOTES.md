@@ -8,7 +8,7 @@
 2. Only one generator claims a dead supply, however slow its breaker is.
 3. A normal shutdown never opens the breaker of a machine that's still carrying load, and a healthy engine keeps running until its breaker is really open.
 4. A normal shutdown never leaves the center short of power.
-5. Every prediction is made within one electrical cycle of each wave's newest zero crossing, which gives its phase, and its frequencies use no crossing that's more than 250 ms old.
+5. Every prediction is made within one electrical cycle of each wave's newest zero crossing, which gives its phase, and its frequencies use no crossing that's more than 250 ms old. A cycle is the nominal one, or the wave's own plus 40 µs if that's longer. The 40 µs allow for the timer's jitter, and for a measured frequency that trails a slowing wave.
 6. When the contacts really meet, the machine is in step, so no joining causes a blackout.
 7. Every joining, load transfer and refusal is in the log.
 8. No named column but `notes` is ever silently ignored.
@@ -19,6 +19,7 @@
 13. A test never starts an engine, and never counts as a joining.
 14. A breaker's believed delay changes only when that breaker is timed.
 15. A stopped machine is never connected to a live supply.
+16. On a steady supply, a machine that's ordered closed and stays within limits joins, whether it runs fast or slow. No order is refused or withdrawn as overdue while both waves keep crossing on time.
 
 ## Other rules
 - Technicians give orders in a third file, and README.md has the rules for them. What's said below of starting, matching, trying to close, retiring and releasing is about the machines that aren't in hand.
@@ -46,7 +47,7 @@
 - A machine whose throttle can bring it to 0.04 Hz above a steady supply joins it, and isn't retired for its speed. If its breaker has been timed and it can't reach 0.1 Hz, it closes at whatever slip its throttle's stop gives, so long as it's faster than the supply.
 - A machine tries to close when the waves are about to align, or at once on a dead supply. After a refusal, it waits 5 s before it tries again.
 - Closing is also refused until the machine's speed has held for 1 s, and for 3 s after another breaker has moved or a transfer has begun.
-- While a breaker is on its way to a live supply, each cycle predicts again, and the order is withdrawn if that's out of limits. It's also withdrawn if a wave goes a whole cycle without a crossing, which a slow supply does now and then. The machine then matches again.
+- While a breaker is on its way to a live supply, each cycle predicts again, and the order is withdrawn if that's out of limits. It's also withdrawn if a crossing is overdue by rule 5. The machine then matches again.
 - Matching may move a throttle or a regulator by 10%. A machine is out of service for the day after a minute in which it shows no wave, its regulator is at that stop with its voltage still out of limits, or its throttle is at that stop without a slip to close at. That slip is 0.04 Hz, or 0.02 to 0.1 Hz once its breaker has been timed, and on a dead supply there's none.
 - The slip is judged against the supply as it is. So a machine that's too slow for a steady supply may join while rising load holds the frequency down, and be retired the next time. And one that's only just fast enough may be retired if falling load holds the frequency up for a minute.
 - A machine's throttle isn't lowered while the others drive it, and no machine is asked for more than 105% of its rating.

@@ -6,7 +6,7 @@ import ../wiring { Capture, Micros, Nominal, Timestamp }
 import ./delay { Delay, is_stroke }
 import ./matcher { in_step }
 import ./meter { Wave, measured_from, micros_between, turns_between }
-import ./synchronizer { in_phase_after, turned }
+import ./synchronizer { crossed_on_time, in_phase_after, turned }
 
 const fine_turn = 1_000_000_000_000
 
@@ -57,13 +57,20 @@ pub proof fn contacts_meet_in_step(
 
   prove in_phase_after(machine_seen.wave, supply_seen.wave, took)
 
-  prediction_is_close(machine_seen, machine, now, took)
-  prediction_is_close(supply_seen, supply, now, took)
+  prediction_is_close(machine_seen, machine, now, took, nominal)
+  prediction_is_close(supply_seen, supply, now, took, nominal)
 }
 
 // One wave's frequency is measured to 5 mHz, so its angle at contact is off by at most 1.1°.
-proof fn prediction_is_close(seen: Measurement, real: SteadyWave, now: Timestamp, wait: Int) {
-  require is_measurement_of(seen, real, now), seen.wave.age <= 20_000, 0 <= wait <= 510_000
+proof fn prediction_is_close(
+  seen: Measurement,
+  real: SteadyWave,
+  now: Timestamp,
+  wait: Int,
+  nominal: Nominal,
+) {
+  require is_measurement_of(seen, real, now), crossed_on_time(seen.wave, nominal)
+  require 0 <= wait <= 510_000
 
   claim (real.microhertz - 1000 * seen.wave.frequency).abs() <= 5000
   claim (real.angle_after(wait) - 1000 * turned(seen.wave, wait)).abs() * 3600 <= 11 * fine_turn
@@ -72,5 +79,6 @@ proof fn prediction_is_close(seen: Measurement, real: SteadyWave, now: Timestamp
   spec error = real.microhertz - 1000 * seen.wave.frequency
   prove (error * span).abs() <= 420_000_000 + 500 * span
   prove error.abs() <= 5000
-  prove (error * (seen.wave.age + wait)).abs() <= 5000 * 530_000
+  prove seen.wave.age <= 25_100
+  prove (error * (seen.wave.age + wait)).abs() <= 5000 * 535_100
 }

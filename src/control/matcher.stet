@@ -3,7 +3,7 @@ import ../wiring { Micros, Millivolts, Nominal, turn }
 import ./delay { Delay }
 import ./meter { Wave }
 import ./supply { Supply }
-import ./synchronizer { Mismatch, Prediction, in_phase_after }
+import ./synchronizer { Mismatch, Prediction, crossed_on_time, in_phase_after }
 import ./trims { Trims }
 
 // Matching may use 10% of each control. The rest of the travel is kept for carrying load.
@@ -60,7 +60,8 @@ pub spec fn in_step(
 ) -> Bool {
   voltage_gap.abs() * 20 <= nominal.voltage
     and (machine.frequency - supply.frequency).abs() <= 200
-    and max(machine.age, supply.age) * nominal.frequency <= turn
+    and crossed_on_time(machine, nominal)
+    and crossed_on_time(supply, nominal)
     and every wait: Int {
       if (wait - delay.expected).abs() <= delay.doubt { in_phase_after(machine, supply, wait) }
     }
@@ -78,7 +79,8 @@ pub spec fn still_in_step(
 ) -> Bool {
   voltage_gap.abs() * 20 <= nominal.voltage
     and (machine.frequency - supply.frequency).abs() <= 200
-    and max(machine.age, supply.age) * nominal.frequency <= turn
+    and crossed_on_time(machine, nominal)
+    and crossed_on_time(supply, nominal)
     and every wait: Int {
       if wait >= 0 and (elapsed + wait - delay.expected).abs() <= delay.doubt {
         in_phase_after(machine, supply, wait)

@@ -7,6 +7,10 @@ pub const max_voltage_percent = 5
 pub const max_slip_millihertz = 200
 pub const max_phase_degrees = 5
 
+// A crossing that's on time can seem this late. A timer jitters by a few microseconds, and a
+// frequency is an average over seven cycles, so it trails a wave that's slowing down.
+const grace_micros = 40
+
 pub type Slip = Int where -100_000 <= it <= 100_000
 pub type Phase = Int where -turn / 2 <= it < turn / 2
 type Drift = Int where 0 <= it <= 100_000 << 32
@@ -27,20 +31,30 @@ pub spec fn in_phase_after(machine: Wave, supply: Wave, wait: Int) -> Bool {
   min(apart, turn - apart) * 360 <= 5 * turn
 }
 
+// The wave's latest crossing is at most one cycle old: a nominal cycle, or its own plus 40 µs.
+pub spec fn crossed_on_time(wave: Wave, nominal: Nominal) -> Bool {
+  wave.age * nominal.frequency <= turn or (wave.age - 40) * wave.frequency <= turn
+}
+
 // Predicts the outcome of ordering the breaker closed now.
 pub fn predict(machine: Wave, supply: Wave, delay: Delay, nominal: Nominal) -> Prediction? {
   claim never panics
   claim terminates
 
-  // There's a prediction just when both zero crossings are at most one cycle old.
-  claim (result is not none) == (max(machine.age, supply.age) * nominal.frequency <= turn)
+  // There's a prediction just when both waves have crossed zero on time.
+  claim (result is not none)
+    == (crossed_on_time(machine, nominal) and crossed_on_time(supply, nominal))
 
-  age = max(machine.age, supply.age)
-  if age > nominal.cycle() { return none }
+  if is_overdue(machine, nominal) or is_overdue(supply, nominal) { return none }
 
   slip = machine.frequency - supply.frequency
   phase = lead_after(machine, supply, delay.expected)
-  Prediction { slip, phase, doubt: slip.abs() * delay.doubt, age }
+  Prediction { slip, phase, doubt: slip.abs() * delay.doubt, age: max(machine.age, supply.age) }
+}
+
+// A slow wave's own cycle is longer than the controller's, so some of those have no crossing.
+fn is_overdue(wave: Wave, nominal: Nominal) -> Bool {
+  wave.age > nominal.cycle() and (Int(wave.age) - grace_micros) * wave.frequency > turn
 }
 
 // How far the machine will lead the supply after `micros`, if both hold their speeds.

@@ -17,8 +17,13 @@ test "a slow machine falls further behind" {
 }
 
 test "a crossing that's more than a cycle old gives no prediction" {
-  expect predict(Wave { frequency: 49_000, age: 20_000 }, supply, known, nominal) is not none
-  expect predict(Wave { frequency: 49_000, age: 20_001 }, supply, known, nominal) is none
+  // A slow wave has its own cycle and 40 µs, and a fast one has a nominal cycle.
+  (frequency, age) = each((49_000, 20_448), (50_000, 20_040), (51_000, 20_000))
+  expect predict(Wave { frequency, age: u32(age) }, supply, known, nominal) is not none
+
+  late = Wave { frequency, age: u32(age + 1) }
+  expect predict(late, supply, known, nominal) is none
+  expect predict(supply, late, known, nominal) is none
 }
 
 test "each limit holds on both sides" {
