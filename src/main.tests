@@ -186,6 +186,12 @@ fn expect_drill(machines: Str, profile: Str, given: Str, log: Str, options: Str 
   })
 }
 
+fn expect_day(machines: Str, profile: Str, log: Str) {
+  with_tool(() => {
+    expect run_files(machines, profile) == CommandResult { exit_code: 0, stdout: "{log}\n" }
+  })
+}
+
 test "a bad file of orders is named, and nothing runs" with scenarios {
   with_tool(() => {
     outcome = run_orders(one_machine, five_minutes, "time,machine,order\n00:01,Perkins,start\n")
@@ -608,4 +614,68 @@ test "a machine that runs a little slow is joined by hand" with scenarios {
     debrief    B: orders 4, refused 0, joinings by hand 1, the worst 0.1° out of phase
     """
   expect_drill(machines, "time,kw\n00:00,36\n00:05,36\n", given, log, "--seed 29")
+}
+
+test "a machine that's within limits at its stop claims the dead supply" with scenarios {
+  machines = "name,kw,volts,hertz,breaker_ms\nA,100,400,45.4,100\n"
+  given = """
+    time,machine,order,amount
+    00:00,A,start,
+    00:00,A,speed,4.54
+    00:00:30,A,auto,
+    """
+  log = """
+    00:00:00.020  order     A: start accepted
+    00:00:00.020  order     A: speed +4.540 Hz accepted
+    00:00:00.020  start     A: engine started
+    00:00:00.020  shed      demand has outrun the machines on the supply, at 0.0 kW
+    00:00:30.000  order     A: auto accepted
+    00:00:31.000  close     A: claims the dead supply
+    00:00:31.100  join      A: contacts met on a dead supply after 100.0 ms; learned delay 100.0 ms
+    00:00:34.080  transfer  A: has its share; A 6.0 kW
+    00:00:41.080  serve     the whole demand of 20.0 kW is connected
+    00:05:10.000  transfer  A: unloading 0.0 kW to shut down
+    00:05:13.000  open      A: unloaded to 0.0 kW, so its breaker is ordered open
+    00:05:13.060  transfer  A: off the supply; no machine is left on it
+    00:05:13.080  stop      A: engine stopped
+
+    joinings   1, the worst 0.0° out of phase
+    refusals   0
+    shutdowns  1 normal, 0 tripped
+    blackouts  0
+    frequency  49.93 to 50.06 Hz
+    energy     1.7 kWh demanded, 0.2 kWh unserved
+    debrief    A: orders 3, refused 0, joinings by hand 0, the worst 0.0° out of phase
+    """
+  expect_drill(machines, "time,kw\n00:00,20\n00:05,20\n", given, log, "--seed 2")
+}
+
+test "one that's outside them is refused and retired" with scenarios {
+  machines = "name,kw,volts,hertz,breaker_ms\nA,100,400,45.2,100\n"
+  log = """
+    00:00:00.020  start     A: engine started
+    00:00:00.020  shed      demand has outrun the machines on the supply, at 0.0 kW
+    00:00:11.020  refuse    A: the supply is dead, but frequency is off by -2.377 Hz, limit 0.2 Hz
+    00:00:16.020  refuse    A: the supply is dead, but frequency is off by -0.280 Hz, limit 0.2 Hz
+    00:00:21.020  refuse    A: the supply is dead, but frequency is off by -0.280 Hz, limit 0.2 Hz
+    00:00:26.020  refuse    A: the supply is dead, but frequency is off by -0.280 Hz, limit 0.2 Hz
+    00:00:31.020  refuse    A: the supply is dead, but frequency is off by -0.280 Hz, limit 0.2 Hz
+    00:00:36.020  refuse    A: the supply is dead, but frequency is off by -0.280 Hz, limit 0.2 Hz
+    00:00:41.020  refuse    A: the supply is dead, but frequency is off by -0.281 Hz, limit 0.2 Hz
+    00:00:46.020  refuse    A: the supply is dead, but frequency is off by -0.281 Hz, limit 0.2 Hz
+    00:00:51.020  refuse    A: the supply is dead, but frequency is off by -0.280 Hz, limit 0.2 Hz
+    00:00:56.020  refuse    A: the supply is dead, but frequency is off by -0.280 Hz, limit 0.2 Hz
+    00:01:01.020  refuse    A: the supply is dead, but frequency is off by -0.281 Hz, limit 0.2 Hz
+    00:01:06.020  refuse    A: the supply is dead, but frequency is off by -0.280 Hz, limit 0.2 Hz
+    00:01:11.020  refuse    A: the supply is dead, but frequency is off by -0.280 Hz, limit 0.2 Hz
+    00:01:13.540  retire    A: it can't be matched to the supply, and is out of service
+
+    joinings   0, the worst 0.0° out of phase
+    refusals   13
+    shutdowns  0 normal, 0 tripped
+    blackouts  0
+    frequency  the supply was never live
+    energy     1.7 kWh demanded, 1.7 kWh unserved
+    """
+  expect_day(machines, "time,kw\n00:00,20\n00:05,20\n", log)
 }
