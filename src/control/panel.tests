@@ -384,3 +384,76 @@ test "on a steady supply, only the phase keeps a fast or a slow machine from bei
   // The first machine is always needed, and the second never is.
   close_all_round(bench, each(slip, -slip), Demand { now: percent * kw * 7 / 10, peak: 70 * kw })
 }
+
+// Runs until the first machine has claimed the supply or been retired, and returns whether it
+// claimed it.
+fn Bench.black_start(edit self, deadline: Duration) -> Bool {
+  var speeds = List<Int>()
+  while @panel.units[0].stage is not (:closing(_) | :out_of_service) {
+    expect @panel.uptime < deadline
+    now = @plant.readings.now
+    @step(flat(20 * kw))
+    if @panel.units[0].meter.wave(now) is some(wave) { speeds.push(wave.frequency) }
+  }
+
+  if @panel.units[0].stage is :out_of_service { return false }
+
+  // For a second, its speed has been within 0.02 Hz of nominal or of what it is now.
+  nominal = @panel.nominal.frequency
+  second = speeds.last_items(nominal / 1000)
+  expect [nominal, speeds[speeds.size - 1]].any(
+    aim => second.all(speed => (speed - aim).abs() <= 20)
+  )
+  true
+}
+
+// `reach` is how many millihertz from nominal the machine runs with its throttle at the stop.
+fn check_black_start(reach: Int, droop_percent: DroopPercent, nominal: Nominal, seed: Int) {
+  // The file of ratings allows nothing so fast that it couldn't come down to 60 Hz.
+  tenths = if reach > 0 and nominal.frequency == 50_000 { 9 } else { 11 }
+  hertz = ratings.Hertz.units(((nominal.frequency + reach) * 10 + tenths / 2) / tenths)
+  var bench = Bench([Machine { ..standard, hertz, droop_percent }], nominal, seed)
+
+  // Even if jitter puts some of its readings within limits, it gives way after its minute.
+  has_claimed = bench.black_start(80s)
+  if reach.abs() <= 198 or (reach > 0 and tenths == 11) {
+    expect has_claimed and bench.panel.uptime < 27s
+  } else if reach.abs() >= 203 {
+    expect not has_claimed
+  }
+}
+
+type Offset = Int where -400 <= it <= 400
+
+test "a lone machine claims the dead supply if it can come within 0.2 Hz, and is retired if not" (
+  reach: Offset,
+  droop_percent: DroopPercent,
+  is_sixty_hertz: Bool,
+  seed: u16,
+) {
+  nominal = Nominal { ..european, frequency: if is_sixty_hertz { 60_000 } else { 50_000 } }
+  check_black_start(reach, droop_percent, nominal, seed)
+}
+
+test "that holds on each side of every offset that matters" {
+  reach = each(19, 20, 21, 198, 199, 200, 201, 202, 203) * each(1, -1)
+  check_black_start(reach, 4, Nominal { ..european, frequency: each(50_000, 60_000) }, each(0..4))
+}
+
+test "a machine at its stop isn't retired while tests keep it from the dead supply" {
+  var bench = Bench([Machine { ..standard, hertz: each(45.4, 55.7) }, standard])
+  while bench.panel.uptime < 2m { _ = bench.order_spare(:test, flat(20 * kw)) }
+  expect bench.black_start(2m + 7s)
+}
+
+test "one that can't match the live supply claims it, however late in its minute that dies" {
+  var bench = bench_with_spares([Machine { ..standard, hertz: each(45.4, 55.7) }], european, 1)
+  demand = Demand { now: 40 * kw, peak: 200 * kw }
+  var rehearsal = copy bench
+  while rehearsal.panel.units[1].stage is not :out_of_service { rehearsal.step(demand) }
+
+  bench.run(demand, rehearsal.panel.uptime - bench.panel.uptime - each(200ms, 1s, 3s, 30s))
+  bench.plant.fail_engine(0)
+  bench.run(demand, 7s)
+  expect bench.is_closed(1)
+}
