@@ -40,7 +40,7 @@
 - After a `stop`, unloading waits its turn, until 3 s after another breaker has moved or a transfer has begun. The machine no longer counts as staying. If it's needed again by then, the log says that it stays on. A `stop` that's called off isn't tried again.
 - A row of empty cells is skipped. One that has a note and nothing else is bad input, since its values are missing.
 - The limits for closing are 5% of the nominal voltage, 0.2 Hz, and 5° of predicted phase. The 5° includes any doubt about the breaker's delay.
-- A supply is dead below 10% of its nominal voltage. To claim it, a machine has to be within the voltage and frequency limits of nominal.
+- A supply is dead below 10% of its nominal voltage. To claim it, a machine has to be within the voltage and frequency limits of nominal. The controller claims it once the speed has been within 0.02 Hz of nominal for 1 s, or has held for 1 s and the throttle is at either stop.
 - A machine starts when the next five minutes' peak is above 80% of the ratings of the machines in service that are listed before it. It's shut down when that peak is at most 70% of those that are on the supply. With no demand, every machine stops.
 - An engine warms up for 10 s, and begins each run at its own settings.
 - An incoming machine is run 0.1 Hz fast. Until its breaker has been timed, the delay is guessed as 260 ± 250 ms, and it's run 0.04 Hz fast. Nothing learned is kept between runs.
@@ -48,7 +48,7 @@
 - A machine tries to close when the waves are about to align, or at once on a dead supply. After a refusal, it waits 5 s before it tries again.
 - Closing is also refused until the machine's speed has held for 1 s, and for 3 s after another breaker has moved or a transfer has begun.
 - While a breaker is on its way to a live supply, each cycle predicts again, and the order is withdrawn if that's out of limits. It's also withdrawn if a crossing is overdue by rule 5. The machine then matches again.
-- Matching may move a throttle or a regulator by 10%. A machine is out of service for the day after a minute in which it shows no wave, its regulator is at that stop with its voltage still out of limits, or its throttle is at that stop without a slip to close at. That slip is 0.04 Hz, or 0.02 to 0.1 Hz once its breaker has been timed, and on a dead supply there's none.
+- Matching may move a throttle or a regulator by 10%. A machine is out of service for the day after a minute in which it shows no wave, its regulator is at that stop with its voltage still out of limits, or its throttle is at that stop without a slip to close at. That slip is 0.04 Hz, or 0.02 to 0.1 Hz once its breaker has been timed. On a dead supply, a machine at that stop has the minute to claim it, and if it's within 0.2 Hz, the minute begins again whenever another machine's breaker is in the way.
 - The slip is judged against the supply as it is. So a machine that's too slow for a steady supply may join while rising load holds the frequency down, and be retired the next time. And one that's only just fast enough may be retired if falling load holds the frequency up for a minute.
 - A machine's throttle isn't lowered while the others drive it, and no machine is asked for more than 105% of its rating.
 - Machines with unlike droops may stray from their shares while the load moves, and briefly pass their ratings.

@@ -149,6 +149,7 @@ Two more proofs suppose something of the equipment:
 - That the simulated breakers and timers are that good, and that the contacts meet within 10° when the speeds aren't steady, as when the load turns from falling to rising during a breaker's stroke.
 - That machines do join, share the load and shut down, that one that can't be matched gives way to the next, and that the day ends.
 - That a wave that keeps crossing is never taken as overdue, and that on a steady supply, a machine that's ordered closed and stays within limits joins, whether it runs fast or slow.
+- That a machine that can come within the limits for claiming a dead supply does claim it, even at its throttle's stop.
 - That on a steady supply, a machine that can run 0.04 Hz fast joins, any that has joined it does so again once its breaker is timed, and one that can then reach 0.1 Hz uses that.
 - That there's no blackout while a healthy machine is on the supply, and that the supply stays within 1 Hz and 6% of nominal, except for 10 s after a trip. The generated days run at 50 and 60 Hz, and at 100 to 15,000 V.
 - The rest of the rules for orders: the other reasons for refusing one, that a slip has held, how far a nudge moves a setting, what `look` shows, the best time to order, that a machine in hand counts as no capacity, that it stays in hand until an `auto` or the last row, and the debrief. On generated days with generated orders, the contacts and the supply keep the limits above, and leaving out the refused orders leaves the rest of the log the same.

@@ -2,8 +2,9 @@
 import ../wiring { Micros, Millivolts, Nominal, turn }
 import ./delay { Delay }
 import ./meter { Wave }
+import ./steadiness { Steadiness }
 import ./supply { Supply }
-import ./synchronizer { Mismatch, Prediction, crossed_on_time, in_phase_after }
+import ./synchronizer { Mismatch, Prediction, crossed_on_time, in_phase_after, max_slip_millihertz }
 import ./trims { Trims }
 
 // Matching may use 10% of each control. The rest of the travel is kept for carrying load.
@@ -127,6 +128,7 @@ pub fn Matcher.step(
   edit controls: Trims,
   measured: Wave?,
   voltage: Millivolts,
+  steadiness: Steadiness,
   delay: Delay,
   supply: Supply,
 ) -> Verdict {
@@ -184,7 +186,11 @@ pub fn Matcher.step(
   if supply.is_dead() {
     slip = wave.frequency - nominal.frequency
     controls.nudge(trims.raising_by(-slip, -voltage_gap, nominal), matching_travel)
-    refusal = dead_refusal(voltage_gap, slip, @watch_speed(slip, supply.uptime), supply)
+
+    // A throttle at its stop brings the speed no nearer to nominal, so any that has held will do.
+    is_settled = @watch_speed(slip, supply.uptime)
+      or (controls.throttle.abs() >= matching_travel and steadiness.has_held(nominal))
+    refusal = dead_refusal(voltage_gap, slip, is_settled, supply)
     return @attempt(:dead_supply, refusal, supply.uptime)
   }
 
@@ -250,8 +256,14 @@ pub fn reason_to_withdraw(
 // A throttle at its stop may still give a slip that's worth waiting with.
 fn is_throttle_stuck(controls: Trims, wave: Wave, delay: Delay, supply: Supply) -> Bool {
   if controls.throttle.abs() < matching_travel { return false }
-  live = supply.wave else return true
-  slip = wave.frequency - live.frequency
+  slip = supply.slip(wave) else return true
+
+  // A machine that could claim a dead supply may wait its turn. Once the supply is vacant it has
+  // only its minute, or one on the edge of the limits would get another for each lucky reading.
+  if supply.is_dead() {
+    return supply.interlock is :vacant or slip.abs() > max_slip_millihertz
+  }
+
   if controls.throttle > 0 { slip < least_slip(delay) } else { slip > wanted_slip(delay) }
 }
 

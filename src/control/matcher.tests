@@ -27,7 +27,7 @@ fn first_verdict(
     }
 
     wave = Wave { frequency, age: u32(time.micros() * frequency % turn / frequency) }
-    verdict = matcher.step(edit controls, wave, voltage, delay, supply)
+    verdict = matcher.step(edit controls, wave, voltage, Steadiness(), delay, supply)
     if verdict is not :wait { return Outcome { verdict, time, controls } }
     time += 20ms
   }

@@ -383,7 +383,7 @@ fn Unit.time_stroke(edit self, ordered_at: Timestamp, closed_at: Timestamp) -> M
 fn Unit.match_supply(edit self, reading: MachineReading, supply: Supply) {
   wave = @meter.wave(supply.now)
   :matching(matcher) = edit @stage else panic("only a matching unit is matched")
-  match matcher.step(edit @trims, wave, reading.terminals.voltage, @delay, supply) {
+  match matcher.step(edit @trims, wave, reading.terminals.voltage, @steadiness, @delay, supply) {
     :wait => {}
     :refuse(attempt, refusal) => @event = :refused(attempt, refusal)
     :close(attempt) => @enter(:closing(supply.now), :close_ordered(attempt))
