@@ -140,6 +140,9 @@ fn check_supply_lines(take station: Station, lines: [(Int, Text)]) {
       read += 1
     }
 
+    // A shortage ends with its demand, so its line doesn't stand for the next.
+    if station.demand == 0 and says_served == false { says_served = none }
+
     // One cycle's ramp is at most 0.04% of the ratings.
     shortfall = station.demand - station.panel.load
     if shortfall * 2500 > station.connected_ratings() { expect says_served == false }
@@ -294,6 +297,35 @@ test "so is demand that's never met at all" {
   )
   machines = "name,kw,volts,hertz,breaker_ms,fails_at\n{machine}"
   (lines, _) = logged(station_for(machines, "time,kw\n{profile}"))
+  expect lines.count(line => line.starts_with("shed")) == 1
+}
+
+test "with no machine to meet it, each spell of demand is logged as shed as it begins" (
+  legs: [(Bool, Minutes); 6],
+  is_sixty_hertz: Bool,
+) {
+  var rows = "time,kw", starts = List<Int>(), minute = 0
+  for at, (is_wanted, minutes) in legs {
+    rows.add("\n00:{minute.zero_pad(2)},{if is_wanted { 50 } else { 0 }}")
+    if is_wanted and at == 0 { starts.push(0) }
+    if not is_wanted and legs.get(at + 1) is some((true, _)) { starts.push(minute * 60_000) }
+    minute += minutes
+  }
+
+  machines = "name,kw,volts,hertz,breaker_ms,fails_at\nA,100,400,50,90,00:00"
+  station = station_for(machines, rows, hertz: if is_sixty_hertz { 60 } else { 50 })
+  lines = timed_lines(station).filter(line => is_about_the_supply(line.1))
+  expect lines.size == starts.size
+  for at, (ms, line) in lines {
+    expect line.starts_with("shed") and 0 < ms - starts[at] <= 20
+  }
+}
+
+test "so is one that begins in any cycle from a trip to its blackout" {
+  // The slower the demand rises, the later it reaches its first milliwatt.
+  machines = "name,kw,volts,hertz,breaker_ms,fails_at\nA,100,400,50,90,00:03"
+  profile = "time,kw\n00:00,0\n00:03,0\n00:07,0.{each(2..=12).zero_pad(3)}"
+  (lines, _) = logged(station_for(machines, profile))
   expect lines.count(line => line.starts_with("shed")) == 1
 }
 
