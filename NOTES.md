@@ -20,6 +20,7 @@
 14. A breaker's believed delay changes only when that breaker is timed.
 15. A stopped machine is never connected to a live supply.
 16. On a steady supply, a machine that's ordered closed and stays within limits joins, whether it runs fast or slow. No order is refused or withdrawn as overdue while both waves keep crossing on time.
+17. Every shortage is in the log.
 
 ## Other rules
 - Technicians give orders in a third file, and README.md has the rules for them. What's said below of starting, matching, trying to close, retiring and releasing is about the machines that aren't in hand.
@@ -53,6 +54,7 @@
 - A machine's throttle isn't lowered while the others drive it, and no machine is asked for more than 105% of its rating.
 - Machines with unlike droops may stray from their shares while the load moves, and briefly pass their ratings.
 - The connected load moves by at most 2% of the running capacity each second. Demand above it is shed, and that's logged unless the next cycle can make it up. So a day that begins with demand begins with shedding, until the black start is done. If demand falls faster than that, a load bank takes the difference.
+- A shortage ends when the demand is zero, even for an instant, and that needs no line. Each later one gets its own `shed`.
 - A failed engine's breaker is tripped without unloading, any order to close but a test's is withdrawn, and the load is cut at once to what the rest can carry.
 - The supply has no limit on frequency or voltage for 10 s after a trip.
 - Losing the supply while there's no demand isn't a blackout. Demand that comes later is logged as shed.

@@ -154,7 +154,7 @@ Two more proofs suppose something of the equipment:
 - That there's no blackout while a healthy machine is on the supply, and that the supply stays within 1 Hz and 6% of nominal, except for 10 s after a trip. The generated days run at 50 and 60 Hz, and at 100 to 15,000 V.
 - The rest of the rules for orders: the other reasons for refusing one, that a slip has held, how far a nudge moves a setting, what `look` shows, the best time to order, that a machine in hand counts as no capacity, that it stays in hand until an `auto` or the last row, and the debrief. On generated days with generated orders, the contacts and the supply keep the limits above, and leaving out the refused orders leaves the rest of the log the same.
 - That a stopped machine is never really connected to a live supply, that each accepted `test` logs one `timed` line, and that a machine that would have joined a steady supply untimed also joins after a test.
-- The log's lines. On generated days, each order and movement of a breaker is compared with the wires, and each shortage with the load. On fixed days, refusals are compared with the times that they're due. The reasons that they give are tested on examples.
+- The log's lines. On generated days, each order and movement of a breaker is compared with the wires, and each shortage with the load and the demand's rows. On fixed days, refusals are compared with the times that they're due. The reasons that they give are tested on examples.
 - Reading the input files, the simulation itself, and the wiring that passes the ratings, readings and orders between those and the controller.
 - That a prediction is ready in time. No bound on a cycle's steps is proved, and its work grows with the number of machines. test/deadline.stet times every cycle of a busy day with a hundred machines, and fails if the slowest needs more than a tenth of a 60 Hz cycle. With the simulation, it takes about 20 µs. That leaves out technicians' orders, printing, and any pause by the operating system.
 

@@ -24,7 +24,7 @@ pub type Station {
   orders: List<Entry>,
   answered: Size = 0,  // how many of the orders have been
   profile: Profile,
-  is_short: Bool? = none,  // none until there has been some demand
+  is_short: Bool? = none,  // none before any demand, and after an unserved one ends
 }
 
 // The day begins with every engine stopped and the supply dead.
@@ -104,9 +104,17 @@ fn Station.answer_orders(edit self, demand: Demand) {
 }
 
 fn Station.notice_change(edit self, was_live: Bool) -> Change? {
+  if @is_short == true and @has_demand_ceased() { @is_short = none }
   if @demand == 0 { return none }
-  was_short = replace(edit @is_short, @panel.is_shedding)
   if was_live and not @plant.is_live() { return :blackout }
+  was_short = replace(edit @is_short, @panel.is_shedding)
   if was_short == @is_short { return none }
   if @panel.is_shedding { :shedding } else { :served }
+}
+
+// Whether the demand was zero at any instant of this cycle. It may only touch zero, at a row's
+// whole minute, and at 60 Hz that falls between two readings.
+fn Station.has_demand_ceased(self) -> Bool {
+  minute = @time.seconds() / 60 * 1m
+  @demand == 0 or (@time - minute < @nominal.cycle() * 1us and @profile.at(minute).now == 0)
 }
