@@ -191,3 +191,60 @@ test "a technician's stop hands any load that the other machine is rated for ove
 ) {
   check_handover(leaving, staying, percent, seed)
 }
+
+type Wait = Int where 0 <= it <= 300  // in milliseconds
+
+// A claims the supply at 00:00:11 and leaves it at 00:02, by a trip or a normal shutdown. B runs at
+// nominal, and is ordered closed in every cycle from `wait` after A's breaker is ordered open.
+fn check_reclaim(breaker_ms: ratings.BreakerMs, wait: Wait, trips: Bool, hertz: Int, seed: Int) {
+  tuned = Machine { ..plain, hertz: ratings.Hertz.units(hertz * 1000), breaker_ms }
+  fails_at: DayTime? = if trips { DayTime { minute: 2 } } else { none }
+  machines = [Machine { ..tuned, fails_at }, Machine { ..tuned, name: "B" }]
+  leaves_at = if trips { 2m + 20ms } else { 2m + 3020ms }
+
+  var entries: List<Entry> = [Entry { time: 0s, machine: 1, order: :start }]
+  for from in [11s, leaves_at] {
+    for ms in 0..1500 by 10 {
+      time = from + ms * 1ms
+      for machine in 0..2 { entries.push(Entry { time, machine, order: :look }) }
+      if from == leaves_at and ms >= wait {
+        entries.push(Entry { time, machine: 1, order: :close })
+      }
+    }
+  }
+
+  profile = demand.parse("time,kw\n00:00,20\n00:01,20\n00:02,0\n00:03,0")
+  var station =
+    Station(machines, profile, Nominal { ..european, frequency: hertz * 1000 }, seed, entries)
+  while station.time < leaves_at + 10s {
+    was_running = station.panel.units.map(unit => unit.controls().runs)
+    station.step()
+    is_live = station.plant.is_live()
+    if is_live { expect (station.plant.hertz() - F64(hertz)).abs() <= 0.2 }
+    for reply in station.replies {
+      :shown(view) = reply.answer else continue
+      at = reply.entry.machine
+      expect was_running[at]
+
+      // A machine that's on the supply has no slip, and one that's off it runs at nominal.
+      is_apart = is_live and station.plant.readings.machines[at].closed_at is none
+      slip = if is_apart { F64(hertz) - station.plant.hertz() } else { 0.0 }
+      expect (F64(view.slip) / 1000.0 - slip).abs() <= 0.03
+    }
+  }
+
+  expect station.panel.units[1].stage is :closed(_)
+}
+
+test "however soon the supply is claimed again, it stays near nominal and every look is right" (
+  breaker_ms: ratings.BreakerMs,
+  wait: Wait,
+  trips: Bool,
+  seed: u16,
+) {
+  check_reclaim(breaker_ms, wait, trips, each(50, 60), seed)
+}
+
+test "that holds for the quickest claim, whatever the rotors' angles" {
+  check_reclaim(20, 0, each(false, true), each(50, 60), each(0..40))
+}

@@ -127,6 +127,14 @@ pub fn Panel.measure(edit self, readings: Readings) {
     meter.sampled((old @units)[at].meter, unit.meter, readings.machines[at].terminals.capture)
   }
 
+  // Nothing that reads dead shows a wave.
+  claim if readings.supply.voltage * 10 < @nominal.voltage { @meter.wave(readings.now) is none }
+  claim every at, unit in @units {
+    if readings.machines[at].terminals.voltage * 10 < @nominal.voltage {
+      unit.meter.wave(readings.now) is none
+    }
+  }
+
   @uptime += @nominal.cycle() * 1us
   @meter.sample(readings.supply.capture)
   var is_any_free = false
