@@ -21,6 +21,7 @@
 15. A stopped machine is never connected to a live supply.
 16. On a steady supply, a machine that's ordered closed and stays within limits joins, whether it runs fast or slow. No order is refused or withdrawn as overdue while both waves keep crossing on time.
 17. Every shortage is in the log.
+18. Claiming a dead supply never swings it more than 1 Hz from nominal, however soon after a shutdown.
 
 ## Other rules
 - Technicians give orders in a third file, and README.md has the rules for them. What's said below of starting, matching, trying to close, retiring and releasing is about the machines that aren't in hand.
@@ -32,6 +33,7 @@
 - A test is withdrawn if the supply should read live before its contacts meet.
 - A stopped engine is at rest at once, so `test` may follow `stop` in the same cycle.
 - If an engine fails during its breaker's test, the test is finished, and the machine is retired once the breaker is open.
+- A supply or a machine below 10% of the nominal voltage shows no wave, so a stopped engine shows none from the next cycle. A new wave is measured from eight crossings, after the cycle in which it came.
 - `look` and `close` are also refused for the few cycles in which a newly claimed supply hasn't been measured, and `close` in a cycle when a zero crossing is overdue.
 - The best time to order may have gone by, but is never before 00:00.
 - A joining is by hand if a technician ordered it, even if the last row has handed the machine back since.

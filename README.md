@@ -112,6 +112,7 @@ Closing:
 - A breaker is ordered closed onto a live supply only if the measured voltages are within 5% of nominal of each other, the measured frequencies are within 0.2 Hz, and the predicted phases are within 5° for every delay that the breaker is believed able to have.
 - While the breaker is on its way and the supply reads live, each cycle predicts again, and the order is withdrawn unless that's within those limits too.
 - Each prediction takes each wave's phase from the latest crossing that its timer captured, which is at most one cycle old: a nominal cycle, or the wave's own as measured plus 40 µs. It takes the frequency from the last eight, to the nearest millihertz, and the oldest of those is at most 250 ms old.
+- A supply or a machine that reads dead shows no wave. A later one is measured only from crossings that come after the first cycle in which it reads live again.
 - A breaker's believed delay changes only when it's timed, by a joining or a test, from the order to its contacts' meeting.
 - A dead supply is claimed only if every breaker reads open, no other has been ordered closed, and the machine is measured to be within 5% and 0.2 Hz of nominal.
 - Matching gives up on a machine that shows a wave only if its voltage is out of limits, or its throttle is at a stop. That it first tries for a minute is only tested.
@@ -149,6 +150,7 @@ Two more proofs suppose something of the equipment:
 - That the simulated breakers and timers are that good, and that the contacts meet within 10° when the speeds aren't steady, as when the load turns from falling to rising during a breaker's stroke.
 - That machines do join, share the load and shut down, that one that can't be matched gives way to the next, and that the day ends.
 - That a wave that keeps crossing is never taken as overdue, and that on a steady supply, a machine that's ordered closed and stays within limits joins, whether it runs fast or slow.
+- That the supply stays near nominal however soon it's claimed after a shutdown or a trip, and that a `look` around a claim is right or refused.
 - That a machine that can come within the limits for claiming a dead supply does claim it, even at its throttle's stop.
 - That on a steady supply, a machine that can run 0.04 Hz fast joins, any that has joined it does so again once its breaker is timed, and one that can then reach 0.1 Hz uses that.
 - That there's no blackout while a healthy machine is on the supply, and that the supply stays within 1 Hz and 6% of nominal, except for 10 s after a trip. The generated days run at 50 and 60 Hz, and at 100 to 15,000 V.

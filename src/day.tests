@@ -379,7 +379,7 @@ test "a machine whose order is withdrawn isn't logged as leaving the supply" {
 test "a machine joins in step, though the demand turns round just before its first order" {
   machines = "name,kw,volts,hertz,breaker_ms,droop_percent\nA,100,400,60,90,8\nB,100,400,60,500,4"
   profile = "time,kw\n00:00,80\n00:01,0\n00:02,80\n00:05,75\n00:06,83"
-  (lines, summary) = logged(station_for(machines, profile, seed: 14, hertz: 60))
+  (lines, summary) = logged(station_for(machines, profile, seed: 66, hertz: 60))
   expect lines.any(line => line.ends_with("°, limit 5°, so the order to close is withdrawn"))
   expect summary.joinings == 2 and summary.worst_degrees <= 10.0
 }

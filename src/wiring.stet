@@ -21,6 +21,8 @@ pub data Nominal { frequency: Millihertz, voltage: Millivolts }
 // One electrical cycle, which is also the time between two runs of the controller.
 pub fn Nominal.cycle(self) -> Micros { Micros(turn / @frequency) }
 
+pub fn Nominal.is_dead(self, voltage: Millivolts) -> Bool { Int(voltage) * 10 < @voltage }
+
 // A zero-crossing timer's registers: a wrapping count of rising crossings, and the latest's time.
 pub data Capture { crossings: u8 = 0, at: Timestamp = 0 }
 

@@ -1,5 +1,5 @@
 // Measures a wave's frequency and phase from its zero-crossing timer.
-import ../wiring { Capture, Micros, Millihertz, Timestamp, turn }
+import ../wiring { Capture, Micros, Millihertz, Nominal, Sensor, Timestamp, turn }
 
 // A longer window averages out more of the timer's jitter, but lags further behind a change.
 const window = 8
@@ -18,6 +18,7 @@ pub type Meter {
   newest: Int = 0,
   filled: Int = 0,
   quiet_cycles: Int = 0,
+  was_dead: Bool = true,  // in the latest sample
 } where 0 <= newest < window, 0 <= filled <= window, 0 <= quiet_cycles <= max_quiet_cycles
 
 pub fn Meter.new() -> Meter { Meter {} }
@@ -25,8 +26,15 @@ pub fn Meter.new() -> Meter { Meter {} }
 // The capture that was taken in `back` captures before the latest.
 pub spec fn Meter.captured(self, back: Int) -> Capture { @ring[(@newest - back).floor_mod(window)] }
 
-// The meter has kept the timer's capture if it's a new one, along with the seven before it.
-pub spec fn sampled(before: Meter, after: Meter, capture: Capture) -> Bool {
+// The meter has kept the timer's capture if it's a new one, along with the seven before it. Those
+// that count all come from cycles in which the wire was live from start to end.
+pub spec fn sampled(before: Meter, after: Meter, sensor: Sensor, nominal: Nominal) -> Bool {
+  capture = sensor.capture
+  if after.was_dead != (sensor.voltage * 10 < nominal.voltage) { return false }
+  if before.was_dead or after.was_dead {
+    return after.filled == 0 and after.captured(0).crossings == capture.crossings
+  }
+
   if capture.crossings == before.captured(0).crossings {
     return (after.filled == before.filled or after.filled == 0)
       and every back in 0..8 { after.captured(back) == before.captured(back) }
@@ -56,10 +64,11 @@ pub spec fn measured_from(wave: Wave, first: Capture, last: Capture, now: Timest
 }
 
 // Call this once a cycle.
-pub fn Meter.sample(edit self, capture: Capture) {
+pub fn Meter.sample(edit self, sensor: Sensor, nominal: Nominal) {
   claim never panics
-  claim sampled(old self, self, capture)
+  claim sampled(old self, self, sensor, nominal)
 
+  capture = sensor.capture
   if capture.crossings != @ring[@newest].crossings {
     @newest = (@newest + 1) % window
     @ring[@newest] = capture
@@ -70,6 +79,11 @@ pub fn Meter.sample(edit self, capture: Capture) {
   } else {
     @filled = 0
   }
+
+  // The next wave on a dead wire has nothing to do with the last, and the edge on which it comes
+  // can trip the timer at any point of its cycle.
+  is_dead = nominal.is_dead(sensor.voltage)
+  if replace(edit @was_dead, is_dead) or is_dead { @filled = 0 }
 }
 
 // Returns none until there's a full window of recent crossings, or if they're too fast to be a

@@ -1,11 +1,24 @@
 type Period = Int where 14_000 <= it <= 25_000  // from 71 Hz down to 40 Hz
 
+const nominal = Nominal { frequency: 50_000, voltage: 400_000 }
+
+fn Meter.sample_live(edit self, capture: Capture) {
+  @sample(Sensor { capture, voltage: nominal.voltage }, nominal)
+}
+
+// Its wire has come alive, and has yet to cross zero.
+fn live_meter() -> Meter {
+  var meter = Meter()
+  meter.sample_live(Capture {})
+  meter
+}
+
 // Samples a steady wave that first crossed zero at `start`, every 20 ms for `cycles` cycles.
 fn watch(period: Period, start: Timestamp, first_count: u8, cycles: Int) -> Meter {
-  var meter = Meter()
+  var meter = live_meter()
   for cycle in 1..=cycles {
     crossings = cycle * 20_000 / period
-    meter.sample(Capture {
+    meter.sample_live(Capture {
       crossings: first_count +% u8.wrap(crossings),
       at: start +% u32(crossings * period),
     })
@@ -32,18 +45,32 @@ test "there's no wave until the window is full" {
 
 test "a wave that stops is forgotten" {
   var meter = watch(20_000, 0, 0, 20)
-  for _ in 0..3 { meter.sample(Capture { crossings: 20, at: 400_000 }) }
+  for _ in 0..3 { meter.sample_live(Capture { crossings: 20, at: 400_000 }) }
   expect meter.wave(460_000) is none
 
-  meter.sample(Capture { crossings: 21, at: 470_000 })
+  meter.sample_live(Capture { crossings: 21, at: 470_000 })
   expect meter.wave(480_000) is none
+}
+
+test "a wire that goes dead for one cycle is measured afresh, without the edge that it returns on" {
+  var meter = watch(20_000, 0, 0, 20)
+  meter.sample(Sensor { capture: Capture { crossings: 20, at: 400_000 }, voltage: 39_999 }, nominal)
+  expect meter.wave(420_000) is none
+
+  meter.sample_live(Capture { crossings: 21, at: 433_000 })
+  for count in 22..=29 {
+    expect meter.wave(u32(count * 20_000)) is none
+    meter.sample_live(Capture { crossings: u8(count), at: u32(count * 20_000 + 9000) })
+  }
+
+  expect meter.wave(600_000) == Wave { frequency: 50_000, age: 11_000 }
 }
 
 test "a burst of noise isn't a wave" {
   gap = each(0, 100)
-  var meter = Meter()
+  var meter = live_meter()
   for count in 1..=8 {
-    meter.sample(Capture { crossings: u8(count), at: u32(count * gap) })
+    meter.sample_live(Capture { crossings: u8(count), at: u32(count * gap) })
   }
 
   expect meter.wave(1000) is none
@@ -51,9 +78,9 @@ test "a burst of noise isn't a wave" {
 
 test "a frequency doesn't rest on a crossing that's more than 250 ms old" {
   // The newest crossing is fresh, but the timer has been stalling.
-  var meter = Meter()
+  var meter = live_meter()
   for count in 1..=8 {
-    meter.sample(Capture { crossings: u8(count), at: u32(count * 35_000) })
+    meter.sample_live(Capture { crossings: u8(count), at: u32(count * 35_000) })
   }
 
   expect meter.wave(285_000) is some(Wave { age: 5000, .. })

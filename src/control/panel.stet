@@ -122,9 +122,9 @@ pub fn Panel.measure(edit self, readings: Readings) {
   }
 
   // The waves in the claims below are measured from the supply's timer and each machine's own.
-  claim meter.sampled(old @meter, @meter, readings.supply.capture)
+  claim meter.sampled(old @meter, @meter, readings.supply, @nominal)
   claim every at, unit in @units {
-    meter.sampled((old @units)[at].meter, unit.meter, readings.machines[at].terminals.capture)
+    meter.sampled((old @units)[at].meter, unit.meter, readings.machines[at].terminals, @nominal)
   }
 
   // Nothing that reads dead shows a wave.
@@ -136,10 +136,10 @@ pub fn Panel.measure(edit self, readings: Readings) {
   }
 
   @uptime += @nominal.cycle() * 1us
-  @meter.sample(readings.supply.capture)
+  @meter.sample(readings.supply, @nominal)
   var is_any_free = false
   for at, edit unit in @units {
-    unit.measure(readings.machines[at])
+    unit.measure(readings.machines[at], @nominal)
     if unit.is_running_free() { is_any_free = true }
   }
 

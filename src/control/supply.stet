@@ -29,4 +29,4 @@ pub fn Supply.slip(self, machine: Wave) -> Slip? {
   machine.frequency - (if @is_dead() { @nominal.frequency } else { (try @wave).frequency })
 }
 
-pub fn Supply.is_dead(self) -> Bool { Int(@voltage) * 10 < @nominal.voltage }
+pub fn Supply.is_dead(self) -> Bool { @nominal.is_dead(@voltage) }

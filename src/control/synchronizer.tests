@@ -1,5 +1,6 @@
 import random
 import ../plant/timer { Timer }
+import ../wiring { Sensor }
 import ./meter { Meter }
 
 const nominal = Nominal { frequency: 50_000, voltage: 400_000 }
@@ -52,7 +53,7 @@ fn expect_predictions(millihertz: Int, slowing: Int, seed: Int) {
   for done in 1..=150 {
     turns += F64(millihertz - slowing * done) * 20_000.0e-9
     timer.follow(turns, 1.0, u32(done - 1) * 20_000, 20_000, edit rng)
-    meter.sample(timer.capture)
+    meter.sample(Sensor { capture: timer.capture, voltage: nominal.voltage }, nominal)
     if done <= 12 { continue }
     wave = meter.wave(u32(done) * 20_000) else panic("the window is full")
     expect predict(wave, supply, known, nominal) is not none

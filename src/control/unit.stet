@@ -1,7 +1,7 @@
 // Takes one machine through its sequence: start, match, close, share, unload, open and stop.
 part obey
 
-import ../wiring { Controls, Load, MachineReading, Micros, Milliwatts, Rating, Timestamp }
+import ../wiring { Controls, Load, MachineReading, Micros, Milliwatts, Nominal, Rating, Timestamp }
 import ./delay { Delay }
 import ./dispatch { Call, Cover }
 import ./manual { Denial, Order, Settings, View }
@@ -273,11 +273,11 @@ pub spec fn kept_hands_off(before: Unit, after: Unit, reading: MachineReading) -
 }
 
 // Call this first in each cycle.
-pub fn Unit.measure(edit self, reading: MachineReading) {
-  claim meter.sampled(old @meter, @meter, reading.terminals.capture)
+pub fn Unit.measure(edit self, reading: MachineReading, nominal: Nominal) {
+  claim meter.sampled(old @meter, @meter, reading.terminals, nominal)
   claim self == Unit { ..old self, meter: @meter, steadiness: @steadiness }
 
-  @meter.sample(reading.terminals.capture)
+  @meter.sample(reading.terminals, nominal)
   if not @is_running_free() { @steadiness.forget() }
 }
 
