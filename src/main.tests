@@ -821,3 +821,22 @@ test "a look doesn't misread a supply that has just been claimed" with scenarios
       .contains("{time}  order     B: look refused: the supply's wave hasn't been measured yet\n")
   })
 }
+
+fn expect_run_on(outcome: CommandResult, file: Str, line: Int) {
+  problem = "the quoted cell that begins on line {line} doesn't end on that line"
+  expect outcome == CommandResult { exit_code: 2, stderr: "instep: {file}: {problem}\n" }
+}
+
+test "ditto marks don't hide an order" with scenarios {
+  machines = "name,kw,volts,hertz,breaker_ms\nA,100,400,50,100\nB,100,400,50,420\n"
+  given = """
+    time,machine,order,notes
+    00:01,A,start,drill
+    00:02,B,start,"
+    00:03,A,stop,"
+    00:04,B,stop,
+    """
+  with_tool(() => {
+    expect_run_on(run_orders(machines, "time,kw\n00:00,0\n00:05,0\n", given), "orders.csv", 3)
+  })
+}
