@@ -840,3 +840,56 @@ test "ditto marks don't hide an order" with scenarios {
     expect_run_on(run_orders(machines, "time,kw\n00:00,0\n00:05,0\n", given), "orders.csv", 3)
   })
 }
+
+// Notes as a person might type them. The first four end on their own line.
+table Note  | cell: Str          | runs_on: Bool {
+  blank     | ""                 | false
+  word      | "drill"            | false
+  quoted    | `"on loan, leaks"` | false
+  doubled   | `"a ""spare"""`    | false
+  ditto     | `"`                | true
+  unclosed  | `"a ""spare""`     | true
+  two_lines | "\"on\nloan\""     | true
+  lone_cr   | "\"on\rloan\""     | true
+}
+
+type Sheet = machines | demand | orders
+
+// Returns the file with a column of notes and a blank line after each row, and the line where the
+// first note that runs on begins.
+fn with_notes(file: Str, remarks: [Note], is_first: Bool, ending: Str) -> (Text, Int?) {
+  var text = "", culprit: Int? = none
+  for at, row in file.lines() {
+    cell = if at == 0 { "notes" } else { remarks[at - 1].cell }
+    text.add(if is_first { "{cell},{row}" } else { "{row},{cell}" })
+    text.add(ending.repeat(2))
+    if at > 0 and remarks[at - 1].runs_on and culprit is none { culprit = 2 * at + 1 }
+  }
+
+  (text, culprit)
+}
+
+test "in any file, notes lose no row: they change nothing, or the first that runs on is refused" (
+  sheet: Sheet,
+  remarks: [Note; 3],
+  is_first: Bool,
+  is_crlf: Bool,
+) with scenarios {
+  plain: List<Text> = [
+    "{header}\nA,10,400,50,90\nB,10,400,50,90\nC,10,400,50,90\n",
+    "time,kw\n00:00,25\n00:01,5\n00:02,25\n",
+    "time,machine,order\n00:00:20,A,look\n00:00:30,B,look\n00:00:40,C,look\n",
+  ]
+  var noted = copy plain
+  (text, culprit) =
+    with_notes(plain[Int(sheet)], remarks, is_first, if is_crlf { "\r\n" } else { "\n" })
+  noted[Int(sheet)] = text
+  with_tool(() => {
+    outcome = run_orders(noted[0], noted[1], noted[2])
+    if culprit is some(line) {
+      expect_run_on(outcome, "{sheet.name}.csv", line)
+    } else {
+      expect outcome.exit_code == 0 and outcome == run_orders(plain[0], plain[1], plain[2])
+    }
+  })
+}
