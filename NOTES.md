@@ -22,6 +22,7 @@
 16. On a steady supply, a machine that's ordered closed and stays within limits joins, whether it runs fast or slow. No order is refused or withdrawn as overdue while both waves keep crossing on time.
 17. Every shortage is in the log.
 18. Claiming a dead supply never swings it more than 1 Hz from nominal, however soon after a shutdown.
+19. No row of an input file is ever hidden inside another's cell.
 
 ## Other rules
 - Technicians give orders in a third file, and README.md has the rules for them. What's said below of starting, matching, trying to close, retiring and releasing is about the machines that aren't in hand.
@@ -42,6 +43,7 @@
 - A technician's `stop` needs the machines that stay to be rated for the demand, wherever they're listed, and not for the controller's 70% margin. They also have to be rated for the connected load, if a load bank is taking some.
 - After a `stop`, unloading waits its turn, until 3 s after another breaker has moved or a transfer has begun. The machine no longer counts as staying. If it's needed again by then, the log says that it stays on. A `stop` that's called off isn't tried again.
 - A row of empty cells is skipped. One that has a note and nothing else is bad input, since its values are missing.
+- A CR by itself inside a quoted cell counts as the end of a line.
 - The limits for closing are 5% of the nominal voltage, 0.2 Hz, and 5° of predicted phase. The 5° includes any doubt about the breaker's delay.
 - A supply is dead below 10% of its nominal voltage. To claim it, a machine has to be within the voltage and frequency limits of nominal. The controller claims it once the speed has been within 0.02 Hz of nominal for 1 s, or has held for 1 s and the throttle is at either stop.
 - A machine starts when the next five minutes' peak is above 80% of the ratings of the machines in service that are listed before it. It's shut down when that peak is at most 70% of those that are on the supply. With no demand, every machine stops.

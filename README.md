@@ -31,7 +31,9 @@ Both are CSV. List the machines in the order that they should be called on.
 
 The demand has `time` (00:00 to 24:00, rising) and `kw` (0 to 1,000,000). It moves in a straight line between rows, and the day runs from the first row to the last.
 
-Names are matched exactly, capitals included, but spaces around them don't count. Either file may have one column named `notes`, anywhere and with any text, which changes nothing. A column with no name, as a spreadsheet leaves, is ignored. Any other column that isn't one of that file's own is bad input, even if its cells are all empty, and so is a name that's there twice. Nothing runs, and the message names the file and the first such column.
+Names are matched exactly, capitals included, but spaces around them don't count. Either file may have one column named `notes`, anywhere and with any text on one line, which changes nothing. A column with no name, as a spreadsheet leaves, is ignored. Any other column that isn't one of that file's own is bad input, even if its cells are all empty, and so is a name that's there twice. Nothing runs, and the message names the file and the first such column.
+
+In these files and the file of orders, a cell that runs over more than one line is bad input, even a note. A lone ditto mark (`"`) begins such a cell. Nothing runs, and the message names the file and the line where that cell begins. Quoted cells on one line are fine.
 
 ## Giving orders
 `--orders FILE` reads CSV with the columns `time`, `machine`, `order` and, optionally, `amount`, under the same rules for columns. Times are HH:MM or HH:MM:SS, with up to three decimals of a second. They never fall, and lie from the demand's first row to before its last. `speed` and `volts` need an amount, positive or negative, with up to three decimals. No other order takes one. Anything else, or an unknown machine, is bad input.
@@ -157,6 +159,7 @@ Two more proofs suppose something of the equipment:
 - The rest of the rules for orders: the other reasons for refusing one, that a slip has held, how far a nudge moves a setting, what `look` shows, the best time to order, that a machine in hand counts as no capacity, that it stays in hand until an `auto` or the last row, and the debrief. On generated days with generated orders, the contacts and the supply keep the limits above, and leaving out the refused orders leaves the rest of the log the same.
 - That a stopped machine is never really connected to a live supply, that each accepted `test` logs one `timed` line, and that a machine that would have joined a steady supply untimed also joins after a test.
 - The log's lines. On generated days, each order and movement of a breaker is compared with the wires, and each shortage with the load and the demand's rows. On fixed days, refusals are compared with the times that they're due. The reasons that they give are tested on examples.
+- That a cell that runs over its line is refused.
 - Reading the input files, the simulation itself, and the wiring that passes the ratings, readings and orders between those and the controller.
 - That a prediction is ready in time. No bound on a cycle's steps is proved, and its work grows with the number of machines. test/deadline.stet times every cycle of a busy day with a hundred machines, and fails if the slowest needs more than a tenth of a 60 Hz cycle. With the simulation, it takes about 20 µs. That leaves out technicians' orders, printing, and any pause by the operating system.
 

@@ -78,10 +78,16 @@ test "so is one that isn't the demand's own" with scenarios {
 }
 
 test "a name isn't trimmed of anything but spaces and tabs, and then skipped" with scenarios {
-  machines = "{header},\"fails_at{each("\n", "\r", "\u{c}", "\u{a0}")}\"\nA,100,400,50,90,00:03\n"
+  (space, problem) = each(
+    ("\n", "the quoted cell that begins on line 1 "),
+    ("\r", "the quoted cell that begins on line 1 "),
+    ("\u{c}", "the column \"fails_at"),
+    ("\u{a0}", "the column \"fails_at"),
+  )
+  machines = "{header},\"fails_at{space}\"\nA,100,400,50,90,00:03\n"
   with_tool(() => {
     outcome = run_files(machines, five_minutes)
-    expect outcome.exit_code == 2 and outcome.stderr.contains("the column \"fails_at")
+    expect outcome.exit_code == 2 and outcome.stderr.contains(problem)
   })
 }
 
@@ -132,7 +138,7 @@ fn with_extras(file: Str, extras: [Extra]) -> (Text, Text?) {
   for extra in extras {
     at = extra.place % (rows[0].size + 1)
     heading = " ".repeat(extra.before) + extra.heading.text() + " ".repeat(extra.after)
-    cell = if extra.is_filled { "a \"spare\", on\nloan" } else { "" }
+    cell = if extra.is_filled { "a \"spare\", on loan" } else { "" }
     for line, edit row in rows {
       row.insert(at, if line == 0 { heading } else { cell })
     }

@@ -26,11 +26,17 @@ test "a file that can't describe a site is refused" {
 test "a cell that's out of range is refused by its column" {
   (row, column) = each(
     (",5,400,50,90", "name"),
-    ("\"A\nB\",5,400,50,90", "name"),
+    ("A\u{1b}B,5,400,50,90", "name"),
     ("A,0,400,50,90", "kw"),
     ("A,5,-400,50,90", "volts"),
     ("A,5,400,400,90", "hertz"),
     ("A,5,400,50,501", "breaker_ms"),
   )
   expect complaint(row).contains(column)
+}
+
+test "a name may not run over two lines, and a stray quote is still refused as one" {
+  expect complaint("\"A\nB\",5,400,50,90").contains("begins on line 2")
+  expect complaint("A 5\",5,400,50,90\nB 5\",5,400,50,90")
+    .starts_with("an unquoted cell contains a quote, on line 2")
 }
