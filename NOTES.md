@@ -1,8 +1,5 @@
 # Notes
 
-## Open questions
-- Should a breaker be testable while the supply is live? By the ticket's words alone it would be, but its contacts would put a stopped machine on the supply, which rules 1, 6 and 12 forbid. Those come first, so `test` is refused while the supply is live, or another machine is on its way to it or from it. On a day that begins with demand, that leaves only the 11 s before the black start. Testing later would need a way to isolate a breaker from the supply, which the station doesn't have.
-
 ## Rules that must always hold
 1. A breaker is never ordered closed onto a live supply unless the voltage, the frequency difference and the predicted phase are all within limits.
 2. Only one generator claims a dead supply, however slow its breaker is.
@@ -29,6 +26,7 @@
 - A machine in hand that's off the supply or unloading isn't counted among those in service.
 - A slip has held if every reading of the last second is within 0.02 Hz of the latest. That second may fall in warm-up, or before the machine was taken in hand.
 - A `close` that follows a nudge too soon for it to show is refused. A `speed` that leaves the setting more than 0.02 Hz from the measured speed begins the 1 s again, and the voltage that the regulator is set to has to be within limits too.
+- A breaker can't be isolated from the supply, so it's tested only while that's dead and no other machine is joining or leaving. On a day that begins with demand, that's the 11 s before the black start.
 - A test doesn't claim the supply, so several breakers may be tested at once. A machine that tries to claim it meanwhile is refused, and the controller then waits its usual 5 s.
 - A breaker that has opened, after a test or a shutdown, still counts as moving in the cycle that first reads it open.
 - A test is withdrawn if the supply should read live before its contacts meet.
@@ -42,7 +40,7 @@
 - The last row of demand starts no machine that a technician has stopped.
 - A technician's `stop` needs the machines that stay to be rated for the demand, wherever they're listed, and not for the controller's 70% margin. They also have to be rated for the connected load, if a load bank is taking some.
 - After a `stop`, unloading waits its turn, until 3 s after another breaker has moved or a transfer has begun. The machine no longer counts as staying. If it's needed again by then, the log says that it stays on. A `stop` that's called off isn't tried again.
-- A row of empty cells is skipped. One that has a note and nothing else is bad input, since its values are missing.
+- A row of empty cells below the header is skipped. One that has a note and nothing else is bad input, since its values are missing.
 - A CR by itself inside a quoted cell counts as the end of a line.
 - The limits for closing are 5% of the nominal voltage, 0.2 Hz, and 5° of predicted phase. The 5° includes any doubt about the breaker's delay.
 - A supply is dead below 10% of its nominal voltage. To claim it, a machine has to be within the voltage and frequency limits of nominal. The controller claims it once the speed has been within 0.02 Hz of nominal for 1 s, or has held for 1 s and the throttle is at either stop.

@@ -12,7 +12,7 @@ That day takes a second or two, and its log ends with a summary. Here's one join
     11:41:59.800  join      Cummins: contacts met at -0.2° after 180.7 ms; learned delay 179.7 ms
     11:42:34.000  transfer  Cummins: has its share; Lister 22.6 kW, Perkins 56.1 kW, Cummins 32.0 kW
 
-The supply is 400 V and 50 Hz, unless you give `--volts N` or `--hertz 60`. `--seed N` changes the rotors' starting angles and the jitter. The exit code is 2 for bad input, and 0 for any day that ran, even one with a blackout.
+The supply is 400 V and 50 Hz, unless you give `--volts N` or `--hertz 60`. `--seed N` changes the rotors' starting angles and the jitter. An option that's given twice takes its last value. The exit code is 2 for bad input, and 0 for any day that ran, even one with a blackout.
 
 Machines with unlike droops may stray from their shares while the load moves, and briefly pass their ratings. "Has its share" can then be logged minutes after a joining.
 
@@ -33,7 +33,7 @@ The demand has `time` (00:00 to 24:00, rising) and `kw` (0 to 1,000,000). It mov
 
 Names are matched exactly, capitals included, but spaces around them don't count. Either file may have one column named `notes`, anywhere and with any text on one line, which changes nothing. A column with no name, as a spreadsheet leaves, is ignored. Any other column that isn't one of that file's own is bad input, even if its cells are all empty, and so is a name that's there twice. Nothing runs, and the message names the file and the first such column.
 
-In these files and the file of orders, a cell that runs over more than one line is bad input, even a note. A lone ditto mark (`"`) begins such a cell. Nothing runs, and the message names the file and the line where that cell begins. Quoted cells on one line are fine.
+In these files and the file of orders, a cell that runs over more than one line is bad input, even a note. A lone ditto mark (`"`) begins such a cell. Nothing runs, and the message names the file and the line where that cell begins. Quoted cells on one line are fine. No row of empty cells may come above a header.
 
 ## Giving orders
 `--orders FILE` reads CSV with the columns `time`, `machine`, `order` and, optionally, `amount`, under the same rules for columns. Times are HH:MM or HH:MM:SS, with up to three decimals of a second. They never fall, and lie from the demand's first row to before its last. `speed` and `volts` need an amount, positive or negative, with up to three decimals. No other order takes one. Anything else, or an unknown machine, is bad input.

@@ -1,4 +1,5 @@
 # Reviews
+The three bugs below have since been mended, as have the claim at a throttle's stop, the `look` at a stopped engine and the ditto marks. The owner has left the other points as they are.
 
 ## 2027-01-08, of dca74a9
 One bug was found, and the program wasn't changed.

@@ -29,6 +29,14 @@ test "a machine joins only the kind of supply that it was made for" with scenari
   })
 }
 
+test "an option that's given twice takes its last value" with scenarios {
+  with_tool(() => {
+    expect run_command("machines demand --orders x --orders y").stderr.contains("\"y\"")
+    expect run_command("machines demand --seed 7 --seed 8")
+      == run_command("machines demand --seed 8")
+  })
+}
+
 test "bad input is named, and nothing runs" with scenarios {
   with_tool(() => {
     expect run_command("machines x")

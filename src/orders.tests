@@ -46,6 +46,7 @@ test "the usual rules for columns hold" {
   expect complaint("time,machine,order,notes\n,,,only a note").starts_with("time: ")
   expect complaint("time,machine,order,who\n").starts_with("the column \"who\" isn't one of ")
   expect complaint("time,machine,order,time\n") == "two columns are named \"time\""
+  expect complaint(",,\n{header}").contains("there's no column with this name")
   expect complaint("time,machine\n").starts_with("order: ")
 }
 
