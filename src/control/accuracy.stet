@@ -79,6 +79,8 @@ proof fn prediction_is_close(
   spec error = real.microhertz - 1000 * seen.wave.frequency
   prove (error * span).abs() <= 420_000_000 + 500 * span
   prove error.abs() <= 5000
+
+  // Even at 40 Hz, a crossing that's on time is little more than 25 ms old.
   prove seen.wave.age <= 25_100
   prove (error * (seen.wave.age + wait)).abs() <= 5000 * 535_100
 }
