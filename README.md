@@ -151,7 +151,7 @@ Two more proofs suppose something of the equipment:
 ## What's only tested
 - That the simulated breakers and timers are that good, and that the contacts meet within 10° when the speeds aren't steady, as when the load turns from falling to rising during a breaker's stroke.
 - That machines do join, share the load and shut down, that one that can't be matched gives way to the next, and that the day ends.
-- That a wave that keeps crossing is never taken as overdue, and that on a steady supply, a machine that's ordered closed and stays within limits joins, whether it runs fast or slow.
+- That a wave that keeps crossing on time is never taken as overdue, and that on a steady supply, a machine that's ordered closed and stays within limits joins, whether it runs fast or slow.
 - That the supply stays near nominal however soon it's claimed after a shutdown or a trip, and that a `look` around a claim is right or refused.
 - That a machine that can come within the limits for claiming a dead supply does claim it, even at its throttle's stop.
 - That on a steady supply, a machine that can run 0.04 Hz fast joins, any that has joined it does so again once its breaker is timed, and one that can then reach 0.1 Hz uses that.
