@@ -152,6 +152,18 @@ test "ditto marks don't hide an order" with scenarios {
   })
 }
 
+test "ditto marks don't hide a row of demand, and a blank line counts as a line" with scenarios {
+  profile = """
+    time,kw,notes
+    00:00,5,"clinic, kitchen"
+
+    00:01,5,"
+    00:02,5,"
+    00:03,5,
+    """
+  with_tool(() => expect_run_on(run_files(one_machine, profile), "demand.csv", 4))
+}
+
 // Notes as a person might type them. The first four end on their own line.
 table Note  | cell: Str          | runs_on: Bool {
   blank     | ""                 | false

@@ -12,10 +12,10 @@ pub fn with_tool(scene: fn()) {
   scenarios.run(main, autostart: false, files: files, scene)
 }
 
-pub fn run_files(machines: Str, profile: Str) -> CommandResult {
+pub fn run_files(machines: Str, profile: Str, options: Str = "") -> CommandResult {
   write_file("machines.csv", machines)
   write_file("demand.csv", profile)
-  run_command("machines.csv demand.csv")
+  run_command("machines.csv demand.csv {options}")
 }
 
 pub fn run_orders(machines: Str, profile: Str, given: Str, options: Str = "") -> CommandResult {
@@ -25,9 +25,10 @@ pub fn run_orders(machines: Str, profile: Str, given: Str, options: Str = "") ->
   run_command("machines.csv demand.csv --orders orders.csv {options}")
 }
 
-pub fn expect_day(machines: Str, profile: Str, log: Str) {
+pub fn expect_day(machines: Str, profile: Str, log: Str, options: Str = "") {
   with_tool(() => {
-    expect run_files(machines, profile) == CommandResult { exit_code: 0, stdout: "{log}\n" }
+    expect run_files(machines, profile, options)
+      == CommandResult { exit_code: 0, stdout: "{log}\n" }
   })
 }
 

@@ -253,3 +253,121 @@ test "a machine that runs a little slow is joined by hand" with scenarios {
     """
   expect_drill(machines, "time,kw\n00:00,36\n00:05,36\n", given, log, "--seed 29")
 }
+
+test "a close is refused for voltage and then for phase, and joins at the advised time"
+    with scenarios {
+  machines = "name,kw,volts,hertz,breaker_ms\nA,40,400,50,90\nB,100,428,51.5,420\n"
+  profile = "time,kw\n00:00,24\n00:06,24\n"
+  given = """
+    time,machine,order,amount
+    00:01,B,start,
+    00:01:15,B,look,
+    00:01:15,B,close,
+    00:01:20,B,speed,-1.46
+    00:01:30,B,close,
+    00:01:30,B,volts,-28
+    00:01:55,B,close,
+    00:01:58.600,B,close,
+    00:03,A,stop,
+    """
+  log = """
+    00:00:00.020  start     A: engine started
+    00:00:00.020  shed      demand has outrun the machines on the supply, at 0.0 kW
+    00:00:11.020  close     A: claims the dead supply
+    00:00:11.120  join      A: contacts met on a dead supply after 90.4 ms; learned delay 90.4 ms
+    00:00:14.100  transfer  A: has its share; A 2.4 kW
+    00:00:41.100  serve     the whole demand of 24.0 kW is connected
+    00:01:00.000  order     B: start accepted
+    00:01:00.000  start     B: engine started
+    00:01:15.000  order     B: look accepted: +28.0 V, +1.500 Hz, +160.8° from the supply; guessed delay 260.0 ms
+    00:01:15.000  order     B: close refused: voltage is off by +28.0 V, limit 5% [crossings 15.9 ms old]
+    00:01:20.000  order     B: speed -1.460 Hz accepted
+    00:01:30.000  order     B: close refused: voltage is off by +28.0 V, limit 5% [crossings 7.4 ms old]
+    00:01:30.000  order     B: volts -28.0 V accepted
+    00:01:55.000  order     B: close refused: phase could be off by 55.4°, limit 5° [crossings 7.4 ms old]; the nearest best time to order is 00:01:58.600
+    00:01:58.600  order     B: close accepted
+    00:01:58.600  close     B: ordered 260.0 ms early (guessed) at +0.0 V, +0.040 Hz, +0.0° [crossings 7.4 ms old]
+    00:01:59.020  join      B: contacts met at +2.4° after 416.5 ms; learned delay 416.5 ms
+    00:02:22.720  transfer  B: has its share; A 7.7 kW, B 16.3 kW
+    00:03:00.000  order     A: stop accepted
+    00:03:00.000  transfer  A: unloading 6.9 kW to shut down
+    00:03:09.760  open      A: unloaded to 2.0 kW, so its breaker is ordered open
+    00:03:09.820  transfer  A: off the supply; B 23.9 kW
+    00:03:09.840  stop      A: engine stopped
+    00:06:12.000  transfer  B: unloading 0.0 kW to shut down
+    00:06:15.000  open      B: unloaded to 0.0 kW, so its breaker is ordered open
+    00:06:15.060  transfer  B: off the supply; no machine is left on it
+    00:06:15.080  stop      B: engine stopped
+
+    joinings   2, the worst 2.4° out of phase
+    refusals   0
+    shutdowns  2 normal, 0 tripped
+    blackouts  0
+    frequency  49.94 to 50.05 Hz
+    energy     2.4 kWh demanded, 0.2 kWh unserved
+    debrief    A: orders 1, refused 0, joinings by hand 0, the worst 0.0° out of phase
+    debrief    B: orders 8, refused 3, joinings by hand 1, the worst 2.4° out of phase
+    """
+  expect_drill(machines, profile, given, log)
+}
+
+test "a stop that waits its turn is called off when the demand needs the machine" with scenarios {
+  machines = "name,kw,volts,hertz,breaker_ms\nA,100,400,50,90\nB,60,400,50,200\nC,60,400,50,200\n"
+  profile = "time,kw\n00:00,200\n00:02,200\n00:03,60\n00:09,60\n00:10,120\n"
+  given = """
+    time,machine,order,amount
+    00:02,B,start,
+    00:02,C,start,
+    00:03:59,B,stop,
+    00:03:59.5,A,stop,
+    00:07,A,stop,
+    """
+  log = """
+    00:00:00.020  start     A: engine started
+    00:00:00.020  start     B: engine started
+    00:00:00.020  start     C: engine started
+    00:00:00.020  shed      demand has outrun the machines on the supply, at 0.0 kW
+    00:00:11.020  close     A: claims the dead supply
+    00:00:11.020  refuse    B: the supply is dead, but another machine has claimed it
+    00:00:11.020  refuse    C: the supply is dead, but another machine has claimed it
+    00:00:11.120  join      A: contacts met on a dead supply after 90.8 ms; learned delay 90.8 ms
+    00:00:14.100  transfer  A: has its share; A 6.0 kW
+    00:00:38.800  close     C: ordered 260.0 ms early (guessed) at +0.0 V, +0.040 Hz, -0.1° [crossings 10.9 ms old]
+    00:00:39.000  join      C: contacts met at -1.0° after 197.8 ms; learned delay 197.8 ms
+    00:00:40.320  refuse    B: another machine is joining or leaving [crossings 9.5 ms old]
+    00:01:01.300  transfer  C: has its share; A 80.5 kW, C 46.4 kW
+    00:01:05.180  close     B: ordered 260.0 ms early (guessed) at +0.0 V, +0.040 Hz, -0.1° [crossings 4.2 ms old]
+    00:01:05.380  join      B: contacts met at -1.0° after 198.3 ms; learned delay 198.3 ms
+    00:01:18.960  serve     the whole demand of 200.0 kW is connected
+    00:01:32.480  transfer  B: has its share; A 91.7 kW, B 53.3 kW, C 55.0 kW
+    00:02:00.000  order     B: start accepted
+    00:02:00.000  order     C: start accepted
+    00:03:59.000  order     B: stop accepted
+    00:03:59.000  transfer  B: unloading 16.4 kW to shut down
+    00:03:59.500  order     A: stop accepted
+    00:04:02.000  transfer  A: needed again, so it stays on
+    00:04:12.460  open      B: unloaded to 3.0 kW, so its breaker is ordered open
+    00:04:12.520  transfer  B: off the supply; A 37.3 kW, C 22.4 kW
+    00:04:12.540  stop      B: engine stopped
+    00:07:00.000  order     A: stop refused: the machines that stay are rated for 60.0 kW, and 120.0 kW is needed
+    00:10:15.620  transfer  C: unloading 26.3 kW to shut down
+    00:10:23.940  open      C: unloaded to 3.0 kW, so its breaker is ordered open
+    00:10:24.000  transfer  C: off the supply; A 42.9 kW
+    00:10:24.020  stop      C: engine stopped
+    00:10:45.640  transfer  A: unloading 0.0 kW to shut down
+    00:10:48.640  open      A: unloaded to 0.0 kW, so its breaker is ordered open
+    00:10:48.700  transfer  A: off the supply; no machine is left on it
+    00:10:48.720  stop      A: engine stopped
+
+    joinings   3, the worst 1.0° out of phase
+    refusals   3
+    shutdowns  3 normal, 0 tripped
+    blackouts  0
+    frequency  49.95 to 50.05 Hz
+    energy     16.3 kWh demanded, 2.8 kWh unserved
+    debrief    A: orders 2, refused 1, joinings by hand 0, the worst 0.0° out of phase
+    debrief    B: orders 2, refused 0, joinings by hand 0, the worst 0.0° out of phase
+    debrief    C: orders 1, refused 0, joinings by hand 0, the worst 0.0° out of phase
+    """
+  expect_drill(machines, profile, given, log)
+}

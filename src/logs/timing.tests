@@ -168,3 +168,43 @@ test "a test that's under way at the last row is finished" with scenarios {
     """
   expect_drill(machines, "time,kw\n00:00,0\n00:05,0\n", given, log, "--hertz 60 --volts 480")
 }
+
+test "a test puts off the black start, and is refused once the supply is claimed" with scenarios {
+  machines = "name,kw,volts,hertz,breaker_ms\nA,100,400,50,90\nB,60,400,50,200\n"
+  profile = "time,kw\n00:00,40\n00:02,40\n"
+  given = """
+    time,machine,order,amount
+    00:00:10.9,B,test,
+    00:00:16.04,B,test,
+    00:00:16.14,A,look,
+    00:01,B,test,
+    """
+  log = """
+    00:00:00.020  start     A: engine started
+    00:00:00.020  shed      demand has outrun the machines on the supply, at 0.0 kW
+    00:00:10.900  order     B: test accepted
+    00:00:11.020  refuse    A: the supply is dead, but another machine's breaker is being tested
+    00:00:11.100  timed     B: contacts met after 199.7 ms; learned delay 199.7 ms
+    00:00:16.020  close     A: claims the dead supply
+    00:00:16.040  order     B: test refused: another machine is joining or leaving
+    00:00:16.120  join      A: contacts met on a dead supply after 91.3 ms; learned delay 91.3 ms
+    00:00:16.140  order     A: look refused: the supply's wave hasn't been measured yet
+    00:00:19.100  transfer  A: has its share; A 6.0 kW
+    00:00:36.100  serve     the whole demand of 40.0 kW is connected
+    00:01:00.000  order     B: test refused: the supply is live
+    00:02:20.000  transfer  A: unloading 0.0 kW to shut down
+    00:02:23.000  open      A: unloaded to 0.0 kW, so its breaker is ordered open
+    00:02:23.060  transfer  A: off the supply; no machine is left on it
+    00:02:23.080  stop      A: engine stopped
+
+    joinings   1, the worst 0.0° out of phase
+    refusals   1
+    shutdowns  1 normal, 0 tripped
+    blackouts  0
+    frequency  49.95 to 50.05 Hz
+    energy     1.3 kWh demanded, 0.3 kWh unserved
+    debrief    A: orders 1, refused 1, joinings by hand 0, the worst 0.0° out of phase
+    debrief    B: orders 3, refused 2, joinings by hand 0, the worst 0.0° out of phase
+    """
+  expect_drill(machines, profile, given, log)
+}
