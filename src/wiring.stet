@@ -23,6 +23,9 @@ pub fn Nominal.cycle(self) -> Micros { Micros(turn / @frequency) }
 
 pub fn Nominal.is_dead(self, voltage: Millivolts) -> Bool { Int(voltage) * 10 < @voltage }
 
+// What claims mean by a dead wire. They don't use `is_dead`, so that a mistake there fails them.
+pub spec fn Nominal.reads_dead(self, voltage: Int) -> Bool { voltage * 10 < @voltage }
+
 // A zero-crossing timer's registers: a wrapping count of rising crossings, and the latest's time.
 pub data Capture { crossings: u8 = 0, at: Timestamp = 0 }
 

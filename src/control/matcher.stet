@@ -96,7 +96,7 @@ pub spec fn near_nominal(machine: Wave, voltage: Int, nominal: Nominal) -> Bool 
 }
 
 pub spec fn may_close(wave: Wave, voltage: Millivolts, delay: Delay, supply: Supply) -> Bool {
-  if supply.voltage * 10 < supply.nominal.voltage {
+  if supply.reads_dead() {
     return supply.interlock is :vacant and near_nominal(wave, voltage, supply.nominal)
   }
 
@@ -115,7 +115,7 @@ spec fn lead(wave: Wave, delay: Delay, supply: Supply) -> Int? {
 // predicted lead passes through zero.
 pub spec fn Matcher.tries(self, wave: Wave, delay: Delay, supply: Supply) -> Bool {
   if supply.uptime < @next_attempt { return false }
-  if supply.voltage * 10 < supply.nominal.voltage { return true }
+  if supply.reads_dead() { return true }
   @last_lead is some(before)
     and lead(wave, delay, supply) is some(after)
     and (before < 0 <= after or after < 0 <= before)
@@ -140,14 +140,14 @@ pub fn Matcher.step(
   // A machine with a wave is given up only if its throttle has no travel left, or its voltage is
   // out of limits.
   claim if result is :give_up and measured is not none {
-    wanted: Int = if supply.is_dead() { supply.nominal.voltage } else { supply.voltage }
+    wanted: Int = if supply.reads_dead() { supply.nominal.voltage } else { supply.voltage }
     controls.throttle.abs() >= 100_000_000 or (voltage - wanted).abs() * 20 > supply.nominal.voltage
   }
 
   // On a live supply, that stop has to be what keeps it from running 0.04 Hz fast. Once its breaker
   // is timed, anything from 0.02 to 0.1 Hz will do, since an untimed one can join at 0.02 Hz.
   claim if result is :give_up
-      and supply.voltage * 10 >= supply.nominal.voltage
+      and not supply.reads_dead()
       and (Int(voltage) - supply.voltage).abs() * 20 <= supply.nominal.voltage
       and measured is some(wave)
       and supply.wave is some(live) {
@@ -166,7 +166,7 @@ pub fn Matcher.step(
     == if result is :refuse(_, _) { supply.uptime + 5s } else { old @next_attempt }
 
   claim if result is not :give_up
-      and supply.voltage * 10 >= supply.nominal.voltage
+      and not supply.reads_dead()
       and measured is some(wave)
       and lead(wave, delay, supply) is some(latest) {
     @last_lead == latest
@@ -227,7 +227,7 @@ pub fn reason_to_withdraw(
   supply: Supply,
 ) -> Withdrawal? {
   claim never panics
-  claim if result is none and supply.voltage * 10 >= supply.nominal.voltage {
+  claim if result is none and not supply.reads_dead() {
     measured is some(wave)
       and supply.wave is some(live)
       and still_in_step(wave, live, voltage - supply.voltage, delay, elapsed, supply.nominal)

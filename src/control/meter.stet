@@ -30,7 +30,7 @@ pub spec fn Meter.captured(self, back: Int) -> Capture { @ring[(@newest - back).
 // that count all come from cycles in which the wire was live from start to end.
 pub spec fn sampled(before: Meter, after: Meter, sensor: Sensor, nominal: Nominal) -> Bool {
   capture = sensor.capture
-  if after.was_dead != (sensor.voltage * 10 < nominal.voltage) { return false }
+  if after.was_dead != nominal.reads_dead(sensor.voltage) { return false }
   if before.was_dead or after.was_dead {
     return after.filled == 0 and after.captured(0).crossings == capture.crossings
   }

@@ -67,7 +67,7 @@ pub fn Unit.obey(
       == (old @stage is :stopped
         and not reading.has_failed
         and reading.closed_at is none
-        and supply.voltage * 10 < supply.nominal.voltage
+        and supply.reads_dead()
         and supply.interlock is :vacant | :testing)
   }
 

@@ -128,9 +128,9 @@ pub fn Panel.measure(edit self, readings: Readings) {
   }
 
   // Nothing that reads dead shows a wave.
-  claim if readings.supply.voltage * 10 < @nominal.voltage { @meter.wave(readings.now) is none }
+  claim if @nominal.reads_dead(readings.supply.voltage) { @meter.wave(readings.now) is none }
   claim every at, unit in @units {
-    if readings.machines[at].terminals.voltage * 10 < @nominal.voltage {
+    if @nominal.reads_dead(readings.machines[at].terminals.voltage) {
       unit.meter.wave(readings.now) is none
     }
   }
@@ -176,7 +176,7 @@ pub fn Panel.obey(
   spec voltage = readings.machines[at].terminals.voltage
   claim if orders_close((old @units)[at], @units[at]) and order is not :test {
     @units[at].meter.wave(readings.now) is some(wave)
-      and if readings.supply.voltage * 10 >= @nominal.voltage {
+      and if not @nominal.reads_dead(readings.supply.voltage) {
         @meter.wave(readings.now) is some(live)
           and matcher.in_step(
             wave,
@@ -198,7 +198,7 @@ pub fn Panel.obey(
     (result is :accepted(_))
       == ((old @units)[at].stage is :stopped
         and not readings.machines[at].has_failed
-        and readings.supply.voltage * 10 < @nominal.voltage
+        and @nominal.reads_dead(readings.supply.voltage)
         and only_tests_engaged(old @units)
         and only_tests_closed(old @units, readings))
   }
@@ -248,7 +248,7 @@ pub fn Panel.step(edit self, readings: Readings, demand: Demand) {
 
   // A breaker is ordered closed onto a live supply only if the machine is in step with it.
   claim every at, unit in @units {
-    if orders_close((old @units)[at], unit) and readings.supply.voltage * 10 >= @nominal.voltage {
+    if orders_close((old @units)[at], unit) and not @nominal.reads_dead(readings.supply.voltage) {
       unit.meter.wave(readings.now) is some(wave)
         and @meter.wave(readings.now) is some(live)
         and matcher.in_step(
@@ -263,7 +263,7 @@ pub fn Panel.step(edit self, readings: Readings, demand: Demand) {
 
   // Until the contacts meet, the order stands only while the machine stays in step.
   claim every at, unit in @units {
-    if unit.stage is :closing(ordered_at) and readings.supply.voltage * 10 >= @nominal.voltage {
+    if unit.stage is :closing(ordered_at) and not @nominal.reads_dead(readings.supply.voltage) {
       unit.meter.wave(readings.now) is some(wave)
         and @meter.wave(readings.now) is some(live)
         and matcher.still_in_step(
@@ -279,14 +279,14 @@ pub fn Panel.step(edit self, readings: Readings, demand: Demand) {
 
   // A dead supply is claimed only if every breaker is open, and no other is on its way in.
   claim every at, unit in @units {
-    if orders_close((old @units)[at], unit) and readings.supply.voltage * 10 < @nominal.voltage {
+    if orders_close((old @units)[at], unit) and @nominal.reads_dead(readings.supply.voltage) {
       only_engaged(@units, at) and all_open(readings)
     }
   }
 
   // The machine that claims it is within the voltage and frequency limits of nominal.
   claim every at, unit in @units {
-    if orders_close((old @units)[at], unit) and readings.supply.voltage * 10 < @nominal.voltage {
+    if orders_close((old @units)[at], unit) and @nominal.reads_dead(readings.supply.voltage) {
       unit.meter.wave(readings.now) is some(wave)
         and matcher.near_nominal(wave, readings.machines[at].terminals.voltage, @nominal)
     }
@@ -321,7 +321,7 @@ pub fn Panel.step(edit self, readings: Readings, demand: Demand) {
       (old @units)[at],
       unit,
       readings.machines[at],
-      readings.supply.voltage * 10 < @nominal.voltage,
+      @nominal.reads_dead(readings.supply.voltage),
     )
   }
 
@@ -369,7 +369,7 @@ pub fn Panel.step(edit self, readings: Readings, demand: Demand) {
 
     // A claim shuts the interlock, so no later unit makes a second.
     invariant every done in 0..at {
-      if supply.is_dead() and orders_close((old @units)[done], @units[done]) {
+      if supply.reads_dead() and orders_close((old @units)[done], @units[done]) {
         supply.interlock is :busy and only_engaged(@units, done) and all_open(readings)
       }
     }

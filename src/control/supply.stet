@@ -30,3 +30,6 @@ pub fn Supply.slip(self, machine: Wave) -> Slip? {
 }
 
 pub fn Supply.is_dead(self) -> Bool { @nominal.is_dead(@voltage) }
+
+// The same, for claims.
+pub spec fn Supply.reads_dead(self) -> Bool { @nominal.reads_dead(@voltage) }

@@ -126,7 +126,7 @@ pub spec fn closed_safely(
 ) -> Bool {
   if before.controls().closes_breaker or not after.controls().closes_breaker { return true }
   if after.stage is :testing(_) {
-    return supply.voltage * 10 < supply.nominal.voltage and supply.interlock is :vacant | :testing
+    return supply.reads_dead() and supply.interlock is :vacant | :testing
   }
 
   after.stage is :closing(_)
@@ -154,7 +154,7 @@ pub spec fn tested_safely(
 // If the breaker is on its way to a live supply, this cycle's prediction still allows that.
 pub spec fn stayed_in_step(after: Unit, reading: MachineReading, supply: Supply) -> Bool {
   :closing(ordered_at) = after.stage else return true
-  if supply.voltage * 10 < supply.nominal.voltage { return true }
+  if supply.reads_dead() { return true }
   voltage_gap = reading.terminals.voltage - supply.voltage
   elapsed = meter.micros_between(ordered_at, supply.now)
   after.meter.wave(supply.now) is some(wave)
@@ -298,7 +298,7 @@ pub fn Unit.step(edit self, reading: MachineReading, supply: Supply, share: Shar
   claim @meter == old @meter
   claim timed_breaker(old self, self, reading, supply.now)
   claim closed_safely(old self, self, reading, supply)
-  claim tested_safely(old self, self, reading, supply.voltage * 10 < supply.nominal.voltage)
+  claim tested_safely(old self, self, reading, supply.reads_dead())
   claim stayed_in_step(self, reading, supply)
   claim opened_safely(old self, self, reading, cover.need, (old self).relied_on(share, cover))
   claim kept_hands_off(old self, self, reading)
