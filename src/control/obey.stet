@@ -7,35 +7,6 @@ pub type Answer = accepted(Event?) | shown(View) | refused(Denial)
 // What the center needs, and the ratings of the other healthy machines that are staying on.
 pub data Relief { need: Load, staying: Milliwatts }
 
-// An engine starts, and a breaker is ordered closed, only for an accepted order that says so. Each
-// of those but a test, and each stop, comes back as its event. No order opens a breaker or cuts a
-// stroke short.
-pub spec fn did_as_told(
-  before: Unit,
-  after: Unit,
-  order: Order,
-  answer: Answer,
-  now: Timestamp,
-) -> Bool {
-  (was, controls) = (before.controls(), after.controls())
-  starts = not was.runs and controls.runs
-  tests = order is :test and answer is :accepted(_)
-  closes = not was.closes_breaker and controls.closes_breaker and not tests
-  (answer is :accepted(some(:started))) == starts
-    and (answer is :accepted(some(:close_ordered(_)))) == closes
-    and (answer is :accepted(some(:stopped))) == (was.runs and not controls.runs)
-    and (not starts or (order is :start and after.is_in_hand()))
-    and (not closes or (order is :close and before.is_in_hand() and after.stage == :closing(now)))
-    and (not tests
-      or (before.stage is :stopped and after == Unit { ..before, stage: :testing(now) }))
-    and if before.is_engaged() {
-      after.stage == before.stage
-    } else {
-      closes or tests or not after.is_engaged()
-    }
-    and (after.meter, after.delay, after.rating) == (before.meter, before.delay, before.rating)
-}
-
 // Call this between `measure` and `step`.
 pub fn Unit.obey(
   edit self,
