@@ -95,14 +95,16 @@ pub spec fn near_nominal(machine: Wave, voltage: Int, nominal: Nominal) -> Bool 
     and (machine.frequency - nominal.frequency).abs() <= 200
 }
 
-pub spec fn may_close(wave: Wave, voltage: Millivolts, delay: Delay, supply: Supply) -> Bool {
-  if supply.reads_dead() {
-    return supply.interlock is :vacant and near_nominal(wave, voltage, supply.nominal)
-  }
+// The machine is fit to join the supply, whether that's dead or live.
+pub spec fn suits_supply(wave: Wave, voltage: Millivolts, delay: Delay, supply: Supply) -> Bool {
+  if supply.reads_dead() { return near_nominal(wave, voltage, supply.nominal) }
+  supply.wave is some(live) and in_step(wave, live, voltage - supply.voltage, delay, supply.nominal)
+}
 
-  supply.interlock is :steady
-    and supply.wave is some(live)
-    and in_step(wave, live, voltage - supply.voltage, delay, supply.nominal)
+// It's fit, and the interlock says that no other machine is in its way.
+pub spec fn may_close(wave: Wave, voltage: Millivolts, delay: Delay, supply: Supply) -> Bool {
+  suits_supply(wave, voltage, delay, supply)
+    and if supply.reads_dead() { supply.interlock is :vacant } else { supply.interlock is :steady }
 }
 
 // How far the machine would lead the supply if the order were given half a cycle from now.

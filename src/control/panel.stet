@@ -1,5 +1,9 @@
 // The whole controller. It runs once in each electrical cycle, in integers and without the heap.
-import ../wiring { Demand, Load, Milliwatts, Nominal, Power, Rating, Readings }
+part rules/panel
+
+import ../wiring {
+  Demand, Load, MachineReading, Milliwatts, Nominal, Power, Rating, Readings, Sensor, Timestamp,
+}
 import ./dispatch { Cover }
 import ./manual { Order, Settings }
 import ./matcher
@@ -8,7 +12,8 @@ import ./sharing
 import ./supply { Interlock, Supply }
 import ./unit {
   Answer, Relief, Share, Unit, closed_safely, did_as_told, kept_hands_off, opened_safely,
-  reported_changes, reported_refusal, shut_down, stopped_safely, tested_safely, timed_breaker,
+  reported_changes, reported_refusal, shut_down, stayed_in_step, stopped_safely, tested_safely,
+  timed_breaker,
 }
 
 // After a breaker moves or a transfer begins, the rotors swing for a moment.
@@ -30,83 +35,6 @@ pub fn Panel.new(ratings: [Rating], nominal: Nominal) -> Panel {
   Panel { units: ratings.map(rating => Unit(rating)), nominal, meter: Meter() }
 }
 
-pub spec fn staying_capacity(units: [Unit]) -> Int {
-  units.sum(unit => if unit.is_staying() { unit.rating } else { 0 })
-}
-
-spec fn healthy_capacity_without(units: [Unit], leaving: Int, readings: Readings) -> Int {
-  range_list(0, units.size).sum(at => {
-    if at != leaving
-        and readings.machines.get(at)?.has_failed == false
-        and units.get(at) is some(unit)
-        and unit.is_staying() {
-      unit.rating
-    } else {
-      0
-    }
-  })
-}
-
-spec fn orders_close(before: Unit, after: Unit) -> Bool {
-  not before.controls().closes_breaker and after.controls().closes_breaker
-}
-
-// Nothing changes on the wires, or in what the machine's next prediction rests on.
-spec fn handed_back(before: Unit, after: Unit) -> Bool {
-  (after.stage is :stopped or not after.is_in_hand())
-    and (after.stage == before.stage
-      or (before.stage is :matching(_) and after.stage is :matching(_)))
-    and after.controls() == before.controls()
-    and (after.meter, after.delay) == (before.meter, before.delay)
-}
-
-spec fn only_engaged(units: [Unit], at: Int) -> Bool {
-  every other, unit in units { other == at or not unit.is_engaged() }
-}
-
-spec fn none_under_test(units: [Unit]) -> Bool {
-  every unit in units { not unit.is_under_test() }
-}
-
-spec fn only_tests_engaged(units: [Unit]) -> Bool {
-  every unit in units { unit.is_under_test() or not unit.is_engaged() }
-}
-
-spec fn only_tests_closed(units: [Unit], readings: Readings) -> Bool {
-  every at, unit in units {
-    unit.is_under_test() or readings.machines.get(at)?.closed_at is none
-  }
-}
-
-spec fn all_open(readings: Readings) -> Bool {
-  every machine in readings.machines { machine.closed_at is none }
-}
-
-spec fn none_staying_has_failed(units: [Unit], readings: Readings) -> Bool {
-  every at, unit in units {
-    not (unit.is_staying() and readings.machines.get(at)?.has_failed == true)
-  }
-}
-
-spec fn none_closed_has_failed(units: [Unit], readings: Readings) -> Bool {
-  every at, unit in units {
-    unit.is_under_test()
-      or not (unit.controls().closes_breaker and readings.machines.get(at)?.has_failed == true)
-  }
-}
-
-// Whether a machine tries to close doesn't depend on the interlock, so any value will do for that.
-spec fn Panel.seen_supply(self, readings: Readings) -> Supply {
-  Supply {
-    nominal: @nominal,
-    now: readings.now,
-    uptime: @uptime,
-    voltage: readings.supply.voltage,
-    wave: @meter.wave(readings.now),
-    interlock: :steady,
-  }
-}
-
 // Call this first in each cycle.
 pub fn Panel.measure(edit self, readings: Readings) {
   require readings.machines.size == @units.size
@@ -115,24 +43,12 @@ pub fn Panel.measure(edit self, readings: Readings) {
   claim terminates
   claim @units.size == old @units.size
 
+  claim measured(old @meter, @meter, readings.supply, @nominal, readings.now)
   claim every at, unit in @units {
     before = (old @units)[at]
-    (unit.stage, unit.control, unit.delay) == (before.stage, before.control, before.delay)
+    measured(before.meter, unit.meter, readings.machines[at].terminals, @nominal, readings.now)
+      and (unit.stage, unit.control, unit.delay) == (before.stage, before.control, before.delay)
       and unit.controls() == before.controls()
-  }
-
-  // The waves in the claims below are measured from the supply's timer and each machine's own.
-  claim meter.sampled(old @meter, @meter, readings.supply, @nominal)
-  claim every at, unit in @units {
-    meter.sampled((old @units)[at].meter, unit.meter, readings.machines[at].terminals, @nominal)
-  }
-
-  // Nothing that reads dead shows a wave.
-  claim if @nominal.reads_dead(readings.supply.voltage) { @meter.wave(readings.now) is none }
-  claim every at, unit in @units {
-    if @nominal.reads_dead(readings.machines[at].terminals.voltage) {
-      unit.meter.wave(readings.now) is none
-    }
   }
 
   @uptime += @nominal.cycle() * 1us
@@ -172,42 +88,16 @@ pub fn Panel.obey(
   claim did_as_told((old @units)[at], @units[at], order, result, readings.now)
   claim stopped_safely((old @units)[at], @units[at], readings.machines[at])
 
-  // The rules for closing and claiming are those that `step` keeps.
-  spec voltage = readings.machines[at].terminals.voltage
   claim if orders_close((old @units)[at], @units[at]) and order is not :test {
-    @units[at].meter.wave(readings.now) is some(wave)
-      and if not @nominal.reads_dead(readings.supply.voltage) {
-        @meter.wave(readings.now) is some(live)
-          and matcher.in_step(
-            wave,
-            live,
-            voltage - readings.supply.voltage,
-            @units[at].delay,
-            @nominal,
-          )
-      } else {
-        only_engaged(@units, at)
-          and all_open(readings)
-          and matcher.near_nominal(wave, voltage, @nominal)
-      }
+    @may_close(at, readings)
   }
 
-  // A test is accepted just when a healthy machine is stopped and the supply is dead, and every
-  // breaker is open and at rest, but for others that are being tested.
   claim if order is :test {
-    (result is :accepted(_))
-      == ((old @units)[at].stage is :stopped
-        and not readings.machines[at].has_failed
-        and @nominal.reads_dead(readings.supply.voltage)
-        and only_tests_engaged(old @units)
-        and only_tests_closed(old @units, readings))
+    (result is :accepted(_)) == (old self).may_test(at, readings)
   }
 
-  // A healthy machine's stop is accepted just when the healthy ones that stay can carry it all.
   claim if order is :stop and @units[at].stage is :closed(_) {
-    (result is :accepted(_))
-      == (not readings.machines[at].has_failed
-        and max(demand.peak, @load) <= healthy_capacity_without(old @units, at, readings))
+    (result is :accepted(_)) == (old self).may_stop(at, readings, demand)
   }
 
   supply = @supply(readings)
@@ -238,106 +128,16 @@ pub fn Panel.step(edit self, readings: Readings, demand: Demand) {
 
   claim never allocates
   claim terminates
-  claim @units.size == old @units.size
-  claim @meter == old @meter and every at, unit in @units { unit.meter == (old @units)[at].meter }
-
-  // The delays in the claims below are learned from each breaker's own timing.
+  claim @units.size == old @units.size and @meter == old @meter
   claim every at, unit in @units {
-    timed_breaker((old @units)[at], unit, readings.machines[at], readings.now)
-  }
-
-  // A breaker is ordered closed onto a live supply only if the machine is in step with it.
-  claim every at, unit in @units {
-    if orders_close((old @units)[at], unit) and not @nominal.reads_dead(readings.supply.voltage) {
-      unit.meter.wave(readings.now) is some(wave)
-        and @meter.wave(readings.now) is some(live)
-        and matcher.in_step(
-          wave,
-          live,
-          readings.machines[at].terminals.voltage - readings.supply.voltage,
-          unit.delay,
-          @nominal,
-        )
-    }
-  }
-
-  // Until the contacts meet, the order stands only while the machine stays in step.
-  claim every at, unit in @units {
-    if unit.stage is :closing(ordered_at) and not @nominal.reads_dead(readings.supply.voltage) {
-      unit.meter.wave(readings.now) is some(wave)
-        and @meter.wave(readings.now) is some(live)
-        and matcher.still_in_step(
-          wave,
-          live,
-          readings.machines[at].terminals.voltage - readings.supply.voltage,
-          unit.delay,
-          meter.micros_between(ordered_at, readings.now),
-          @nominal,
-        )
-    }
-  }
-
-  // A dead supply is claimed only if every breaker is open, and no other is on its way in.
-  claim every at, unit in @units {
-    if orders_close((old @units)[at], unit) and @nominal.reads_dead(readings.supply.voltage) {
-      only_engaged(@units, at) and all_open(readings)
-    }
-  }
-
-  // The machine that claims it is within the voltage and frequency limits of nominal.
-  claim every at, unit in @units {
-    if orders_close((old @units)[at], unit) and @nominal.reads_dead(readings.supply.voltage) {
-      unit.meter.wave(readings.now) is some(wave)
-        and matcher.near_nominal(wave, readings.machines[at].terminals.voltage, @nominal)
-    }
-  }
-
-  // A healthy machine is taken off only once it's unloaded, and if the rest can carry the peak.
-  claim every at, unit in @units {
-    opened_safely(
-      (old @units)[at],
-      unit,
-      readings.machines[at],
-      demand.peak,
-      staying_capacity(@units),
-    )
-  }
-
-  // None of the rest has a failed engine, and taking the machine off sheds no load.
-  claim every at, unit in @units {
-    if shut_down((old @units)[at], unit, readings.machines[at]) {
-      none_staying_has_failed(@units, readings) and @load >= min(old @load, demand.now)
-    }
-  }
-
-  // A healthy engine keeps running until its breaker is really open.
-  claim every at, unit in @units {
-    stopped_safely((old @units)[at], unit, readings.machines[at])
-  }
-
-  // A test starts no engine and joins no machine.
-  claim every at, unit in @units {
-    tested_safely(
-      (old @units)[at],
-      unit,
-      readings.machines[at],
-      @nominal.reads_dead(readings.supply.voltage),
-    )
-  }
-
-  // A machine in hand is left to its technician.
-  claim every at, unit in @units {
-    kept_hands_off((old @units)[at], unit, readings.machines[at])
-  }
-
-  // Every order, joining, transfer and refusal leaves an event for the log.
-  claim every at, unit in @units {
-    reported_changes((old @units)[at], unit, readings.machines[at])
+    kept_unit_rules((old @units)[at], unit, readings.machines[at], @seen_supply(readings))
   }
 
   claim every at, unit in @units {
-    reported_refusal((old @units)[at], unit, readings.machines[at], @seen_supply(readings))
+    if orders_close((old @units)[at], unit) { @may_close(at, readings) }
   }
+
+  claim shut_down_safely(old self, self, readings, demand)
 
   var supply = @supply(readings)
   var share = @share(readings)
