@@ -1,5 +1,5 @@
 // The whole controller. It runs once in each electrical cycle, in integers and without the heap.
-part rules/panel
+part rules/panel, proofs/panel
 
 import ../wiring {
   Demand, Load, MachineReading, Milliwatts, Nominal, Power, Rating, Readings, Sensor, Timestamp,
@@ -142,51 +142,18 @@ pub fn Panel.step(edit self, readings: Readings, demand: Demand) {
   var supply = @supply(readings)
   var share = @share(readings)
   var cover = Cover { need: @need(demand) }, capacity = 0
-  spec had_test = not none_under_test(@units)
   spec seen = @seen_supply(readings)
   for at in 0..@units.size {
-    invariant cover.staying == staying_capacity(@units[..at])
-
-    invariant share.staying == staying_capacity(@units)
-    invariant cover.staying <= capacity and cover.need >= @load
-    invariant supply.interlock is :upset or none_closed_has_failed(old @units, readings)
-
-    // A failed engine upsets the interlock, so no shutdown relies on one.
-    invariant every done in 0..at {
-      supply.interlock is :upset
-        or not (@units[done].is_staying() and readings.machines[done].has_failed)
-    }
-
-    invariant every done in 0..at {
-      if shut_down((old @units)[done], @units[done], readings.machines[done]) {
-        supply.interlock is :busy and cover.need <= share.staying
-      }
-    }
-
-    invariant if supply.interlock is :vacant {
-      all_open(readings) and every each in @units { not each.is_engaged() }
-    }
-
-    // A claim shuts the interlock, so no later unit makes a second.
-    invariant every done in 0..at {
-      if supply.reads_dead() and orders_close((old @units)[done], @units[done]) {
-        supply.interlock is :busy and only_engaged(@units, done) and all_open(readings)
-      }
-    }
-
-    // While a breaker is tested, the interlock lets no other close.
-    invariant if had_test {
-      supply.interlock is not (:vacant | :steady) and only_tests_engaged(@units)
-    } else {
-      none_under_test(@units)
-    }
+    invariant totals_hold(@units, at, share, cover, capacity) and cover.need >= @load
+    invariant failures_are_guarded(old @units, @units, at, readings, supply)
+    invariant dead_supply_is_guarded(old @units, @units, at, readings, supply)
+    invariant tests_are_guarded(old @units, @units, supply)
+    invariant shutdowns_are_guarded(old @units, @units, at, readings, supply, share, cover)
 
     edit unit = @units[at]
     if unit.is_staying() { share.staying -= unit.rating }
     unit.step(readings.machines[at], supply, share, cover)
-
-    // Stating this for one unit keeps the proof quick.
-    prove reported_refusal((old @units)[at], unit, readings.machines[at], seen)
+    prove kept_unit_rules((old @units)[at], unit, readings.machines[at], seen)  // for a quick proof
 
     // The interlock shuts at once, since the next unit may be ready in this same cycle.
     if unit.disturbs_supply() {
