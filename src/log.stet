@@ -1,6 +1,6 @@
 // Words the log's lines.
+import ./control/closing { Attempt, Refusal, Withdrawal }
 import ./control/manual { Denial, Order, View }
-import ./control/matcher { Attempt, Refusal, Withdrawal }
 import ./control/synchronizer {
   Mismatch, Prediction, max_phase_degrees, max_slip_millihertz, max_voltage_percent,
 }

@@ -3,8 +3,8 @@
 // A real wave is described more finely than the controller measures it: its frequency is in
 // microhertz, and its angles are in trillionths of a turn.
 import ../wiring { Capture, Micros, Nominal, Timestamp }
+import ./closing { in_step }
 import ./delay { Delay, is_stroke }
-import ./matcher { in_step }
 import ./meter { Wave, measured_from, micros_between, turns_between }
 import ./synchronizer { crossed_on_time, in_phase_after, turned }
 

@@ -1,10 +1,11 @@
 // Brings one running machine into step with the supply, and picks the instant to close its breaker.
-import ../wiring { Micros, Millivolts, Nominal, turn }
+import ../wiring { Millivolts, Nominal, turn }
+import ./closing { Attempt, Refusal, may_close }
 import ./delay { Delay }
 import ./meter { Wave }
 import ./steadiness { Steadiness }
 import ./supply { Supply }
-import ./synchronizer { Mismatch, Prediction, crossed_on_time, in_phase_after, max_slip_millihertz }
+import ./synchronizer { Prediction, max_slip_millihertz }
 import ./trims { Trims }
 
 // Matching may use 10% of each control. The rest of the travel is kept for carrying load.
@@ -22,20 +23,7 @@ const cautious_slip_millihertz = 40
 pub const settled_millihertz = 20
 pub const settled_for = 1s
 
-pub type Refusal =
-  | mismatch(Mismatch)
-  | supply_claimed
-  | breaker_test
-  | supply_busy
-  | speed_unsettled
-
-// `voltage_gap` is how many millivolts the machine is above the supply.
-pub type Attempt = dead_supply | live_supply(prediction: Prediction, voltage_gap: Int)
-
 pub type Verdict = wait | refuse(Attempt, Refusal) | close(Attempt) | give_up
-
-// Why an order to close is taken back while the breaker is still on its way.
-pub type Withdrawal = engine_failed | crossing_overdue | drifted(Mismatch) | supply_live
 
 // A predicted phase, plus the slip in half a cycle.
 type Lead = Int where -2 * turn <= it <= 2 * turn
@@ -49,62 +37,6 @@ pub type Matcher {
 
 pub fn Matcher.new(uptime: Duration) -> Matcher {
   Matcher { next_attempt: uptime + settled_for, last_hopeful: uptime, last_unsettled: uptime }
-}
-
-// The rule for closing onto a live supply, with its own copy of each limit.
-pub spec fn in_step(
-  machine: Wave,
-  supply: Wave,
-  voltage_gap: Int,
-  delay: Delay,
-  nominal: Nominal,
-) -> Bool {
-  voltage_gap.abs() * 20 <= nominal.voltage
-    and (machine.frequency - supply.frequency).abs() <= 200
-    and crossed_on_time(machine, nominal)
-    and crossed_on_time(supply, nominal)
-    and every wait: Int {
-      if (wait - delay.expected).abs() <= delay.doubt { in_phase_after(machine, supply, wait) }
-    }
-}
-
-// The rule for an order that still stands `elapsed` microseconds after it was given. It's the same,
-// for each instant at which the contacts may yet meet.
-pub spec fn still_in_step(
-  machine: Wave,
-  supply: Wave,
-  voltage_gap: Int,
-  delay: Delay,
-  elapsed: Int,
-  nominal: Nominal,
-) -> Bool {
-  voltage_gap.abs() * 20 <= nominal.voltage
-    and (machine.frequency - supply.frequency).abs() <= 200
-    and crossed_on_time(machine, nominal)
-    and crossed_on_time(supply, nominal)
-    and every wait: Int {
-      if wait >= 0 and (elapsed + wait - delay.expected).abs() <= delay.doubt {
-        in_phase_after(machine, supply, wait)
-      }
-    }
-}
-
-// The rule for the machine that claims a dead supply, which the center's load will then run on.
-pub spec fn near_nominal(machine: Wave, voltage: Int, nominal: Nominal) -> Bool {
-  (voltage - nominal.voltage).abs() * 20 <= nominal.voltage
-    and (machine.frequency - nominal.frequency).abs() <= 200
-}
-
-// The machine is fit to join the supply, whether that's dead or live.
-pub spec fn suits_supply(wave: Wave, voltage: Millivolts, delay: Delay, supply: Supply) -> Bool {
-  if supply.reads_dead() { return near_nominal(wave, voltage, supply.nominal) }
-  supply.wave is some(live) and in_step(wave, live, voltage - supply.voltage, delay, supply.nominal)
-}
-
-// It's fit, and the interlock says that no other machine is in its way.
-pub spec fn may_close(wave: Wave, voltage: Millivolts, delay: Delay, supply: Supply) -> Bool {
-  suits_supply(wave, voltage, delay, supply)
-    and if supply.reads_dead() { supply.interlock is :vacant } else { supply.interlock is :steady }
 }
 
 // How far the machine would lead the supply if the order were given half a cycle from now.
@@ -192,8 +124,8 @@ pub fn Matcher.step(
     // A throttle at its stop brings the speed no nearer to nominal, so any that has held will do.
     is_settled = @watch_speed(slip, supply.uptime)
       or (controls.throttle.abs() >= matching_travel and steadiness.has_held(nominal))
-    refusal = dead_refusal(voltage_gap, slip, is_settled, supply)
-    return @attempt(:dead_supply, refusal, supply.uptime)
+    trial = closing.judge(wave, voltage, is_settled, delay, supply) else return :wait
+    return @attempt(trial.attempt, trial.refusal, supply.uptime)
   }
 
   live = supply.wave else return :wait
@@ -205,54 +137,12 @@ pub fn Matcher.step(
   makes_do =
     delay.is_learned and controls.throttle >= matching_travel and wave.frequency > live.frequency
   is_settled = @watch_speed(if makes_do { 0 } else { speed_error }, supply.uptime)
-  prediction = synchronizer.predict(wave, live, delay, nominal) else return :wait
-  if not @is_aligning(prediction, nominal) { return :wait }
-  refusal = live_refusal(prediction, voltage_gap, is_settled, supply)
-  prove every wait: Int {
-    if refusal is none and (wait - delay.expected).abs() <= delay.doubt {
-      in_phase_after(wave, live, wait)
-    }
-  } by {
-    synchronizer.passing_covers_every_delay(wave, live, delay, nominal, wait)
+  trial = closing.judge(wave, voltage, is_settled, delay, supply) else return :wait
+  if trial.attempt is :live_supply(prediction, _) and not @is_aligning(prediction, nominal) {
+    return :wait
   }
 
-  @attempt(:live_supply(prediction, voltage_gap), refusal, supply.uptime)
-}
-
-// A prediction supposes steady speeds, but a turn in the load moves the supply within one stroke.
-// So call this in each cycle after the order, to predict again for the rest of the stroke.
-pub fn reason_to_withdraw(
-  measured: Wave?,
-  voltage: Millivolts,
-  delay: Delay,
-  elapsed: Micros,
-  supply: Supply,
-) -> Withdrawal? {
-  claim never panics
-  claim if result is none and not supply.reads_dead() {
-    measured is some(wave)
-      and supply.wave is some(live)
-      and still_in_step(wave, live, voltage - supply.voltage, delay, elapsed, supply.nominal)
-  }
-
-  // A failure on either side spoils the prediction before the waves show it.
-  if supply.interlock is :upset { return :engine_failed }
-  if supply.is_dead() { return none }
-
-  (some(wave), some(live)) = (measured, supply.wave) else return :crossing_overdue
-  rest = delay.remaining(elapsed)
-  prediction = synchronizer.predict(wave, live, rest, supply.nominal) else return :crossing_overdue
-  if prediction.mismatch(Int(voltage) - supply.voltage, supply.nominal) is some(mismatch) {
-    return :drifted(mismatch)
-  }
-
-  prove every wait: Int {
-    if (wait - rest.expected).abs() <= rest.doubt { in_phase_after(wave, live, wait) }
-  } by {
-    synchronizer.passing_covers_every_delay(wave, live, rest, supply.nominal, wait)
-  }
-
-  none
+  @attempt(trial.attempt, trial.refusal, supply.uptime)
 }
 
 // A throttle at its stop may still give a slip that's worth waiting with.
@@ -288,35 +178,6 @@ fn least_slip(delay: Delay) -> Int {
   } else {
     cautious_slip_millihertz
   }
-}
-
-pub fn dead_refusal(
-  voltage_gap: Int,
-  slip: synchronizer.Slip,
-  is_settled: Bool,
-  supply: Supply,
-) -> Refusal? {
-  if supply.interlock is :testing { return :breaker_test }
-  if supply.interlock is not :vacant { return :supply_claimed }
-  if synchronizer.level_mismatch(voltage_gap, slip, supply.nominal) is some(mismatch) {
-    return :mismatch(mismatch)
-  }
-
-  if is_settled { none } else { :speed_unsettled }
-}
-
-pub fn live_refusal(
-  prediction: Prediction,
-  voltage_gap: Int,
-  is_settled: Bool,
-  supply: Supply,
-) -> Refusal? {
-  if prediction.mismatch(voltage_gap, supply.nominal) is some(mismatch) {
-    return :mismatch(mismatch)
-  }
-
-  if supply.interlock is not :steady { return :supply_busy }
-  if is_settled { none } else { :speed_unsettled }
 }
 
 // Returns whether the speed has settled.

@@ -110,20 +110,24 @@ fn Unit.move_regulator(edit self, millivolts: Int, own: Settings) -> Answer {
 fn Unit.close_by_hand(edit self, own: Settings, reading: MachineReading, supply: Supply) -> Answer {
   if @stage is :warming_up(until) and supply.uptime < until { return :refused(:warming_up) }
   wave = @meter.wave(supply.now) else return :refused(:no_wave)
-  is_settled = @steadiness.has_held(supply.nominal)
-  match manual.try_closing(wave, reading.terminals.voltage, is_settled, @delay, supply) {
-    :failed(denial) => :refused(denial)
-    :passed(attempt) => {
-      // The voltage lags behind the regulator too.
-      coming_gap = supply.voltage_gap(own.nudged(@trims).voltage)
-      if not synchronizer.is_voltage_near(coming_gap, supply.nominal) {
-        return :refused(:voltage_leaving(coming_gap))
-      }
-
-      @stage = :closing(supply.now)
-      :accepted(:close_ordered(attempt))
-    }
+  slip = supply.slip(wave) else return :refused(:no_supply_wave)
+  voltage = reading.terminals.voltage
+  has_held = @steadiness.has_held(supply.nominal)
+  trial = closing.judge(wave, voltage, has_held, @delay, supply) else {
+    mismatch = synchronizer.level_mismatch(supply.voltage_gap(voltage), slip, supply.nominal)
+    return :refused(:unpredicted(mismatch))
   }
+
+  if trial.refusal is some(refusal) { return :refused(:unsafe(trial.attempt, refusal)) }
+
+  // The voltage lags behind the regulator too.
+  coming_gap = supply.voltage_gap(own.nudged(@trims).voltage)
+  if not synchronizer.is_voltage_near(coming_gap, supply.nominal) {
+    return :refused(:voltage_leaving(coming_gap))
+  }
+
+  @stage = :closing(supply.now)
+  :accepted(:close_ordered(trial.attempt))
 }
 
 // On the supply, `step` does the unloading, so that it waits its turn as any other transfer does.

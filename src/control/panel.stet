@@ -4,9 +4,9 @@ part rules/panel, proofs/panel
 import ../wiring {
   Demand, Load, MachineReading, Milliwatts, Nominal, Power, Rating, Readings, Sensor, Timestamp,
 }
+import ./closing
 import ./dispatch { Cover }
 import ./manual { Order, Settings }
-import ./matcher
 import ./meter { Meter }
 import ./sharing
 import ./supply { Interlock, Supply }

@@ -2,13 +2,11 @@
 part obey, rules/unit
 
 import ../wiring { Controls, Load, MachineReading, Micros, Milliwatts, Nominal, Rating, Timestamp }
+import ./closing { Attempt, Refusal, Withdrawal, may_close, still_in_step }
 import ./delay { Delay }
 import ./dispatch { Call, Cover }
 import ./manual { Denial, Order, Settings, View }
-import ./matcher {
-  Attempt, Matcher, Refusal, Withdrawal, matching_travel, may_close, settled_millihertz,
-  still_in_step,
-}
+import ./matcher { Matcher, matching_travel, settled_millihertz }
 import ./meter { Meter }
 import ./sharing { Loading }
 import ./steadiness { Steadiness }
@@ -239,7 +237,7 @@ fn Unit.match_supply(edit self, reading: MachineReading, supply: Supply) {
 // Tripping a breaker cuts its stroke short.
 fn Unit.review_order(edit self, elapsed: Micros, reading: MachineReading, supply: Supply) {
   wave = @meter.wave(supply.now)
-  withdrawal = matcher.reason_to_withdraw(wave, reading.terminals.voltage, @delay, elapsed, supply)
+  withdrawal = closing.reason_to_withdraw(wave, reading.terminals.voltage, @delay, elapsed, supply)
   if withdrawal is some(reason) { @enter(:withdrawing, :withdrawn(reason)) }
 }
 

@@ -24,7 +24,7 @@ spec fn Panel.may_close(self, at: Int, readings: Readings) -> Bool {
   @units.get(at) is some(unit)
     and readings.machines.get(at) is some(reading)
     and unit.meter.wave(readings.now) is some(wave)
-    and matcher.suits_supply(wave, reading.terminals.voltage, unit.delay, supply)
+    and closing.suits_supply(wave, reading.terminals.voltage, unit.delay, supply)
     and (not supply.reads_dead() or (only_engaged(@units, at) and all_open(readings)))
 }
 
