@@ -3,7 +3,7 @@ import ../wiring { Millivolts, Nominal, turn }
 import ./closing { Attempt, Refusal, may_close }
 import ./delay { Delay }
 import ./meter { Wave }
-import ./steadiness { Steadiness }
+import ./steadiness { OnTarget, Steadiness, is_near, settled_for, settled_millihertz }
 import ./supply { Supply }
 import ./synchronizer { Prediction, max_slip_millihertz }
 import ./trims { Trims }
@@ -18,11 +18,6 @@ const pause_after_refusal = 5s
 const usual_slip_millihertz = 100
 const cautious_slip_millihertz = 40
 
-// A prediction supposes a constant slip. So the speed has to stay near the wanted one for a while,
-// and not just sweep through it.
-pub const settled_millihertz = 20
-pub const settled_for = 1s
-
 pub type Verdict = wait | refuse(Attempt, Refusal) | close(Attempt) | give_up
 
 // A predicted phase, plus the slip in half a cycle.
@@ -31,12 +26,12 @@ type Lead = Int where -2 * turn <= it <= 2 * turn
 pub type Matcher {
   next_attempt: Duration,
   last_hopeful: Duration,  // when it last had a wave, and wasn't stuck
-  last_unsettled: Duration,
+  on_target: OnTarget,
   last_lead: Lead? = none,
 }
 
 pub fn Matcher.new(uptime: Duration) -> Matcher {
-  Matcher { next_attempt: uptime + settled_for, last_hopeful: uptime, last_unsettled: uptime }
+  Matcher { next_attempt: uptime + settled_for, last_hopeful: uptime, on_target: OnTarget(uptime) }
 }
 
 // How far the machine would lead the supply if the order were given half a cycle from now.
@@ -122,7 +117,7 @@ pub fn Matcher.step(
     controls.nudge(trims.raising_by(-slip, -voltage_gap, nominal), matching_travel)
 
     // A throttle at its stop brings the speed no nearer to nominal, so any that has held will do.
-    is_settled = @watch_speed(slip, supply.uptime)
+    is_settled = @on_target.has_stayed(is_near(slip, 0), supply.uptime)
       or (controls.throttle.abs() >= matching_travel and steadiness.has_held(nominal))
     trial = closing.judge(wave, voltage, is_settled, delay, supply) else return :wait
     return @attempt(trial.attempt, trial.refusal, supply.uptime)
@@ -136,7 +131,7 @@ pub fn Matcher.step(
   // with what it has. Its speed is steady, since its throttle is.
   makes_do =
     delay.is_learned and controls.throttle >= matching_travel and wave.frequency > live.frequency
-  is_settled = @watch_speed(if makes_do { 0 } else { speed_error }, supply.uptime)
+  is_settled = @on_target.has_stayed(makes_do or is_near(speed_error, 0), supply.uptime)
   trial = closing.judge(wave, voltage, is_settled, delay, supply) else return :wait
   if trial.attempt is :live_supply(prediction, _) and not @is_aligning(prediction, nominal) {
     return :wait
@@ -178,12 +173,6 @@ fn least_slip(delay: Delay) -> Int {
   } else {
     cautious_slip_millihertz
   }
-}
-
-// Returns whether the speed has settled.
-fn Matcher.watch_speed(edit self, speed_error: Int, uptime: Duration) -> Bool {
-  if speed_error.abs() > settled_millihertz { @last_unsettled = uptime }
-  uptime - @last_unsettled >= settled_for
 }
 
 // True in the cycle whose order would land nearest to the waves' meeting. That's the one in which

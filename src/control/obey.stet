@@ -94,7 +94,7 @@ fn Unit.move_throttle(edit self, millihertz: Int, own: Settings, supply: Supply)
 
   // The engine takes a moment to respond, and until then its slip only seems to be holding.
   if @meter.wave(supply.now) is some(wave)
-      and (own.nudged(@trims).frequency - wave.frequency).abs() > settled_millihertz {
+      and not steadiness.is_near(own.nudged(@trims).frequency, wave.frequency) {
     @steadiness.forget()
   }
 

@@ -6,7 +6,7 @@ import ./closing { Attempt, Refusal, Withdrawal, may_close, still_in_step }
 import ./delay { Delay }
 import ./dispatch { Call, Cover }
 import ./manual { Denial, Order, Settings, View }
-import ./matcher { Matcher, matching_travel, settled_millihertz }
+import ./matcher { Matcher, matching_travel }
 import ./meter { Meter }
 import ./sharing { Loading }
 import ./steadiness { Steadiness }
