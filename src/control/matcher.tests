@@ -4,7 +4,7 @@ import ./supply { Interlock }
 const nominal = Nominal { frequency: 50_000, voltage: 400_000 }
 const timed = unlearned.after_timing(300_000)
 
-data Outcome { verdict: Verdict, time: Duration, controls: Trims }
+data Outcome { verdict: Verdict, time: Duration, trims: Trims }
 
 // Runs a machine that ignores its controls until the first verdict. It starts half a turn away
 // from a 50 Hz supply.
@@ -15,7 +15,7 @@ fn first_verdict(
   interlock: Interlock = :steady,
   is_live: Bool = true,
 ) -> Outcome {
-  var matcher = Matcher(0s), controls = Trims {}, time = 0s
+  var matcher = Matcher(0s), trims = Trims {}, time = 0s
   loop {
     supply = Supply {
       nominal,
@@ -27,8 +27,8 @@ fn first_verdict(
     }
 
     wave = Wave { frequency, age: u32(time.micros() * frequency % turn / frequency) }
-    verdict = matcher.step(edit controls, wave, voltage, Steadiness(), delay, supply)
-    if verdict is not :wait { return Outcome { verdict, time, controls } }
+    verdict = matcher.step(edit trims, wave, voltage, Steadiness(), delay, supply)
+    if verdict is not :wait { return Outcome { verdict, time, trims } }
     time += 20ms
   }
 }
@@ -76,5 +76,5 @@ test "a dead supply's voltage limit holds on both sides of nominal" {
 test "a machine that doesn't respond is given up, with its controls at their stops" {
   outcome = first_verdict(50_000, 440_000)
   expect outcome.verdict is :give_up
-  expect outcome.controls.throttle > 0 and outcome.controls.regulator == -100_000_000
+  expect outcome.trims.throttle > 0 and outcome.trims.regulator == -100_000_000
 }
