@@ -7,7 +7,8 @@ import ./control/synchronizer {
 import ./control/delay { Delay }
 import ./control/unit { Event }
 import ./day_time { Instant }
-import ./station { Change, Reply, Station }
+import ./service { Change }
+import ./station { Reply, Station }
 import ./wiring { Micros, Milliwatts, turn }
 
 // The line for what has just happened to the machine at `at`.

@@ -5,10 +5,8 @@ import ./demand { Profile }
 import ./orders { Entry }
 import ./plant/plant { Plant }
 import ./ratings { Machine }
+import ./service { Change, Service }
 import ./wiring { Demand, Load, Nominal }
-
-// Something that the center would notice.
-pub type Change = served | shedding | blackout
 
 pub data Reply { entry: Entry, answer: Answer }
 
@@ -24,7 +22,7 @@ pub type Station {
   orders: List<Entry>,
   answered: Size = 0,  // how many of the orders have been
   profile: Profile,
-  is_short: Bool? = none,  // none before any demand, and after an unserved one ends
+  service: Service = :unreported,
 }
 
 // The day begins with every engine stopped and the supply dead.
@@ -76,7 +74,7 @@ pub fn Station.step(edit self) {
   if @time >= @profile.end { @panel.take_back_all() }
   @panel.step(@plant.readings, demand)
   @demand = demand.now
-  @change = @notice_change(was_live)
+  (@service, @change) = @review_service(was_live)
 }
 
 fn Station.answer_orders(edit self, demand: Demand) {
@@ -103,13 +101,20 @@ fn Station.answer_orders(edit self, demand: Demand) {
   }
 }
 
-fn Station.notice_change(edit self, was_live: Bool) -> Change? {
-  if @is_short == true and @has_demand_ceased() { @is_short = none }
-  if @demand == 0 { return none }
-  if was_live and not @plant.is_live() { return :blackout }
-  was_short = replace(edit @is_short, @panel.is_shedding)
-  if was_short == @is_short { return none }
-  if @panel.is_shedding { :shedding } else { :served }
+fn Station.review_service(self, was_live: Bool) -> (Service, Change?) {
+  before = if @service is :short and @has_demand_ceased() { Service.unreported } else { @service }
+  service.after_cycle(
+    before,
+    has_demand: @demand > 0,
+    has_supply_died: was_live and not @plant.is_live(),
+    is_short: @is_short(),
+  )
+}
+
+// A load that follows the demand at full ramp can be a hair behind it in every other cycle. So a
+// shortage begins with a shortfall that the next cycle couldn't make up, and ends with none.
+fn Station.is_short(self) -> Bool {
+  @panel.load < @demand and (@service is :short or not @panel.can_catch_up(@demand))
 }
 
 // Whether the demand was zero at any instant of this cycle. It may only touch zero, at a row's

@@ -33,20 +33,6 @@ pub fn next_load(load: Load, demand: Load, capacity: Milliwatts, nominal: Nomina
   min(demand.clamp(load - step, load + step), capacity)
 }
 
-// A load that follows the demand at full ramp can be a hair behind it in every other cycle. So
-// shedding begins with a shortfall that the next cycle couldn't make up, and ends with none.
-pub fn is_shedding(
-  was_shedding: Bool,
-  load: Load,
-  demand: Load,
-  capacity: Milliwatts,
-  nominal: Nominal,
-) -> Bool {
-  require capacity >= 0
-
-  load < demand and (was_shedding or next_load(load, demand, capacity, nominal) < demand)
-}
-
 test "a machine starts above 80% of the capacity ahead, and is released at 70%" {
   expect Cover { need: 81, in_service: 100, staying: 100 }.call() == :start
   expect Cover { need: each(71, 80), in_service: 100, staying: 100 }.call() == :keep

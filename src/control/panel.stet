@@ -22,7 +22,6 @@ const settling_time = 3s
 pub type Panel {
   pub readonly units: List<Unit>,
   pub readonly load: Load = 0,  // how much of the demand is connected
-  pub readonly is_shedding: Bool = false,
   nominal: Nominal,
   meter: Meter,
   uptime: Duration = 0s,
@@ -171,7 +170,16 @@ pub fn Panel.step(edit self, readings: Readings, demand: Demand) {
   }
 
   @load = dispatch.next_load(@load, demand.now, capacity, @nominal)
-  @is_shedding = dispatch.is_shedding(@is_shedding, @load, demand.now, capacity, @nominal)
+}
+
+// Whether the next cycle could connect all of this demand.
+pub fn Panel.can_catch_up(self, demand: Load) -> Bool {
+  var capacity = 0
+  for unit in @units {
+    if unit.stage is :closed(_) { capacity += unit.rating }
+  }
+
+  dispatch.next_load(@load, demand, capacity, @nominal) >= demand
 }
 
 // The connected load may lag behind a falling demand, and has to be carried too.
