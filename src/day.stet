@@ -3,19 +3,20 @@ import ./control/unit { Event }
 import ./log
 import ./station { Reply, Station }
 
+// `worst_degrees` is the furthest out of phase that any contacts met on a live supply.
+pub data Joinings { count: Int = 0, worst_degrees: F64 = 0.0 }
+
 // How the technicians did with one machine.
 pub data Debrief {
   name: Text,
   orders: Int = 0,
   refused: Int = 0,
-  joinings: Int = 0,
-  worst_degrees: F64 = 0.0,
+  joinings: Joinings = Joinings {},
   is_closing: Bool = false,  // an accepted order to close is still on its way
 }
 
 pub data Summary {
-  joinings: Int = 0,
-  worst_degrees: F64 = 0.0,
+  joinings: Joinings = Joinings {},
   refusals: Int = 0,
   shutdowns: Int = 0,
   trips: Int = 0,
@@ -41,11 +42,13 @@ pub fn run(take station: Station, print: fn(Str)) -> Summary {
   summary
 }
 
+// The claims tell one kind of line from another by counting the calls of `log_order`, `log_effects`
+// and `log_event`, so those have to stay functions of their own.
 fn log_cycle(station: Station, edit summary: Summary, print: fn(Str)) {
   // Each machine's event is logged once, in the order of the machines.
   spec units = station.panel.units
   claim log_event.calls.size == units.count(unit => unit.event is not none)
-  claim before log_event(_, at, event, _) {
+  claim before log_event(_, at, event, _, _) {
     at < units.size
       and units[at].event == event
       and log_event.calls.size == units[..at].count(unit => unit.event is not none)
@@ -53,7 +56,7 @@ fn log_cycle(station: Station, edit summary: Summary, print: fn(Str)) {
 
   // Before those, each order gets one line, in the order that they were answered.
   claim log_order.calls.size == station.replies.size
-  claim before log_order(_, reply, _) {
+  claim before log_order(_, reply, _, _) {
     station.replies.get(log_order.calls.size) == reply
       and log_event.calls.size == 0
       and log_effects.calls.size == 0
@@ -63,26 +66,19 @@ fn log_cycle(station: Station, edit summary: Summary, print: fn(Str)) {
   claim log_effects.calls.size == units.size
   claim before log_effects(_, at, _) { at == log_effects.calls.size }
 
-  for reply in station.replies {
-    log_order(station, reply, print)
-    summary.count_order(reply, station.machines[reply.entry.machine].name)
-  }
-
+  for reply in station.replies { log_order(station, reply, edit summary, print) }
   for at, unit in station.panel.units {
     log_effects(station, at, print)
-    event = unit.event else continue
-    log_event(station, at, event, print)
-    summary.count(event, station.plant.contact_degrees(at))
-    if edit summary.debriefs.get(at) is some(debrief) {
-      debrief.count(event, station.plant.contact_degrees(at))
-    }
+    if unit.event is some(event) { log_event(station, at, event, edit summary, print) }
   }
 
   if station.change is some(change) { print(log.supply_line(station, change)) }
 }
 
-fn log_order(station: Station, reply: Reply, print: fn(Str)) {
+fn log_order(station: Station, reply: Reply, edit summary: Summary, print: fn(Str)) {
   print(log.order_line(station, reply))
+  at = reply.entry.machine
+  summary.debriefs.get_or_insert(at, Debrief { name: station.machines[at].name }).count_order(reply)
 }
 
 // Logs what this cycle's orders did to one machine, which came before what the controller did.
@@ -98,36 +94,39 @@ fn log_effects(station: Station, at: Size, print: fn(Str)) {
   }
 }
 
-fn log_event(station: Station, at: Size, event: Event, print: fn(Str)) {
+fn log_event(station: Station, at: Size, event: Event, edit summary: Summary, print: fn(Str)) {
   print(log.machine_line(station, at, event))
+  contact_degrees = station.plant.contact_degrees(at)
+  summary.count(event, contact_degrees)
+  if edit summary.debriefs.get(at) is some(debrief) { debrief.count(event, contact_degrees) }
 }
 
-fn Summary.count_order(edit self, reply: Reply, name: Str) {
-  edit debrief = @debriefs.get_or_insert(reply.entry.machine, Debrief { name })
-  debrief.orders += 1
-  if reply.answer is :refused(_) { debrief.refused += 1 }
-  if reply.answer is :accepted(some(:close_ordered(_))) { debrief.is_closing = true }
+fn Debrief.count_order(edit self, reply: Reply) {
+  @orders += 1
+  if reply.answer is :refused(_) { @refused += 1 }
+  if reply.answer is :accepted(some(:close_ordered(_))) { @is_closing = true }
 }
 
 // The last row may hand a machine back while its breaker is on its way, and that joining counts
 // too.
 fn Debrief.count(edit self, event: Event, contact_degrees: F64?) {
-  if not replace(edit @is_closing, false) or event is not :joined(_) { return }
-  @joinings += 1
-  if contact_degrees is some(degrees) { @worst_degrees = max(@worst_degrees, degrees.abs()) }
+  if @is_closing and event is :joined(_) { @joinings.add(contact_degrees) }
+  @is_closing = false
 }
 
 fn Summary.count(edit self, event: Event, contact_degrees: F64?) {
   match event {
-    :joined(_) => {
-      @joinings += 1
-      if contact_degrees is some(degrees) { @worst_degrees = max(@worst_degrees, degrees.abs()) }
-    }
+    :joined(_) => @joinings.add(contact_degrees)
     :refused(_, _) | :withdrawn(_) => @refusals += 1
     :open_ordered => @shutdowns += 1
     :tripped => @trips += 1
     else => {}
   }
+}
+
+fn Joinings.add(edit self, contact_degrees: F64?) {
+  @count += 1
+  if contact_degrees is some(degrees) { @worst_degrees = max(@worst_degrees, degrees.abs()) }
 }
 
 fn Summary.measure(edit self, station: Station) {
@@ -150,7 +149,7 @@ pub fn Summary.text(self) -> Text {
   }
 
   var text = """
-    joinings   {joinings_text(@joinings, @worst_degrees)}
+    joinings   {@joinings.text()}
     refusals   {@refusals}
     shutdowns  {@shutdowns} normal, {@trips} tripped
     blackouts  {@blackouts}
@@ -165,10 +164,9 @@ pub fn Summary.text(self) -> Text {
 }
 
 fn Debrief.text(self) -> Text {
-  joinings = joinings_text(@joinings, @worst_degrees)
-  "{@name}: orders {@orders}, refused {@refused}, joinings by hand {joinings}"
+  "{@name}: orders {@orders}, refused {@refused}, joinings by hand {@joinings.text()}"
 }
 
-fn joinings_text(count: Int, worst_degrees: F64) -> Text {
-  "{count}, the worst {worst_degrees.to_fixed(1)}° out of phase"
+fn Joinings.text(self) -> Text {
+  "{@count}, the worst {@worst_degrees.to_fixed(1)}° out of phase"
 }

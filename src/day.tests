@@ -50,7 +50,7 @@ test "the log has every joining, transfer and refusal" (seed: u16) {
   expect movements.size == 10 and shown.size == 10
   for at, line in shown { expect line.starts_with(movements[at]) }
 
-  expect summary.joinings == 5 and lines.count(line => line.contains("has its share")) == 5
+  expect summary.joinings.count == 5 and lines.count(line => line.contains("has its share")) == 5
   expect summary.shutdowns == 5 and lines.count(line => line.contains(": unloading")) == 5
   expect summary.refusals == lines.count(line => line.starts_with("refuse"))
   expect lines.has("refuse    C: the supply is dead, but another machine has claimed it")
@@ -231,7 +231,7 @@ test "each accepted test is timed once, and is no joining" (
   check_log(station)
   check_hands(timed_lines(station), profile.end)
   (lines, summary) = logged(station)
-  expect summary.joinings == lines.count(line => line.starts_with("join"))
+  expect summary.joinings.count == lines.count(line => line.starts_with("join"))
   for machine in station.machines {
     expect lines.count(line => line == "order     {machine.name}: test accepted")
       == lines.count(line => line.starts_with("timed     {machine.name}:"))
@@ -381,7 +381,7 @@ test "a machine joins in step, though the demand turns round just before its fir
   profile = "time,kw\n00:00,80\n00:01,0\n00:02,80\n00:05,75\n00:06,83"
   (lines, summary) = logged(station_for(machines, profile, seed: 66, hertz: 60))
   expect lines.any(line => line.ends_with("°, limit 5°, so the order to close is withdrawn"))
-  expect summary.joinings == 2 and summary.worst_degrees <= 10.0
+  expect summary.joinings.count == 2 and summary.joinings.worst_degrees <= 10.0
 }
 
 test "a machine that's within the limits isn't retired while it waits for its turn" {
@@ -389,7 +389,7 @@ test "a machine that's within the limits isn't retired while it waits for its tu
   high = ["B", "C", "D", "E"].map(name => "{name},100,455,50,90").join("\n")
   machines = "name,kw,volts,hertz,breaker_ms\nA,100,400,50,90\n{high}"
   (_, summary) = logged(station_for(machines, "time,kw\n00:00,450\n00:03,450", seed: 22))
-  expect summary.joinings == 5
+  expect summary.joinings.count == 5
 }
 
 const called_twice = "time,kw\n00:00,130\n00:05,130\n00:06,40\n00:15,40\n00:16,130\n00:25,130"
@@ -408,7 +408,7 @@ test "one that can't catch up with the supply is retired" {
   machines = "name,kw,volts,hertz,breaker_ms\nA,100,400,50,90\nB,100,400,45,200"
   (lines, summary) = logged(station_for(machines, called_twice))
   expect lines.has("retire    B: it can't be matched to the supply, and is out of service")
-  expect summary.joinings == 1
+  expect summary.joinings.count == 1
 }
 
 test "a day with no demand starts nothing and logs nothing" {

@@ -11,6 +11,11 @@ import ./service { Change }
 import ./station { Reply, Station }
 import ./wiring { Micros, Milliwatts, turn }
 
+// Each of these is the reason in more than one kind of line.
+const supply_busy_text = "another machine is joining or leaving"
+const supply_live_text = "the supply is live"
+const overdue_text = "a zero crossing is overdue"
+
 // The line for what has just happened to the machine at `at`.
 pub fn machine_line(station: Station, at: Size, event: Event) -> Text {
   delay = station.panel.units[at].delay
@@ -93,14 +98,14 @@ fn denial_text(denial: Denial) -> Text {
     :not_in_hand => "it isn't in hand"
     :not_running => "its engine isn't running"
     :running => "its engine is running"
-    :supply_live => "the supply is live"
-    :supply_busy => "another machine is joining or leaving"
+    :supply_live => supply_live_text
+    :supply_busy => supply_busy_text
     :on_supply => "it's on the supply"
     :past_stop => "that would pass the 10% stop"
     :warming_up => "its engine is warming up"
     :no_wave => "it shows no wave"
     :no_supply_wave => "the supply's wave hasn't been measured yet"
-    :unpredicted(none) => "a zero crossing is overdue"
+    :unpredicted(none) => overdue_text
     :unpredicted(some(mismatch)) => mismatch_text(mismatch)
     :unsafe(attempt, refusal) => refusal_text(attempt, refusal)
     :voltage_leaving(gap) =>
@@ -136,7 +141,7 @@ fn refusal_text(attempt: Attempt, refusal: Refusal) -> Text {
     :mismatch(mismatch) => mismatch_text(mismatch)
     :supply_claimed => "another machine has claimed it"
     :breaker_test => "another machine's breaker is being tested"
-    :supply_busy => "another machine is joining or leaving"
+    :supply_busy => supply_busy_text
     :speed_unsettled => "its speed hasn't settled"
   }
 
@@ -149,9 +154,9 @@ fn refusal_text(attempt: Attempt, refusal: Refusal) -> Text {
 fn withdrawal_text(withdrawal: Withdrawal) -> Text {
   match withdrawal {
     :engine_failed => "an engine has failed"
-    :crossing_overdue => "a zero crossing is overdue"
+    :crossing_overdue => overdue_text
     :drifted(mismatch) => mismatch_text(mismatch)
-    :supply_live => "the supply is live"
+    :supply_live => supply_live_text
   }
 }
 
