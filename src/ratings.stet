@@ -16,7 +16,8 @@ pub type Hertz = Decimal(3) where 45 <= it <= 65
 pub type BreakerMs = Int where delay.shortest_ms <= it <= delay.longest_ms
 pub type DroopPercent = Decimal(2) where 2 <= it <= 8
 
-// The controller is told only a machine's `kw`. It has to measure or learn the rest.
+// The controller runs a machine by its `kw` alone, and has to measure or learn the rest. It's given
+// `volts` and `hertz` only to answer a technician's order, by way of `settings`.
 pub data Machine {
   name: Name,
   kw: Kilowatts,

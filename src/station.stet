@@ -71,7 +71,7 @@ pub fn Station.step(edit self) {
   demand = @profile.at(@time)
   @panel.measure(@plant.readings)
   @answer_orders(demand)
-  if @time >= @profile.end { @panel.take_back_all() }
+  if @time >= @profile.end { @panel.hand_back_all() }
   @panel.step(@plant.readings, demand)
   @demand = demand.now
   (@service, @change) = @review_service(was_live)

@@ -21,11 +21,11 @@ pub fn Unit.obey(
   claim closed_safely(old self, self, reading, supply)
   claim stopped_safely(old self, self, reading)
   claim if result is :accepted(_) {
-    @control == match order {
-      :start => Control.kept_running
-      :stop => Control.stopping
-      :auto => Control.automatic
-      else => old @control
+    @mode == match order {
+      :start => Mode.kept_running
+      :stop => Mode.stopping
+      :auto => Mode.automatic
+      else => old @mode
     }
   }
 
@@ -64,8 +64,8 @@ pub fn Unit.obey(
 
 pub fn Unit.hand_back(edit self, uptime: Duration) {
   // What the matcher saw before the machine was taken in hand is stale.
-  if @is_in_hand() and @stage is :matching(_) { @stage = :matching(Matcher(uptime)) }
-  @control = :automatic
+  if @is_in_hand() and @stage is :standing_by(_) { @stage = :standing_by(Matcher(uptime)) }
+  @mode = :automatic
 }
 
 // Orders are answered before the controller acts, so the readings may be ahead of the stage.
@@ -78,11 +78,11 @@ fn Unit.hindrance(self, reading: MachineReading) -> Denial? {
 fn Unit.bar_to_handling(self) -> Denial? {
   if not @is_in_hand() { return :not_in_hand }
   if @stage is :closed(_) { return :on_supply }
-  if @stage is :stopped or @control is :stopping { :not_running } else { none }
+  if @stage is :stopped or @mode is :stopping { :not_running } else { none }
 }
 
 fn Unit.start_by_hand(edit self, supply: Supply) -> Answer {
-  @control = :kept_running
+  @mode = :kept_running
   if @stage is not :stopped { return :accepted(none) }
   @start_engine(supply.uptime)
   :accepted(:started)
@@ -136,7 +136,7 @@ fn Unit.stop_by_hand(edit self, relief: Relief) -> Answer {
     return :refused(:needed(relief.staying, relief.need))
   }
 
-  @control = :stopping
+  @mode = :stopping
   if @stage is :closed(_) | :stopped { return :accepted(none) }
   @stage = :stopped
   :accepted(:stopped)

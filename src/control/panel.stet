@@ -46,7 +46,7 @@ pub fn Panel.measure(edit self, readings: Readings) {
   claim every at, unit in @units {
     before = (old @units)[at]
     measured(before.meter, unit.meter, readings.machines[at].terminals, @nominal, readings.now)
-      and (unit.stage, unit.control, unit.delay) == (before.stage, before.control, before.delay)
+      and (unit.stage, unit.mode, unit.delay) == (before.stage, before.mode, before.delay)
       and unit.controls() == before.controls()
   }
 
@@ -110,7 +110,7 @@ pub fn Panel.obey(
 
 // For the end of the day. A stopped machine is left alone, or it would be started just for the load
 // bank.
-pub fn Panel.take_back_all(edit self) {
+pub fn Panel.hand_back_all(edit self) {
   claim never allocates
   claim terminates
   claim @units.size == old @units.size and @meter == old @meter

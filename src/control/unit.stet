@@ -19,12 +19,12 @@ const warm_up = 10s
 pub type Duty = loading | sharing | unloading
 
 // Who decides whether the machine runs: the controller, or a technician who has it in hand.
-pub type Control = automatic | kept_running | stopping
+pub type Mode = automatic | kept_running | stopping
 
 pub type Stage =
   | stopped
   | warming_up(until: Duration)
-  | matching(Matcher)
+  | standing_by(Matcher)  // warm and off the supply, and being matched unless it's in hand
   | closing(ordered_at: Timestamp)
   | withdrawing
   | closed(Duty)
@@ -59,7 +59,7 @@ pub data Share { loading: Loading, is_balanced: Bool, connected: Milliwatts, sta
 pub type Unit {
   pub readonly rating: Rating,
   pub readonly stage: Stage = :stopped,
-  pub readonly control: Control = :automatic,
+  pub readonly mode: Mode = :automatic,
   pub readonly meter: Meter,
   pub readonly delay: Delay = delay.unlearned,
   pub readonly event: Event? = none,  // what the latest step did
@@ -91,7 +91,7 @@ pub fn Unit.is_engaged(self) -> Bool {
 
 pub fn Unit.is_under_test(self) -> Bool { @stage is :testing(_) | :ending_test }
 
-pub fn Unit.is_running_free(self) -> Bool { @stage is :warming_up(_) | :matching(_) }
+pub fn Unit.is_running_free(self) -> Bool { @stage is :warming_up(_) | :standing_by(_) }
 
 pub fn Unit.is_sharing(self) -> Bool { @stage is :closed(:loading | :sharing) }
 
@@ -101,10 +101,10 @@ pub fn Unit.is_staying(self) -> Bool {
     @stage is :closed(_) and @controls().runs and @controls().closes_breaker
   }
 
-  @is_sharing() and @control is not :stopping
+  @is_sharing() and @mode is not :stopping
 }
 
-pub fn Unit.is_in_hand(self) -> Bool { @control is not :automatic }
+pub fn Unit.is_in_hand(self) -> Bool { @mode is not :automatic }
 
 // Whether the controller can rely on having it when it's needed.
 pub fn Unit.is_in_service(self) -> Bool {
@@ -161,32 +161,36 @@ pub fn Unit.step(edit self, reading: MachineReading, supply: Supply, share: Shar
   match @stage {
     // A dead engine can't hand its load over, and would drag the others down.
     :closed(_) if reading.has_failed => @enter(:opening, :tripped)
-    :stopped | :warming_up(_) | :matching(_) if reading.has_failed =>
+    :stopped | :warming_up(_) | :standing_by(_) if reading.has_failed =>
       @enter(:out_of_service, :failed)
 
     // A breaker may be closed against its order. Stopping would make the engine a drag on the rest.
-    :warming_up(_) | :matching(_) if reading.closed_at is not none => {}
+    :warming_up(_) | :standing_by(_) if reading.closed_at is not none => {}
 
     :stopped => if @call(cover) is :start {
       @start_engine(supply.uptime)
       @event = :started
     }
-    :warming_up(_) | :matching(_) if @call(cover) is :release => @enter(:stopped, :stopped)
-    :warming_up(until) => if supply.uptime >= until { @stage = :matching(Matcher(supply.uptime)) }
-    :matching(_) => if not @is_in_hand() { @match_supply(reading, supply) }
+    :warming_up(_) | :standing_by(_) if @call(cover) is :release => @enter(:stopped, :stopped)
+    :warming_up(until) => if supply.uptime >= until {
+      @stage = :standing_by(Matcher(supply.uptime))
+    }
+    :standing_by(_) => if not @is_in_hand() { @match_supply(reading, supply) }
     :closing(ordered_at) => if reading.closed_at is some(closed_at) {
       @enter(:closed(:loading), :joined(@time_stroke(ordered_at, closed_at)))
     } else {
       @review_order(supply.now -% ordered_at, reading, supply)
     }
-    :withdrawing => if reading.closed_at is none { @stage = :matching(Matcher(supply.uptime)) }
+    :withdrawing => if reading.closed_at is none { @stage = :standing_by(Matcher(supply.uptime)) }
     :closed(duty) => {
       target = if duty is :unloading { Loading {} } else { share.loading }
       actual = sharing.loading(reading.output, @rating)
       @trims.nudge(sharing.nudge(actual, target, supply), wiring.full_travel)
       if supply.interlock is :steady { @review_duty(duty, reading, share, cover) }
     }
-    :opening => if reading.closed_at is none { @enter(:matching(Matcher(supply.uptime)), :opened) }
+    :opening => if reading.closed_at is none {
+      @enter(:standing_by(Matcher(supply.uptime)), :opened)
+    }
     :testing(ordered_at) => if reading.closed_at is some(closed_at) {
       @enter(:ending_test, :timed(@time_stroke(ordered_at, closed_at)))
     } else if not supply.is_dead() {
@@ -200,7 +204,7 @@ pub fn Unit.step(edit self, reading: MachineReading, supply: Supply, share: Shar
 fn Unit.enter(edit self, stage: Stage, event: Event) { (@stage, @event) = (stage, event) }
 
 fn Unit.call(self, cover: Cover) -> Call {
-  match @control {
+  match @mode {
     :automatic => cover.call()
     :kept_running => :keep
     :stopping => :release
@@ -225,7 +229,7 @@ fn Unit.time_stroke(edit self, ordered_at: Timestamp, closed_at: Timestamp) -> M
 
 fn Unit.match_supply(edit self, reading: MachineReading, supply: Supply) {
   wave = @meter.wave(supply.now)
-  :matching(matcher) = edit @stage else panic("only a matching unit is matched")
+  :standing_by(matcher) = edit @stage else panic("only a unit that's standing by is matched")
   match matcher.step(edit @trims, wave, reading.terminals.voltage, @steadiness, @delay, supply) {
     :wait => {}
     :refuse(attempt, refusal) => @event = :refused(attempt, refusal)
@@ -234,7 +238,7 @@ fn Unit.match_supply(edit self, reading: MachineReading, supply: Supply) {
   }
 }
 
-// Tripping a breaker cuts its stroke short.
+// An order to close can be withdrawn until the contacts meet, which cuts the stroke short.
 fn Unit.review_order(edit self, elapsed: Micros, reading: MachineReading, supply: Supply) {
   wave = @meter.wave(supply.now)
   withdrawal = closing.reason_to_withdraw(wave, reading.terminals.voltage, @delay, elapsed, supply)
@@ -243,8 +247,8 @@ fn Unit.review_order(edit self, elapsed: Micros, reading: MachineReading, supply
 
 fn Unit.review_duty(edit self, duty: Duty, reading: MachineReading, share: Share, cover: Cover) {
   // A technician's stop is off for good once the machines that stay aren't enough.
-  is_stop_off = @control is :stopping and share.staying < cover.need
-  if is_stop_off { @control = :kept_running }
+  is_stop_off = @mode is :stopping and share.staying < cover.need
+  if is_stop_off { @mode = :kept_running }
   staying = @relied_on(share, cover)
   is_released = @call(cover) is :release
   match duty {

@@ -79,7 +79,7 @@ spec fn kept_unit_rules(
 spec fn handed_back(before: Unit, after: Unit) -> Bool {
   (after.stage is :stopped or not after.is_in_hand())
     and (after.stage == before.stage
-      or (before.stage is :matching(_) and after.stage is :matching(_)))
+      or (before.stage is :standing_by(_) and after.stage is :standing_by(_)))
     and after.controls() == before.controls()
     and (after.meter, after.delay) == (before.meter, before.delay)
 }

@@ -60,7 +60,7 @@ pub spec fn tested_safely(
 ) -> Bool {
   if not before.is_under_test() { return not after.is_under_test() }
   not after.controls().runs
-    and after.control == before.control
+    and after.mode == before.mode
     and after.event is none | some(:timed(_) | :withdrawn(_))
     and (after.is_under_test() or (after.stage is :stopped and reading.closed_at is none))
     and after.controls().closes_breaker
@@ -132,9 +132,9 @@ pub spec fn reported_refusal(
   supply: Supply,
 ) -> Bool {
   (after.event is some(:refused(_, _)))
-    == (before.stage is :matching(matcher)
+    == (before.stage is :standing_by(matcher)
       and not before.is_in_hand()
-      and after.stage is :matching(_)
+      and after.stage is :standing_by(_)
       and reading.closed_at is none
       and after.meter.wave(supply.now) is some(wave)
       and matcher.tries(wave, after.delay, supply))
@@ -149,11 +149,11 @@ pub spec fn kept_hands_off(before: Unit, after: Unit, reading: MachineReading) -
     or shut_down(before, after, reading)
     or (before.is_sharing() and not after.is_sharing())
   after.is_in_hand()
-    and (before.control is :stopping or after.control is :kept_running)
+    and (before.mode is :stopping or after.mode is :kept_running)
     and (was.runs or not controls.runs)
     and (was.closes_breaker or not controls.closes_breaker)
     and (before.stage is :closed(_) or after.trims == before.trims)
-    and (not is_released or before.control is :stopping or reading.has_failed)
+    and (not is_released or before.mode is :stopping or reading.has_failed)
 }
 
 // An engine starts, and a breaker is ordered closed, only for an accepted order that says so. Each
