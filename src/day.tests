@@ -1,21 +1,16 @@
 import ./demand
 import ./drawn { Minutes, Move, Percent, Scramble, Site }
+import ./mains { Mains, each_mains }
 import ./orders { Entry }
 import ./ratings
-import ./wiring { Nominal }
 
 const three_machines =
   "name,kw,volts,hertz,breaker_ms\nA,40,400,50,90\nB,100,428,51.5,420\nC,60,400,50,200"
 
 const two_peaks = "time,kw\n00:00,150\n00:04,150\n00:06,20\n00:14,20\n00:16,150"
 
-fn station_for(machines: Str, profile: Str, seed: Int = 1, hertz: Int = 50) -> Station {
-  Station(
-    ratings.parse(machines),
-    demand.parse(profile),
-    Nominal { frequency: hertz * 1000, voltage: 400_000 },
-    seed,
-  )
+fn station_for(machines: Str, profile: Str, seed: Int = 1, mains: Mains = :fifty) -> Station {
+  Station(ratings.parse(machines), demand.parse(profile), mains.nominal(), seed)
 }
 
 // The log's lines, without their times.
@@ -302,7 +297,7 @@ test "so is demand that's never met at all" {
 
 test "with no machine to meet it, each spell of demand is logged as shed as it begins" (
   legs: [(Bool, Minutes); 6],
-  is_sixty_hertz: Bool,
+  mains: Mains,
 ) {
   var rows = "time,kw", starts = List<Int>(), minute = 0
   for at, (is_wanted, minutes) in legs {
@@ -313,7 +308,7 @@ test "with no machine to meet it, each spell of demand is logged as shed as it b
   }
 
   machines = "name,kw,volts,hertz,breaker_ms,fails_at\nA,100,400,50,90,00:00"
-  station = station_for(machines, rows, hertz: if is_sixty_hertz { 60 } else { 50 })
+  station = station_for(machines, rows, mains: mains)
   lines = timed_lines(station).filter(line => is_about_the_supply(line.1))
   expect lines.size == starts.size
   for at, (ms, line) in lines {
@@ -331,7 +326,7 @@ test "so is one that begins in any cycle from a trip to its blackout" {
 
 test "demand that rises just under the ramp's limit isn't logged as shed" {
   machines = "name,kw,volts,hertz,breaker_ms\nA,100,400,60,90"
-  (lines, _) = logged(station_for(machines, "time,kw\n00:00,0\n00:02,0\n00:03,119", hertz: 60))
+  (lines, _) = logged(station_for(machines, "time,kw\n00:00,0\n00:02,0\n00:03,119", mains: :sixty))
   expect lines.filter(line => line.starts_with("shed"))
     == ["shed      demand has outrun the machines on the supply, at 100.0 kW"]
 }
@@ -344,7 +339,7 @@ test "a steady rise in demand is logged as shed once at most, and only if it's t
   profile = "time,kw\n00:00,0\n00:01,0\n00:02,{top}"
 
   // After 01:45, even the demand that's followed comes near the rating.
-  lines = timed_lines(station_for(machines, profile, hertz: each(50, 60)))
+  lines = timed_lines(station_for(machines, profile, mains: each_mains()))
   sheds = lines.count(line => line.0 < 105_000 and line.1.starts_with("shed"))
   if per_mille == 1200 {
     expect sheds <= 1  // Rounding decides.
@@ -379,7 +374,7 @@ test "a machine whose order is withdrawn isn't logged as leaving the supply" {
 test "a machine joins in step, though the demand turns round just before its first order" {
   machines = "name,kw,volts,hertz,breaker_ms,droop_percent\nA,100,400,60,90,8\nB,100,400,60,500,4"
   profile = "time,kw\n00:00,80\n00:01,0\n00:02,80\n00:05,75\n00:06,83"
-  (lines, summary) = logged(station_for(machines, profile, seed: 66, hertz: 60))
+  (lines, summary) = logged(station_for(machines, profile, seed: 66, mains: :sixty))
   expect lines.any(line => line.ends_with("°, limit 5°, so the order to close is withdrawn"))
   expect summary.joinings.count == 2 and summary.joinings.worst_degrees <= 10.0
 }
@@ -395,9 +390,9 @@ test "a machine that's within the limits isn't retired while it waits for its tu
 const called_twice = "time,kw\n00:00,130\n00:05,130\n00:06,40\n00:15,40\n00:16,130\n00:25,130"
 
 test "a machine that can't reach the usual slip joins again once its breaker has been timed" {
-  (hertz, slow) = each((50, "45.5"), (60, "54.6"))
-  machines = "name,kw,volts,hertz,breaker_ms\nA,100,400,{hertz},90\nB,100,400,{slow},200"
-  (lines, _) = logged(station_for(machines, called_twice, hertz: hertz))
+  (mains, slow) = each((Mains.fifty, "45.5"), (Mains.sixty, "54.6"))
+  machines = "name,kw,volts,hertz,breaker_ms\nA,100,400,{mains.hertz()},90\nB,100,400,{slow},200"
+  (lines, _) = logged(station_for(machines, called_twice, mains: mains))
   expect lines.count(line => line.starts_with("join      B:")) == 2
   expect not lines.any(line => line.starts_with("retire"))
   expect lines.filter(line => line.starts_with("shed"))

@@ -2,6 +2,7 @@
 import ./control/manual { Order }
 import ./day_time { DayTime }
 import ./demand { Profile, Row }
+import ./mains { Mains }
 import ./orders { Entry }
 import ./ratings { BreakerMs, DroopPercent, Kilowatts, Machine, Volts }
 import ./wiring { Nominal }
@@ -36,11 +37,9 @@ fn Drawn.machine(self, name: Str, nominal: Nominal) -> Machine {
   }
 }
 
-pub data Site { sets: [Drawn; 4], volts: Volts, is_sixty_hertz: Bool }
+pub data Site { sets: [Drawn; 4], volts: Volts, mains: Mains }
 
-pub fn Site.nominal(self) -> Nominal {
-  Nominal { frequency: if @is_sixty_hertz { 60_000 } else { 50_000 }, voltage: u32(@volts * 1000) }
-}
+pub fn Site.nominal(self) -> Nominal { @mains.nominal(@volts) }
 
 pub fn Site.machines(self) -> List<Machine> {
   List.filled_by(@sets.size, at => @sets[at].machine("M{at}", @nominal()))

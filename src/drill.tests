@@ -2,24 +2,29 @@
 import ./day
 import ./day_time { Instant }
 import ./demand
+import ./mains { Mains, each_mains }
 import ./orders
 import ./ratings
 import ./station { Station }
-import ./wiring { Nominal }
 
 const header = "name,kw,volts,hertz,breaker_ms,fails_at"
 const pair = "A,100,400,50,90,\nB,60,400,50,200,"
 const light = "00:00,40\n00:05,40"
 
 // The log's lines and then the summary's, with each run of spaces made one.
-fn drill(machine_rows: Str, demand_rows: Str, order_rows: [Str], hertz: Int = 50) -> List<Text> {
+fn drill(
+  machine_rows: Str,
+  demand_rows: Str,
+  order_rows: [Str],
+  mains: Mains = :fifty,
+) -> List<Text> {
   machines = ratings.parse("{header}\n{machine_rows}")
   profile = demand.parse("time,kw\n{demand_rows}")
   rows = order_rows.map(row => if row.count(",") == 2 { "{row}," } else { "{row}" })
   entries = orders.parse("time,machine,order,amount\n{rows.join("\n")}", machines, profile)
-  nominal = Nominal { frequency: hertz * 1000, voltage: 400_000 }
   var lines = List<Text>()
-  summary = day.run(Station(machines, profile, nominal, 1, entries), line => lines.push(line))
+  summary =
+    day.run(Station(machines, profile, mains.nominal(), 1, entries), line => lines.push(line))
   for line in summary.text().lines() { lines.push(line) }
   lines.map(line => line.words().list().join(" "))
 }
@@ -27,15 +32,15 @@ fn drill(machine_rows: Str, demand_rows: Str, order_rows: [Str], hertz: Int = 50
 fn with_text(lines: [Text], text: Str) -> List<Text> { lines.filter(line => line.contains(text)) }
 
 test "an order is answered in the first cycle whose logged time isn't before its own" {
-  (hertz, given, logged) = each(
-    (50, "00:00", "00:00:00.020"),
-    (50, "00:00:01", "00:00:01.000"),
-    (50, "00:00:01.001", "00:00:01.020"),
-    (60, "00:00:00.999", "00:00:00.999"),
-    (60, "00:00:01", "00:00:01.016"),
-    (60, "00:04:59.999", "00:05:00.004"),
+  (mains, given, logged) = each(
+    (Mains.fifty, "00:00", "00:00:00.020"),
+    (Mains.fifty, "00:00:01", "00:00:01.000"),
+    (Mains.fifty, "00:00:01.001", "00:00:01.020"),
+    (Mains.sixty, "00:00:00.999", "00:00:00.999"),
+    (Mains.sixty, "00:00:01", "00:00:01.016"),
+    (Mains.sixty, "00:04:59.999", "00:05:00.004"),
   )
-  lines = drill("A,100,400,{hertz},90,", light, ["{given},A,auto"], hertz)
+  lines = drill("A,100,400,{mains.hertz()},90,", light, ["{given},A,auto"], mains)
   expect with_text(lines, " order ") == ["{logged} order A: auto accepted"]
 }
 
@@ -249,19 +254,19 @@ test "a look is answered while the breaker moves, and changes nothing" {
 }
 
 // B is started by hand and nudged at 00:01, and then given `orders`. Returns its lines from 00:02.
-fn practice(nudge: Str, orders: [Str], hertz: Int = 50) -> List<Text> {
+fn practice(nudge: Str, orders: [Str], mains: Mains = :fifty) -> List<Text> {
   rows = ["00:01,B,start", "00:01,B,{nudge}"].map(row => "{row}") + orders.map(row => "{row}")
-  machines = "A,100,400,{hertz},90,\nB,60,400,{hertz},200,"
-  with_text(since(drill(machines, light, rows.map(row => row[..]), hertz), "00:02"), " B: ")
+  machines = "A,100,400,{mains.hertz()},90,\nB,60,400,{mains.hertz()},200,"
+  with_text(since(drill(machines, light, rows.map(row => row[..]), mains), "00:02"), " B: ")
 }
 
 fn last_word(line: Str) -> Text { line.words().last() else panic("a line has words") }
 
 // Follows the advice of each refusal, from a first try at `first`, and returns the last time.
-fn best_time(nudge: Str, first: Str, hertz: Int = 50) -> Text {
+fn best_time(nudge: Str, first: Str, mains: Mains = :fifty) -> Text {
   var time: Text = first
   for _ in 0..3 {
-    answer = practice(nudge, ["{time},B,close"], hertz)[0]
+    answer = practice(nudge, ["{time},B,close"], mains)[0]
     if not answer.contains("refused: phase") { break }
     time = last_word(answer)
   }
@@ -270,10 +275,10 @@ fn best_time(nudge: Str, first: Str, hertz: Int = 50) -> Text {
 }
 
 test "a refusal for phase gives the nearest time at which the order lands in step" {
-  (hertz, slip) = (each(50, 60), each("0.04", "-0.04", "0.025"))
-  best = best_time("speed,{slip}", "00:03:00", hertz)
+  (mains, slip) = (each_mains(), each("0.04", "-0.04", "0.025"))
+  best = best_time("speed,{slip}", "00:03:00", mains)
   expect "00:02:39" < best < "00:03:21"
-  lines = practice("speed,{slip}", ["{best},B,close"], hertz)
+  lines = practice("speed,{slip}", ["{best},B,close"], mains)
   expect lines[0] == "{best} order B: close accepted" and lines[2].contains(" join ")
   expect figure(lines[2], 6).abs() < 3.0
 }

@@ -1,8 +1,9 @@
 import ./day_time { DayTime }
 import ./drawn { Minutes, Move, Percent, Scramble, Site }
+import ./mains { Mains, each_mains }
 import ./ratings { DroopPercent }
 
-const european = Nominal { frequency: 50_000, voltage: 400_000 }
+const european = Mains.fifty.nominal()
 
 // How long a trip may disturb the frequency and the voltage.
 const recovery = 10s
@@ -128,13 +129,13 @@ test "in the last shutdown, a large machine doesn't leave a small one with a jol
     D,400.494,15000,58.2,97,2,
     """)
   legs: [(Percent, Minutes); 5] = [(48, 8), (56, 4), (15, 8), (62, 8), (107, 1)]
-  check_day(machines, legs, Nominal { frequency: 60_000, voltage: 15_000_000 }, 10_757)
+  check_day(machines, legs, Mains.sixty.nominal(15_000), 10_757)
 }
 
 // The first machine may be anything that the file allows. The second suits the supply.
-fn check_stand_in(first: Machine, volts: ratings.Volts, hertz: Int) {
-  nominal = Nominal { frequency: hertz * 1000, voltage: u32(volts * 1000) }
-  second = Machine { ..plain, name: "B", volts, hertz: ratings.Hertz.units(nominal.frequency) }
+fn check_stand_in(first: Machine, volts: ratings.Volts, mains: Mains) {
+  nominal = mains.nominal(volts)
+  second = Machine { ..plain, name: "B", volts, hertz: mains.setting() }
   var station = Station([first, second], demand.parse("time,kw\n00:00,50\n00:10,50"), nominal, 1)
   while station.panel.load < station.demand or station.demand == 0 {
     expect station.time < 3m
@@ -148,11 +149,11 @@ test "no machine keeps the center waiting for one that fits" (
   droop_percent: DroopPercent,
   supply_volts: ratings.Volts,
 ) {
-  check_stand_in(Machine { ..plain, volts, hertz, droop_percent }, supply_volts, each(50, 60))
+  check_stand_in(Machine { ..plain, volts, hertz, droop_percent }, supply_volts, each_mains())
 }
 
 test "nor does one whose voltage is too low for its timer to see" {
-  check_stand_in(plain, 11_000, 50)
+  check_stand_in(plain, 11_000, :fifty)
 }
 
 data Sized { kw: ratings.Kilowatts, droop_percent: DroopPercent }
@@ -196,8 +197,8 @@ type Wait = Int where 0 <= it <= 300  // in milliseconds
 
 // A claims the supply at 00:00:11 and leaves it at 00:02, by a trip or a normal shutdown. B runs at
 // nominal, and is ordered closed in every cycle from `wait` after A's breaker is ordered open.
-fn check_reclaim(breaker_ms: ratings.BreakerMs, wait: Wait, trips: Bool, hertz: Int, seed: Int) {
-  tuned = Machine { ..plain, hertz: ratings.Hertz.units(hertz * 1000), breaker_ms }
+fn check_reclaim(breaker_ms: ratings.BreakerMs, wait: Wait, trips: Bool, mains: Mains, seed: Int) {
+  tuned = Machine { ..plain, hertz: mains.setting(), breaker_ms }
   fails_at: DayTime? = if trips { DayTime { minute: 2 } } else { none }
   machines = [Machine { ..tuned, fails_at }, Machine { ..tuned, name: "B" }]
   leaves_at = if trips { 2m + 20ms } else { 2m + 3020ms }
@@ -214,13 +215,15 @@ fn check_reclaim(breaker_ms: ratings.BreakerMs, wait: Wait, trips: Bool, hertz: 
   }
 
   profile = demand.parse("time,kw\n00:00,20\n00:01,20\n00:02,0\n00:03,0")
-  var station =
-    Station(machines, profile, Nominal { ..european, frequency: hertz * 1000 }, seed, entries)
+  var station = Station(machines, profile, mains.nominal(), seed, entries)
   while station.time < leaves_at + 10s {
     was_running = station.panel.units.map(unit => unit.controls().runs)
     station.step()
     is_live = station.plant.is_live()
-    if is_live { expect (station.plant.hertz() - F64(hertz)).abs() <= 0.2 }
+    if is_live {
+      expect (station.plant.hertz() - F64(mains.hertz())).abs() <= 0.2
+    }
+
     for reply in station.replies {
       :shown(view) = reply.answer else continue
       at = reply.entry.machine
@@ -228,7 +231,7 @@ fn check_reclaim(breaker_ms: ratings.BreakerMs, wait: Wait, trips: Bool, hertz: 
 
       // A machine that's on the supply has no slip, and one that's off it runs at nominal.
       is_apart = is_live and station.plant.readings.machines[at].closed_at is none
-      slip = if is_apart { F64(hertz) - station.plant.hertz() } else { 0.0 }
+      slip = if is_apart { F64(mains.hertz()) - station.plant.hertz() } else { 0.0 }
       expect (F64(view.slip) / 1000.0 - slip).abs() <= 0.03
     }
   }
@@ -242,9 +245,9 @@ test "however soon the supply is claimed again, it stays near nominal and every 
   trips: Bool,
   seed: u16,
 ) {
-  check_reclaim(breaker_ms, wait, trips, each(50, 60), seed)
+  check_reclaim(breaker_ms, wait, trips, each_mains(), seed)
 }
 
 test "that holds for the quickest claim, whatever the rotors' angles" {
-  check_reclaim(20, 0, each(false, true), each(50, 60), each(0..40))
+  check_reclaim(20, 0, each(false, true), each_mains(), each(0..40))
 }

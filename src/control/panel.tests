@@ -1,19 +1,19 @@
 // These tests wire the controller to the simulated plant, and judge it by what the plant sees.
+import ../mains { Mains, each_mains }
 import ../plant/plant { Plant }
 import ../ratings { BreakerMs, DroopPercent, Kilowatts, Machine }
 import ./unit { Event }
 
 const kw = 1_000_000
-const european = Nominal { frequency: 50_000, voltage: 400_000 }
 const standard = Machine { name: "A", kw: 100, volts: 400, hertz: 50, breaker_ms: 500 }
 
 type Bench { machines: List<Machine>, panel: Panel, plant: Plant }
 
-fn Bench.new(machines: [Machine], nominal: Nominal = european, seed: Int = 1) -> Bench {
+fn Bench.new(machines: [Machine], mains: Mains = :fifty, seed: Int = 1) -> Bench {
   Bench {
     machines,
-    panel: Panel(machines.map(machine => machine.rating()), nominal),
-    plant: Plant(machines, nominal, seed),
+    panel: Panel(machines.map(machine => machine.rating()), mains.nominal()),
+    plant: Plant(machines, mains.nominal(), seed),
   }
 }
 
@@ -105,12 +105,12 @@ data Mismatched {
   droop_percent: DroopPercent,
 }
 
-fn Mismatched.machine(self, nominal: Nominal) -> Machine {
+fn Mismatched.machine(self, mains: Mains) -> Machine {
   Machine {
     name: "A",
     kw: @kw,
     volts: 400 + 400 * @volts_off / 1000,
-    hertz: ratings.Hertz.units(nominal.frequency + nominal.frequency * @hertz_off / 1000),
+    hertz: ratings.Hertz.units(mains.hertz() * (1000 + @hertz_off)),
     breaker_ms: @breaker_ms,
     droop_percent: @droop_percent,
   }
@@ -118,8 +118,8 @@ fn Mismatched.machine(self, nominal: Nominal) -> Machine {
 
 type Percent = Int where 0 <= it <= 100
 
-fn join_share_and_stop(machines: [Machine], nominal: Nominal, percent: Percent, seed: Int) {
-  var bench = Bench(machines, nominal, seed)
+fn join_share_and_stop(machines: [Machine], mains: Mains, percent: Percent, seed: Int) {
+  var bench = Bench(machines, mains, seed)
   capacity = machines.sum(machine => machine.rating())
   demand = Demand { now: capacity * percent / 100, peak: capacity }
 
@@ -131,8 +131,8 @@ fn join_share_and_stop(machines: [Machine], nominal: Nominal, percent: Percent, 
       expect (bench.loading(at) * 100.0 - F64(percent)).abs() < 1.0
     }
 
-    expect (bench.plant.hertz() * 1000.0 - F64(nominal.frequency)).abs() < 10.0
-    expect (Int(bench.plant.readings.supply.voltage) - nominal.voltage).abs() < 1000
+    expect (bench.plant.hertz() - F64(mains.hertz())).abs() < 0.01
+    expect (Int(bench.plant.readings.supply.voltage) - mains.nominal().voltage).abs() < 1000
     bench.run_until_closed(flat(0), 0)
     bench.run(flat(0), 1s)
   }
@@ -140,12 +140,11 @@ fn join_share_and_stop(machines: [Machine], nominal: Nominal, percent: Percent, 
 
 test "mismatched machines join in step, share by rating and unload" (
   sets: [Mismatched; 3],
-  is_sixty_hertz: Bool,
+  mains: Mains,
   percent: Percent,
   seed: u16,
 ) {
-  nominal = Nominal { ..european, frequency: if is_sixty_hertz { 60_000 } else { 50_000 } }
-  join_share_and_stop(sets.map(set => set.machine(nominal)), nominal, percent, seed)
+  join_share_and_stop(sets.map(set => set.machine(mains)), mains, percent, seed)
 }
 
 test "a machine that overshoots isn't closed as it sweeps through the right speed" {
@@ -154,7 +153,7 @@ test "a machine that overshoots isn't closed as it sweeps through the right spee
     Machine { ..standard, kw: 1, hertz: 50.05, breaker_ms: 480, droop_percent: 3.61 },
     Machine { ..standard, kw: 6.279, breaker_ms: 20, droop_percent: 2 },
   ]
-  join_share_and_stop(machines, european, 1, 1)
+  join_share_and_stop(machines, :fifty, 1, 1)
 }
 
 // How many millihertz above nominal a slow machine runs with its throttle at the stop.
@@ -162,15 +161,15 @@ type Reach = Int where 0 <= it <= 150
 
 data Slow { reach: Reach, breaker_ms: BreakerMs, droop_percent: DroopPercent }
 
-fn Slow.machine(self, nominal: Nominal) -> Machine {
-  hertz = ratings.Hertz.units(((nominal.frequency + @reach) * 10).ceil_div(11))
+fn Slow.machine(self, mains: Mains) -> Machine {
+  hertz = ratings.Hertz.units(((mains.nominal().frequency + @reach) * 10).ceil_div(11))
   Machine { ..standard, hertz, breaker_ms: @breaker_ms, droop_percent: @droop_percent }
 }
 
 // A standard machine carries a steady load, and the others haven't been called.
-fn bench_with_spares(spares: [Machine], nominal: Nominal, seed: Int) -> Bench {
-  first = Machine { ..standard, hertz: ratings.Hertz.units(nominal.frequency) }
-  var bench = Bench([first] + spares, nominal, seed)
+fn bench_with_spares(spares: [Machine], mains: Mains, seed: Int) -> Bench {
+  first = Machine { ..standard, hertz: mains.setting() }
+  var bench = Bench([first] + spares, mains, seed)
   bench.run(flat(40 * kw), 1m)
   bench
 }
@@ -200,8 +199,8 @@ fn Bench.call_spares(edit self) -> List<Int> {
   joined
 }
 
-fn call_twice(slow: Slow, nominal: Nominal, seed: Int) {
-  var bench = bench_with_spares([slow.machine(nominal)], nominal, seed)
+fn call_twice(slow: Slow, mains: Mains, seed: Int) {
+  var bench = bench_with_spares([slow.machine(mains)], mains, seed)
   untimed = bench.call_spares()
   timed = bench.call_spares()
   if slow.reach >= 40 { expect untimed.size == 1 }
@@ -213,20 +212,15 @@ fn call_twice(slow: Slow, nominal: Nominal, seed: Int) {
 
 test "a machine that can run 0.04 Hz fast joins, and any that has joined does so again" (
   slow: Slow,
-  is_sixty_hertz: Bool,
+  mains: Mains,
   seed: u16,
 ) {
-  call_twice(
-    slow,
-    Nominal { ..european, frequency: if is_sixty_hertz { 60_000 } else { 50_000 } },
-    seed,
-  )
+  call_twice(slow, mains, seed)
 }
 
 test "that holds on each side of every slip that matters" {
   reach = each(19, 20, 21, 22, 23, 39, 40, 41, 60, 79, 80, 99, 100)
-  nominal = Nominal { ..european, frequency: each(50_000, 60_000) }
-  call_twice(Slow { reach, breaker_ms: 200, droop_percent: 4 }, nominal, each(0..4))
+  call_twice(Slow { reach, breaker_ms: 200, droop_percent: 4 }, each_mains(), each(0..4))
 }
 
 // Tests the second machine's breaker before the black start.
@@ -238,12 +232,11 @@ fn Bench.test_spare(edit self) {
 
 test "a machine that would have joined untimed also joins after a test" (
   slow: Slow,
-  is_sixty_hertz: Bool,
+  mains: Mains,
   seed: u16,
 ) {
-  nominal = Nominal { ..european, frequency: if is_sixty_hertz { 60_000 } else { 50_000 } }
-  var untimed = bench_with_spares([slow.machine(nominal)], nominal, seed)
-  var tested = Bench(untimed.machines, nominal, seed)
+  var untimed = bench_with_spares([slow.machine(mains)], mains, seed)
+  var tested = Bench(untimed.machines, mains, seed)
   tested.test_spare()
   tested.run(flat(40 * kw), 1m)
   expect tested.call_spares().size >= untimed.call_spares().size
@@ -254,8 +247,7 @@ test "machines that can only just run 0.04 Hz fast aren't retired while they wai
 ) {
   // With their throttles at the stops, these run at 50.0401, 50.05 and 50.04 Hz.
   settings: [ratings.Hertz; 6] = [45.491, 45.5, 55.6, 45.491, 45.5, 55.6]
-  var bench =
-    bench_with_spares(settings.map(hertz => Machine { ..standard, hertz }), european, seed)
+  var bench = bench_with_spares(settings.map(hertz => Machine { ..standard, hertz }), :fifty, seed)
   for _ in 0..2 { expect bench.call_spares().size == settings.size }
 }
 
@@ -276,8 +268,8 @@ fn join_as_load_turns(take bench: Bench, before: Load, after: Load, offset: Dura
 }
 
 test "the contacts meet in step however the load turns around the time of the order" {
-  nominal = Nominal { ..european, frequency: each(50_000, 60_000) }
-  hertz = ratings.Hertz.units(nominal.frequency)
+  mains = each_mains()
+  hertz = mains.setting()
 
   // The most droop lets the load move the supply furthest.
   machines = [
@@ -286,14 +278,14 @@ test "the contacts meet in step however the load turns around the time of the or
   ]
   (before, after) = each((0, 100), (100, 0), (80, 0), (80, 100))
   offset = each(-400ms, -200ms, 0ms, 200ms)
-  join_as_load_turns(Bench(machines, nominal), before * kw, after * kw, offset)
+  join_as_load_turns(Bench(machines, mains), before * kw, after * kw, offset)
 }
 
 test "so they do for a timed machine that makes do with less than the usual slip" {
-  nominal = Nominal { ..european, frequency: each(50_000, 60_000) }
-  first = Machine { ..standard, hertz: ratings.Hertz.units(nominal.frequency), droop_percent: 8 }
+  mains = each_mains()
+  first = Machine { ..standard, hertz: mains.setting(), droop_percent: 8 }
   slow = Slow { reach: each(40, 75), breaker_ms: 500, droop_percent: 4 }
-  var bench = Bench([first, slow.machine(nominal)], nominal)
+  var bench = Bench([first, slow.machine(mains)], mains)
   bench.run(flat(40 * kw), 1m)
   expect bench.call_spares().size == 1
 
@@ -373,13 +365,12 @@ fn close_all_round(take bench: Bench, slip: Int, demand: Demand) {
 test "on a steady supply, only the phase keeps a fast or a slow machine from being joined" (
   slip: SafeSlip,
   breaker_ms: BreakerMs,
-  is_sixty_hertz: Bool,
+  mains: Mains,
   percent: Percent,
   seed: u16,
 ) {
-  nominal = Nominal { ..european, frequency: if is_sixty_hertz { 60_000 } else { 50_000 } }
-  first = Machine { ..standard, hertz: ratings.Hertz.units(nominal.frequency) }
-  bench = Bench([first, Machine { ..first, breaker_ms }], nominal, seed)
+  first = Machine { ..standard, hertz: mains.setting() }
+  bench = Bench([first, Machine { ..first, breaker_ms }], mains, seed)
 
   // The first machine is always needed, and the second never is.
   close_all_round(bench, each(slip, -slip), Demand { now: percent * kw * 7 / 10, peak: 70 * kw })
@@ -408,11 +399,11 @@ fn Bench.black_start(edit self, deadline: Duration) -> Bool {
 }
 
 // `reach` is how many millihertz from nominal the machine runs with its throttle at the stop.
-fn check_black_start(reach: Int, droop_percent: DroopPercent, nominal: Nominal, seed: Int) {
+fn check_black_start(reach: Int, droop_percent: DroopPercent, mains: Mains, seed: Int) {
   // The file of ratings allows nothing so fast that it couldn't come down to 60 Hz.
-  tenths = if reach > 0 and nominal.frequency == 50_000 { 9 } else { 11 }
-  hertz = ratings.Hertz.units(((nominal.frequency + reach) * 10 + tenths / 2) / tenths)
-  var bench = Bench([Machine { ..standard, hertz, droop_percent }], nominal, seed)
+  tenths = if reach > 0 and mains is :fifty { 9 } else { 11 }
+  hertz = ratings.Hertz.units(((mains.nominal().frequency + reach) * 10 + tenths / 2) / tenths)
+  var bench = Bench([Machine { ..standard, hertz, droop_percent }], mains, seed)
 
   // Even if jitter puts some of its readings within limits, it gives way after its minute.
   has_claimed = bench.black_start(80s)
@@ -428,16 +419,15 @@ type Offset = Int where -400 <= it <= 400
 test "a lone machine claims the dead supply if it can come within 0.2 Hz, and is retired if not" (
   reach: Offset,
   droop_percent: DroopPercent,
-  is_sixty_hertz: Bool,
+  mains: Mains,
   seed: u16,
 ) {
-  nominal = Nominal { ..european, frequency: if is_sixty_hertz { 60_000 } else { 50_000 } }
-  check_black_start(reach, droop_percent, nominal, seed)
+  check_black_start(reach, droop_percent, mains, seed)
 }
 
 test "that holds on each side of every offset that matters" {
   reach = each(19, 20, 21, 198, 199, 200, 201, 202, 203) * each(1, -1)
-  check_black_start(reach, 4, Nominal { ..european, frequency: each(50_000, 60_000) }, each(0..4))
+  check_black_start(reach, 4, each_mains(), each(0..4))
 }
 
 test "a machine at its stop isn't retired while tests keep it from the dead supply" {
@@ -447,7 +437,7 @@ test "a machine at its stop isn't retired while tests keep it from the dead supp
 }
 
 test "one that can't match the live supply claims it, however late in its minute that dies" {
-  var bench = bench_with_spares([Machine { ..standard, hertz: each(45.4, 55.7) }], european, 1)
+  var bench = bench_with_spares([Machine { ..standard, hertz: each(45.4, 55.7) }], :fifty, 1)
   demand = Demand { now: 40 * kw, peak: 200 * kw }
   var rehearsal = copy bench
   while rehearsal.panel.units[1].stage is not :out_of_service { rehearsal.step(demand) }

@@ -1,10 +1,12 @@
+import ../mains { each_mains }
+
 type Step = Int where -22 <= it <= 22
 
 // Each of `runs` moves the slip, or loses the wave, and then lasts for some cycles.
 test "a slip has held just when a whole second of readings is within 0.02 Hz of the latest" (
   runs: [(Step?, u8); 6],
 ) {
-  nominal = Nominal { frequency: each(50_000, 60_000), voltage: 400_000 }
+  nominal = each_mains().nominal()
   var steadiness = Steadiness(), readings = List<(Int, Int)>(), slip = 0, now = 0
   for (step, cycles) in runs {
     if step is some(change) {
