@@ -7,12 +7,13 @@ import ./orders { Entry }
 import ./ratings { BreakerMs, DroopPercent, Kilowatts, Machine, Volts }
 import ./wiring { Nominal }
 
-// Some of these are too far off to be matched.
 type VoltsPerMille = Int where -150 <= it <= 180
 type HertzPerMille = Int where -100 <= it <= 120
 pub type Percent = Int where 0 <= it <= 120
 pub type Minutes = Int where 1 <= it <= 8
 
+// Some of these are too far off to be matched, and some fail. `Mismatched`, in control/panel.tests,
+// leaves those out.
 pub data Drawn {
   kw: Kilowatts,
   volts_off: VoltsPerMille,
@@ -22,7 +23,7 @@ pub data Drawn {
   fails_after: Minutes?,
 }
 
-fn Drawn.machine(self, name: Str, nominal: Nominal) -> Machine {
+pub fn Drawn.machine(self, name: Str, nominal: Nominal) -> Machine {
   volts = Int(nominal.voltage) / 1000
   hertz = nominal.frequency + nominal.frequency * @hertz_off / 1000
   Machine {

@@ -1,4 +1,5 @@
 // These tests wire the controller to the simulated plant, and judge it by what the plant sees.
+import ../drawn { Drawn }
 import ../mains { Mains, each_mains }
 import ../plant/plant { Plant }
 import ../ratings { BreakerMs, DroopPercent, Kilowatts, Machine }
@@ -97,6 +98,8 @@ test "the next machine stands in for one that can't be matched" {
 
 type PerMille = Int where -80 <= it <= 80
 
+// A narrower kind of `Drawn`, on purpose. It's near enough to nominal to be matched, and its engine
+// never fails, so a test can insist that every one joins.
 data Mismatched {
   kw: Kilowatts,
   volts_off: PerMille,
@@ -106,14 +109,16 @@ data Mismatched {
 }
 
 fn Mismatched.machine(self, mains: Mains) -> Machine {
-  Machine {
-    name: "A",
+  drawn = Drawn {
     kw: @kw,
-    volts: 400 + 400 * @volts_off / 1000,
-    hertz: ratings.Hertz.units(mains.hertz() * (1000 + @hertz_off)),
+    volts_off: @volts_off,
+    hertz_off: @hertz_off,
     breaker_ms: @breaker_ms,
     droop_percent: @droop_percent,
+    fails_after: none,
   }
+
+  drawn.machine("A", mains.nominal())
 }
 
 type Percent = Int where 0 <= it <= 100
