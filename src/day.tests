@@ -1,24 +1,13 @@
 import ./demand
 import ./drawn { Minutes, Move, Percent, Scramble, Site }
+import ./logbook { Line, Logbook, station_for }
 import ./mains { Mains, each_mains }
 import ./orders { Entry }
-import ./ratings
 
 const three_machines =
   "name,kw,volts,hertz,breaker_ms\nA,40,400,50,90\nB,100,428,51.5,420\nC,60,400,50,200"
 
 const two_peaks = "time,kw\n00:00,150\n00:04,150\n00:06,20\n00:14,20\n00:16,150"
-
-fn station_for(machines: Str, profile: Str, seed: Int = 1, mains: Mains = :fifty) -> Station {
-  Station(ratings.parse(machines), demand.parse(profile), mains.nominal(), seed)
-}
-
-// The log's lines, without their times.
-fn logged(take station: Station) -> (List<Text>, Summary) {
-  var lines = List<Text>()
-  summary = run(station, line => lines.push(line[14..]))
-  (lines, summary)
-}
 
 // How a line should begin for each movement of a breaker, judging by the plant alone.
 fn breaker_movements(take station: Station) -> List<Text> {
@@ -38,16 +27,18 @@ fn breaker_movements(take station: Station) -> List<Text> {
 }
 
 test "the log has every joining, transfer and refusal" (seed: u16) {
-  station = station_for(three_machines, two_peaks, seed)
-  (lines, summary) = logged(station)
+  station = station_for(three_machines, two_peaks, seed: seed)
+  book = Logbook(station)
+  lines = book.texts()
   movements = breaker_movements(station)
   shown = lines.filter(line => line.starts_with("join") or line.contains("off the supply"))
   expect movements.size == 10 and shown.size == 10
   for at, line in shown { expect line.starts_with(movements[at]) }
 
-  expect summary.joinings.count == 5 and lines.count(line => line.contains("has its share")) == 5
-  expect summary.shutdowns == 5 and lines.count(line => line.contains(": unloading")) == 5
-  expect summary.refusals == lines.count(line => line.starts_with("refuse"))
+  expect book.summary.joinings.count == 5
+    and lines.count(line => line.contains("has its share")) == 5
+  expect book.summary.shutdowns == 5 and lines.count(line => line.contains(": unloading")) == 5
+  expect book.summary.refusals == lines.count(line => line.starts_with("refuse"))
   expect lines.has("refuse    C: the supply is dead, but another machine has claimed it")
 }
 
@@ -55,8 +46,8 @@ test "the log has every joining, transfer and refusal" (seed: u16) {
 data Wires { is_ordered: Bool = false, is_closed: Bool = false }
 
 // When a line is due and how it should begin, for each order and movement of a breaker.
-fn lines_owed(take station: Station) -> List<(Int, Text)> {
-  var owed = List<(Int, Text)>(), wires = List.filled(station.machines.size, Wires {})
+fn lines_owed(take station: Station) -> List<Line> {
+  var owed = List<Line>(), wires = List.filled(station.machines.size, Wires {})
   while not station.is_finished() {
     station.step()
     for at, machine in station.machines {
@@ -70,38 +61,33 @@ fn lines_owed(take station: Station) -> List<(Int, Text)> {
       ms = station.time.ms()
       if not station.panel.units[at].controls().runs {
         // It's a test, which owes just one line.
-        if is_closed and not before.is_closed { owed.push((ms, "timed     {machine.name}:")) }
+        if is_closed and not before.is_closed {
+          owed.push(Line { ms, text: "timed     {machine.name}:" })
+        }
+
         continue
       }
 
-      if is_ordered and not before.is_ordered { owed.push((ms, "close     {machine.name}:")) }
-      if is_closed and not before.is_closed { owed.push((ms, "join      {machine.name}:")) }
+      if is_ordered and not before.is_ordered {
+        owed.push(Line { ms, text: "close     {machine.name}:" })
+      }
+
+      if is_closed and not before.is_closed {
+        owed.push(Line { ms, text: "join      {machine.name}:" })
+      }
+
       if is_dropped {
         kind = if not is_closed { "refuse" } else if reading.has_failed { "trip" } else { "open" }
-        owed.push((ms, "{kind.pad_end(10)}{machine.name}:"))
+        owed.push(Line { ms, text: "{kind.pad_end(10)}{machine.name}:" })
       }
 
       if before.is_closed and not is_closed {
-        owed.push((ms, "transfer  {machine.name}: off the supply"))
+        owed.push(Line { ms, text: "transfer  {machine.name}: off the supply" })
       }
     }
   }
 
   owed
-}
-
-// The log's lines, each with its time in milliseconds.
-fn timed_lines(take station: Station) -> List<(Int, Text)> {
-  var lines = List<(Int, Text)>()
-  _ = run(station, line => {
-    [hours, minutes, seconds, ms] = line[..12].replace(".", ":")
-        .split(':')
-        .filter_map(part => part.to_int())
-      else panic("a line begins with its time")
-    lines.push((((hours * 60 + minutes) * 60 + seconds) * 1000 + ms, line[14..]))
-  })
-
-  lines
 }
 
 fn is_order(line: Str) -> Bool { line.starts_with("order") }
@@ -126,12 +112,12 @@ fn Station.connected_ratings(self) -> Int {
 }
 
 // At every moment, the latest of `lines` says whether the center has all that it wants.
-fn check_supply_lines(take station: Station, lines: [(Int, Text)]) {
+fn check_supply_lines(take station: Station, lines: [Line]) {
   var read = 0, says_served: Bool? = none
   while not station.is_finished() {
     station.step()
-    if lines.get(read) is some((ms, line)) and ms == station.time.ms() {
-      says_served = line.starts_with("serve")
+    if lines.get(read) is some(line) and line.ms == station.time.ms() {
+      says_served = line.text.starts_with("serve")
       read += 1
     }
 
@@ -146,18 +132,20 @@ fn check_supply_lines(take station: Station, lines: [(Int, Text)]) {
 }
 
 fn check_log(station: Station) {
-  lines = timed_lines(station)
-  check_supply_lines(station, lines.filter(line => is_about_the_supply(line.1)))
-  shown = lines.filter(line => is_about_a_breaker(line.1))
+  lines = Logbook(station).lines()
+  check_supply_lines(station, lines.filter(line => is_about_the_supply(line.text)))
+  shown = lines.filter(line => is_about_a_breaker(line.text))
   owed = lines_owed(station)
   expect shown.size == owed.size
-  for at, (ms, line) in shown { expect ms == owed[at].0 and line.starts_with(owed[at].1) }
+  for at, line in shown {
+    expect line.ms == owed[at].ms and line.text.starts_with(owed[at].text)
+  }
 
   // The last word on a machine before its breaker is ordered open is that it's unloading.
   for machine in station.machines {
-    own = lines.filter(line => line.1.contains("  {machine.name}: ") and not is_order(line.1))
-    for at, (_, line) in own {
-      if line.starts_with("open") { expect own[at - 1].1.contains(": unloading") }
+    own = lines.filter(line => line.text.contains("  {machine.name}: ") and not is_order(line.text))
+    for at, line in own {
+      if line.text.starts_with("open") { expect own[at - 1].text.contains(": unloading") }
     }
   }
 }
@@ -172,10 +160,10 @@ test "on any day, each order, movement of a breaker and shortage is logged in it
 }
 
 // Who has each machine is worked out from the log alone.
-fn check_hands(lines: [(Int, Text)], end: Duration) {
+fn check_hands(lines: [Line], end: Duration) {
   var last_taken = Map<Text, Text>()  // the latest start or stop, for each machine in hand
   var granted = List<(Int, Text, Text)>()
-  for (ms, line) in lines {
+  for Line { ms, text: line } in lines {
     [kind, name, verb, ..] = line.words().list() else continue
     if kind == "order" {
       if line.contains(" refused: ") { continue }
@@ -204,14 +192,14 @@ test "in any drill, each order is answered once and on time, and the controller 
   entries = site.orders(moves, profile)
   station = Station(site.machines(), profile, site.nominal(), seed, entries)
   check_log(station)
-  lines = timed_lines(station)
+  lines = Logbook(station).lines()
   check_hands(lines, profile.end)
 
-  answers = lines.filter(line => is_order(line.1))
+  answers = lines.filter(line => is_order(line.text))
   expect answers.size == entries.size
-  for at, (ms, line) in answers {
-    expect line.starts_with("order     M{entries[at].machine}: ")
-    expect 0 <= ms - entries[at].time.ms() <= 20
+  for at, line in answers {
+    expect line.text.starts_with("order     M{entries[at].machine}: ")
+    expect 0 <= line.ms - entries[at].time.ms() <= 20
   }
 }
 
@@ -224,9 +212,10 @@ test "each accepted test is timed once, and is no joining" (
   profile = drawn.profile(site.machines(), legs)
   station = Station(site.machines(), profile, site.nominal(), seed, drawn.scramble(bursts))
   check_log(station)
-  check_hands(timed_lines(station), profile.end)
-  (lines, summary) = logged(station)
-  expect summary.joinings.count == lines.count(line => line.starts_with("join"))
+  book = Logbook(station)
+  check_hands(book.lines(), profile.end)
+  lines = book.texts()
+  expect book.summary.joinings.count == lines.count(line => line.starts_with("join"))
   for machine in station.machines {
     expect lines.count(line => line == "order     {machine.name}: test accepted")
       == lines.count(line => line.starts_with("timed     {machine.name}:"))
@@ -241,28 +230,27 @@ test "without its looks and its refused orders, any drill has the same log" (
 ) {
   profile = drawn.profile(site.machines(), legs)
   entries = site.orders(moves, profile)
-  var kept_entries = List<Entry>(), kept_lines = List<(Int, Text)>(), answered = 0
-  for line in timed_lines(Station(site.machines(), profile, site.nominal(), seed, entries)) {
-    if is_order(line.1) {
+  var kept_entries = List<Entry>(), kept_lines = List<Line>(), answered = 0
+  for line in Logbook(Station(site.machines(), profile, site.nominal(), seed, entries)).lines() {
+    if is_order(line.text) {
       entry = entries[answered]
       answered += 1
-      if entry.order is :look or line.1.contains(" refused: ") { continue }
+      if entry.order is :look or line.text.contains(" refused: ") { continue }
       kept_entries.push(entry)
     }
 
     kept_lines.push(line)
   }
 
-  expect timed_lines(Station(site.machines(), profile, site.nominal(), seed, kept_entries))
+  expect Logbook(Station(site.machines(), profile, site.nominal(), seed, kept_entries)).lines()
     == kept_lines
 }
 
 // The load comes only after two minutes, so until then a live supply holds exactly 50 Hz.
 fn refusal_times(machines: Str) -> List<Int> {
-  lines = timed_lines(
-    station_for("name,kw,volts,hertz,breaker_ms\n{machines}", "time,kw\n00:00,0\n00:02,0\n00:03,50")
-  )
-  lines.filter(line => line.1.starts_with("refuse    X:")).map(line => line.0)
+  profile = "time,kw\n00:00,0\n00:02,0\n00:03,50"
+  lines = Logbook(station_for("name,kw,volts,hertz,breaker_ms\n{machines}", profile)).lines()
+  lines.filter(line => line.text.starts_with("refuse    X:")).map(line => line.ms)
 }
 
 test "a machine that can't claim a dead supply is refused in the log every 5 s until it's retired" {
@@ -279,9 +267,11 @@ test "so is one that slips past a live supply, at the first alignment after each
 
 test "demand above the capacity is logged, and counted as unserved" {
   machines = "name,kw,volts,hertz,breaker_ms\nA,60,400,50,90"
-  (lines, summary) = logged(station_for(machines, "time,kw\n00:00,0\n00:02,0\n00:12,120\n00:22,0"))
+  book = Logbook(station_for(machines, "time,kw\n00:00,0\n00:02,0\n00:12,120\n00:22,0"))
+  lines = book.texts()
   expect lines.has("shed      demand has outrun the machines on the supply, at 60.0 kW")
-  expect (summary.demanded_kwh - 20.0).abs() < 0.01 and (summary.unserved_kwh - 5.0).abs() < 0.01
+  expect (book.summary.demanded_kwh - 20.0).abs() < 0.01
+    and (book.summary.unserved_kwh - 5.0).abs() < 0.01
 }
 
 test "so is demand that's never met at all" {
@@ -291,7 +281,7 @@ test "so is demand that's never met at all" {
     ("A,100,400,50,90,00:01", "00:00,0\n00:02,0\n00:03,50"),
   )
   machines = "name,kw,volts,hertz,breaker_ms,fails_at\n{machine}"
-  (lines, _) = logged(station_for(machines, "time,kw\n{profile}"))
+  lines = Logbook(station_for(machines, "time,kw\n{profile}")).texts()
   expect lines.count(line => line.starts_with("shed")) == 1
 }
 
@@ -309,10 +299,10 @@ test "with no machine to meet it, each spell of demand is logged as shed as it b
 
   machines = "name,kw,volts,hertz,breaker_ms,fails_at\nA,100,400,50,90,00:00"
   station = station_for(machines, rows, mains: mains)
-  lines = timed_lines(station).filter(line => is_about_the_supply(line.1))
+  lines = Logbook(station).lines().filter(line => is_about_the_supply(line.text))
   expect lines.size == starts.size
-  for at, (ms, line) in lines {
-    expect line.starts_with("shed") and 0 < ms - starts[at] <= 20
+  for at, line in lines {
+    expect line.text.starts_with("shed") and 0 < line.ms - starts[at] <= 20
   }
 }
 
@@ -320,13 +310,14 @@ test "so is one that begins in any cycle from a trip to its blackout" {
   // The slower the demand rises, the later it reaches its first milliwatt.
   machines = "name,kw,volts,hertz,breaker_ms,fails_at\nA,100,400,50,90,00:03"
   profile = "time,kw\n00:00,0\n00:03,0\n00:07,0.{each(2..=12).zero_pad(3)}"
-  (lines, _) = logged(station_for(machines, profile))
+  lines = Logbook(station_for(machines, profile)).texts()
   expect lines.count(line => line.starts_with("shed")) == 1
 }
 
 test "demand that rises just under the ramp's limit isn't logged as shed" {
   machines = "name,kw,volts,hertz,breaker_ms\nA,100,400,60,90"
-  (lines, _) = logged(station_for(machines, "time,kw\n00:00,0\n00:02,0\n00:03,119", mains: :sixty))
+  lines =
+    Logbook(station_for(machines, "time,kw\n00:00,0\n00:02,0\n00:03,119", mains: :sixty)).texts()
   expect lines.filter(line => line.starts_with("shed"))
     == ["shed      demand has outrun the machines on the supply, at 100.0 kW"]
 }
@@ -339,8 +330,8 @@ test "a steady rise in demand is logged as shed once at most, and only if it's t
   profile = "time,kw\n00:00,0\n00:01,0\n00:02,{top}"
 
   // After 01:45, even the demand that's followed comes near the rating.
-  lines = timed_lines(station_for(machines, profile, mains: each_mains()))
-  sheds = lines.count(line => line.0 < 105_000 and line.1.starts_with("shed"))
+  lines = Logbook(station_for(machines, profile, mains: each_mains())).lines()
+  sheds = lines.count(line => line.ms < 105_000 and line.text.starts_with("shed"))
   if per_mille == 1200 {
     expect sheds <= 1  // Rounding decides.
   } else {
@@ -351,21 +342,23 @@ test "a steady rise in demand is logged as shed once at most, and only if it's t
 const failing = "name,kw,volts,hertz,breaker_ms,fails_at\nA,100,400,50,90,00:03\nB,100,410,51,300,"
 
 test "a lone engine's failure is a blackout, and the next machine claims the dead supply" {
-  (lines, summary) = logged(station_for(failing, "time,kw\n00:00,50\n00:06,50"))
-  expect summary.trips == 1 and summary.blackouts == 1
+  book = Logbook(station_for(failing, "time,kw\n00:00,50\n00:06,50"))
+  lines = book.texts()
+  expect book.summary.trips == 1 and book.summary.blackouts == 1
   expect lines.has("BLACKOUT  no machine is left on the supply")
   expect lines.has("close     B: claims the dead supply")
 }
 
 test "the supply survives a failure beside another machine, by shedding load" {
-  (lines, summary) = logged(station_for(failing, "time,kw\n00:00,150\n00:06,150"))
-  expect summary.trips == 1 and summary.blackouts == 0
+  book = Logbook(station_for(failing, "time,kw\n00:00,150\n00:06,150"))
+  lines = book.texts()
+  expect book.summary.trips == 1 and book.summary.blackouts == 0
   expect lines.has("shed      demand has outrun the machines on the supply, at 100.0 kW")
 }
 
 test "a machine whose order is withdrawn isn't logged as leaving the supply" {
   machines = "name,kw,volts,hertz,breaker_ms,fails_at\nA,100,400,50,90,00:01\nB,100,400,50,500,"
-  (lines, _) = logged(station_for(machines, "time,kw\n00:00,70\n00:05,70\n00:06,90"))
+  lines = Logbook(station_for(machines, "time,kw\n00:00,70\n00:05,70\n00:06,90")).texts()
   expect lines.has("refuse    B: an engine has failed, so the order to close is withdrawn")
   expect lines.count(line => line.starts_with("join      B:")) == 1
   expect lines.count(line => line.starts_with("transfer  B: off the supply")) == 1
@@ -374,16 +367,17 @@ test "a machine whose order is withdrawn isn't logged as leaving the supply" {
 test "a machine joins in step, though the demand turns round just before its first order" {
   machines = "name,kw,volts,hertz,breaker_ms,droop_percent\nA,100,400,60,90,8\nB,100,400,60,500,4"
   profile = "time,kw\n00:00,80\n00:01,0\n00:02,80\n00:05,75\n00:06,83"
-  (lines, summary) = logged(station_for(machines, profile, seed: 66, mains: :sixty))
+  book = Logbook(station_for(machines, profile, mains: :sixty, seed: 66))
+  lines = book.texts()
   expect lines.any(line => line.ends_with("°, limit 5°, so the order to close is withdrawn"))
-  expect summary.joinings.count == 2 and summary.joinings.worst_degrees <= 10.0
+  expect book.summary.joinings.count == 2 and book.summary.joinings.worst_degrees <= 10.0
 }
 
 test "a machine that's within the limits isn't retired while it waits for its turn" {
   // With its regulator at the stop, each of these is at 409.5 V.
   high = ["B", "C", "D", "E"].map(name => "{name},100,455,50,90").join("\n")
   machines = "name,kw,volts,hertz,breaker_ms\nA,100,400,50,90\n{high}"
-  (_, summary) = logged(station_for(machines, "time,kw\n00:00,450\n00:03,450", seed: 22))
+  summary = Logbook(station_for(machines, "time,kw\n00:00,450\n00:03,450", seed: 22)).summary
   expect summary.joinings.count == 5
 }
 
@@ -392,7 +386,7 @@ const called_twice = "time,kw\n00:00,130\n00:05,130\n00:06,40\n00:15,40\n00:16,1
 test "a machine that can't reach the usual slip joins again once its breaker has been timed" {
   (mains, slow) = each((Mains.fifty, "45.5"), (Mains.sixty, "54.6"))
   machines = "name,kw,volts,hertz,breaker_ms\nA,100,400,{mains.hertz()},90\nB,100,400,{slow},200"
-  (lines, _) = logged(station_for(machines, called_twice, mains: mains))
+  lines = Logbook(station_for(machines, called_twice, mains: mains)).texts()
   expect lines.count(line => line.starts_with("join      B:")) == 2
   expect not lines.any(line => line.starts_with("retire"))
   expect lines.filter(line => line.starts_with("shed"))
@@ -401,11 +395,13 @@ test "a machine that can't reach the usual slip joins again once its breaker has
 
 test "one that can't catch up with the supply is retired" {
   machines = "name,kw,volts,hertz,breaker_ms\nA,100,400,50,90\nB,100,400,45,200"
-  (lines, summary) = logged(station_for(machines, called_twice))
+  book = Logbook(station_for(machines, called_twice))
+  lines = book.texts()
   expect lines.has("retire    B: it can't be matched to the supply, and is out of service")
-  expect summary.joinings.count == 1
+  expect book.summary.joinings.count == 1
 }
 
 test "a day with no demand starts nothing and logs nothing" {
-  expect logged(station_for(three_machines, "time,kw\n00:00,0\n00:10,0")) == ([], Summary {})
+  expect Logbook(station_for(three_machines, "time,kw\n00:00,0\n00:10,0"))
+    == Logbook { printed: [], summary: Summary {} }
 }

@@ -1,11 +1,7 @@
 // Runs days with technicians' orders, and reads their logs.
-import ./day
 import ./day_time { Instant }
-import ./demand
+import ./logbook { Logbook, station_for }
 import ./mains { Mains, each_mains }
-import ./orders
-import ./ratings
-import ./station { Station }
 
 const header = "name,kw,volts,hertz,breaker_ms,fails_at"
 const pair = "A,100,400,50,90,\nB,60,400,50,200,"
@@ -15,17 +11,14 @@ const light = "00:00,40\n00:05,40"
 fn drill(
   machine_rows: Str,
   demand_rows: Str,
-  order_rows: [Str],
+  order_rows: [Text],
   mains: Mains = :fifty,
 ) -> List<Text> {
-  machines = ratings.parse("{header}\n{machine_rows}")
-  profile = demand.parse("time,kw\n{demand_rows}")
-  rows = order_rows.map(row => if row.count(",") == 2 { "{row}," } else { "{row}" })
-  entries = orders.parse("time,machine,order,amount\n{rows.join("\n")}", machines, profile)
-  var lines = List<Text>()
-  summary =
-    day.run(Station(machines, profile, mains.nominal(), 1, entries), line => lines.push(line))
-  for line in summary.text().lines() { lines.push(line) }
+  rows = order_rows.map(row => if row.count(",") == 2 { "{row}," } else { row })
+  given = "time,machine,order,amount\n{rows.join("\n")}"
+  book = Logbook(station_for("{header}\n{machine_rows}", "time,kw\n{demand_rows}", given, mains))
+  var lines = copy book.printed
+  for line in book.summary.text().lines() { lines.push(line) }
   lines.map(line => line.words().list().join(" "))
 }
 
@@ -160,13 +153,13 @@ const trio = "{pair}\nC,60,400,50,200,"
 const all_on = "00:00,200\n00:02,200\n00:03,60\n00:09,60"
 
 test "a stop waits for the transfer before it, and may be needed again by then" {
-  given: [Str] = ["00:02,B,start", "00:02,C,start", "00:03:59,A,stop", "00:03:59,B,stop"]
+  given: [Text] = ["00:02,B,start", "00:02,C,start", "00:03:59,A,stop", "00:03:59,B,stop"]
   lines = drill(trio, all_on, given)
   expect with_text(since(lines, "00:03"), "unloading").map(line => line[..24])
     == ["00:03:59.000 transfer A:", "00:04:02.000 transfer B:"]
 
   // Here the second stop is the first in the list, and so the first to be looked at again.
-  swapped: [Str] = ["00:02,B,start", "00:02,C,start", "00:03:59,B,stop", "00:03:59.5,A,stop"]
+  swapped: [Text] = ["00:02,B,start", "00:02,C,start", "00:03:59,B,stop", "00:03:59.5,A,stop"]
   with_surge = drill(trio, "{all_on}\n00:10,120", swapped)
   expect with_text(since(with_surge, "00:03"), "A: ") == [
     "00:03:59.500 order A: stop accepted",
@@ -198,7 +191,7 @@ test "a machine is nudged or closed only if it's in hand, running and off the su
 }
 
 test "the stop is 10% of a machine's own settings, which each start goes back to" {
-  given: [Str] = [
+  given: [Text] = [
     "00:01,B,start",
     "00:01,B,speed,5.15",
     "00:01,B,speed,0.001",
@@ -218,7 +211,7 @@ test "the stop is 10% of a machine's own settings, which each start goes back to
 }
 
 test "on a dead supply, a look compares a machine with nominal" {
-  given: [Str] = ["00:00,A,start", "00:00,A,speed,-0.5", "00:00,A,volts,-8", "00:01,A,look"]
+  given: [Text] = ["00:00,A,start", "00:00,A,speed,-0.5", "00:00,A,volts,-8", "00:01,A,look"]
   expect since(drill("A,100,428,51.5,90,", light, given), "00:01")[0]
     == "00:01:00.000 order A: look accepted: +20.0 V, +1.000 Hz from nominal; guessed delay 260.0 ms"
 }
@@ -230,7 +223,7 @@ fn figure(line: Str, at: Size) -> F64 {
 
 test "on a live one it gives the present phase too, even in a cycle without a crossing" {
   looks = List.filled_by(50, at => "00:02:00.{(at * 20).zero_pad(3)},B,look")
-  given = ["00:01,B,start"] + looks.map(look => look[..])
+  given = ["00:01,B,start"] + looks
   lines = with_text(drill("A,100,400,50,90,\nB,60,410,45,200,", light, given), "look accepted")
   expect lines.size == 50
   for at in 1..50 {
@@ -254,10 +247,10 @@ test "a look is answered while the breaker moves, and changes nothing" {
 }
 
 // B is started by hand and nudged at 00:01, and then given `orders`. Returns its lines from 00:02.
-fn practice(nudge: Str, orders: [Str], mains: Mains = :fifty) -> List<Text> {
-  rows = ["00:01,B,start", "00:01,B,{nudge}"].map(row => "{row}") + orders.map(row => "{row}")
+fn practice(nudge: Str, orders: [Text], mains: Mains = :fifty) -> List<Text> {
+  rows = ["00:01,B,start", "00:01,B,{nudge}"] + orders
   machines = "A,100,400,{mains.hertz()},90,\nB,60,400,{mains.hertz()},200,"
-  with_text(since(drill(machines, light, rows.map(row => row[..]), mains), "00:02"), " B: ")
+  with_text(since(drill(machines, light, rows, mains), "00:02"), " B: ")
 }
 
 fn last_word(line: Str) -> Text { line.words().last() else panic("a line has words") }
@@ -285,10 +278,7 @@ test "a refusal for phase gives the nearest time at which the order lands in ste
 
 test "it gives none when the slip is zero" {
   tries = List.filled_by(9, at => "00:03:0{at},B,close")
-  lines = practice(
-    "speed,0",
-    tries.flat_map(row => [row.replace("close", "look"), row]).map(row => row[..]),
-  )
+  lines = practice("speed,0", tries.flat_map(row => [row.replace("close", "look"), row]))
   expect lines.any(line => line.contains("+0.000 Hz"))
   for at in 0..18 by 2 {
     expect lines[at + 1].contains("refused: phase could be off by ")
@@ -303,13 +293,13 @@ test "a close is refused for the controller's own reasons, and nothing else is l
     ("speed,-5", "frequency is off by -"),
   )
   tries = List.filled_by(12, at => "00:03:00.{(at * 20).zero_pad(3)},B,close")
-  lines = practice(nudge, tries.map(row => row[..]))
+  lines = practice(nudge, tries)
   expect lines.size == 13 and lines[12].ends_with("engine stopped")
   expect lines[..12].all(line => line.contains("refused: {reason}") and not line.contains("best"))
 }
 
 test "no pause follows a refusal, and warm-up lasts just 10 s" {
-  given: [Str] = [
+  given: [Text] = [
     "00:00,A,stop", "00:00,B,stop", "00:01,A,start", "00:01:09.98,A,close", "00:01:10,A,close",
   ]
   expect since(drill(pair, light, given), "00:01:01")[..3] == [
@@ -320,7 +310,7 @@ test "no pause follows a refusal, and warm-up lasts just 10 s" {
 }
 
 test "any slip within limits will do, once it has held for a second" {
-  given: [Str] = ["00:00,A,start", "00:01,A,speed,-0.15", "00:01:01,A,close", "00:01:05,A,close"]
+  given: [Text] = ["00:00,A,start", "00:01,A,speed,-0.15", "00:01:01,A,close", "00:01:05,A,close"]
   expect with_text(drill("A,100,400,50,90,", light, given), "A: close") == [
     "00:01:01.000 order A: close refused: the supply is dead, but its speed hasn't settled",
     "00:01:05.000 order A: close accepted",
@@ -340,7 +330,7 @@ test "a technician's claim keeps the controller from claiming in the same cycle"
 }
 
 test "an accepted close is withdrawn if an engine fails, and isn't a joining by hand" {
-  given: [Str] = ["00:00,A,start", "00:00:59.9,A,close"]
+  given: [Text] = ["00:00,A,start", "00:00:59.9,A,close"]
   lines = drill("A,100,400,50,500,00:01", light, given)
   expect lines.has(
     "00:01:00.020 refuse A: an engine has failed, so the order to close is withdrawn"
@@ -369,7 +359,7 @@ test "a nudge that hasn't shown yet doesn't get a machine past the limits" {
 }
 
 test "nor does one that's taken back a cycle later" {
-  given: [Str] = [
+  given: [Text] = [
     "00:00,A,start", "00:01,A,speed,5", "00:01:00.02,A,speed,-5", "00:01:00.02,A,close",
   ]
   expect with_text(drill("A,100,400,50,90,", light, given), "A: close")[0]
@@ -388,7 +378,7 @@ test "a timed breaker is closed at any slip within limits, from either side, and
   slip = each("0.195", "-0.195")
   first: List<Text> = ["00:03,B,stop", "00:04,B,start", "00:04,B,speed,{slip}"]
   rows = first + every_cycle(5, 6, "B,close")
-  lines = since(drill(pair, both_on("40"), rows.map(row => row[..])), "00:05")
+  lines = since(drill(pair, both_on("40"), rows), "00:05")
   [close] = with_text(lines, " close B: ") else panic("it's closed once")
   expect close.contains("(learned)") and (figure(close, 11).abs() - 0.195).abs() < 0.002
   expect figure(with_text(lines, " join B: ")[0], 6).abs() <= 5.0
@@ -397,14 +387,13 @@ test "a timed breaker is closed at any slip within limits, from either side, and
 test "a close is refused for 3 s after a transfer has begun, like the controller's" {
   first: List<Text> = ["00:00,C,stop", "00:02,B,start", "00:04,C,start", "00:04,C,speed,0.04"]
   rehearsal = first + every_cycle(5, 30, "C,close")
-  accepted =
-    with_text(drill(trio, both_on("1"), rehearsal.map(row => row[..])), "C: close accepted")
+  accepted = with_text(drill(trio, both_on("1"), rehearsal), "C: close accepted")
   time = Instant.read(accepted[0][..12]) else panic("a line begins with its time")
 
   // The phase stays within limits for about 0.2 s.
   later = Instant { since_midnight: time.since_midnight + 100ms }
   rows = first + ["{time},B,stop", "{later},C,close"]
-  expect with_text(drill(trio, both_on("1"), rows.map(row => row[..])), "C: close")[0]
+  expect with_text(drill(trio, both_on("1"), rows), "C: close")[0]
     .contains("refused: another machine is joining or leaving")
 }
 
