@@ -258,7 +258,7 @@ test "a machine that can't claim a dead supply is refused in the log every 5 s u
   expect refusal_times("X,100,480,50,90") == List.filled_by(12, at => 11_020 + at * 5000)
 }
 
-test "so is one that slips past a live supply, at the first alignment after each pause" {
+test "a machine that slips past a live supply is refused at the first alignment after each pause" {
   // At its stop it runs at 49.5 Hz, so the waves align every 2 s.
   times = refusal_times("A,10,400,50,90\nX,100,400,45,90").filter(ms => 30_000 <= ms < 66_000)
   expect times.size == 6
@@ -274,7 +274,7 @@ test "demand above the capacity is logged, and counted as unserved" {
     and (book.summary.unserved_kwh - 5.0).abs() < 0.01
 }
 
-test "so is demand that's never met at all" {
+test "demand that's never met at all is logged as shed, once" {
   // The machine is too small, or has failed before the demand comes.
   (machine, profile) = each(
     ("A,100,400,50,90,", "00:00,150\n00:03,150"),
@@ -306,7 +306,7 @@ test "with no machine to meet it, each spell of demand is logged as shed as it b
   }
 }
 
-test "so is one that begins in any cycle from a trip to its blackout" {
+test "demand that begins in any cycle from a trip to its blackout is logged as shed, once" {
   // The slower the demand rises, the later it reaches its first milliwatt.
   machines = "name,kw,volts,hertz,breaker_ms,fails_at\nA,100,400,50,90,00:03"
   profile = "time,kw\n00:00,0\n00:03,0\n00:07,0.{each(2..=12).zero_pad(3)}"
@@ -393,7 +393,7 @@ test "a machine that can't reach the usual slip joins again once its breaker has
     == ["shed      demand has outrun the machines on the supply, at 0.0 kW"]
 }
 
-test "one that can't catch up with the supply is retired" {
+test "a machine that can't catch up with the supply is retired" {
   machines = "name,kw,volts,hertz,breaker_ms\nA,100,400,50,90\nB,100,400,45,200"
   book = Logbook(station_for(machines, called_twice))
   lines = book.texts()

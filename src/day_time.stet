@@ -56,7 +56,7 @@ expect DayTime.read("6:05") == DayTime { minute: 365 }
 
 test "a time reads back as it's shown" (time: DayTime) { expect DayTime.read("{time}") == time }
 
-test "other text isn't a time" {
+test "badly formed text isn't read as a time" {
   expect DayTime.read(each("", "6", "6:5", "06:60", "24:01", "-1:00", "06:00:00")) is none
 }
 
@@ -69,7 +69,7 @@ test "an instant reads back as it's shown" (time: DayTime, ms: u16) {
   expect Instant.read("{instant}") == instant
 }
 
-test "other text isn't an instant" {
+test "badly formed text isn't read as an instant" {
   tail = each(":", ".5", ":7", ":60", ":07.", ":07.0001", ":.5", ":+7", ":07.-1", ":07:00")
   expect Instant.read("06:05{tail}") is none
 }

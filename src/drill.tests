@@ -113,7 +113,7 @@ test "a stop is a normal shutdown, which may rely on a later machine's whole rat
     and with_text(lines, "engine started").size == 2
 }
 
-test "it's refused if they're a watt short, now or in five minutes" {
+test "a stop is refused if the machines that stay are a watt short, now or in five minutes" {
   profile = each(both_on("60.001"), "00:00,120\n00:02,120\n00:03,9\n00:08,9\n00:09,60.001")
   expect since(drill(pair, profile, ["00:02,B,start", "00:04,A,stop"]), "00:04") == [
     "00:04:00.000 order A: stop refused: the machines that stay are rated for 60.0 kW, and 60.0 kW is needed",
@@ -128,7 +128,7 @@ test "two machines can't each be stopped on the strength of the other" {
   ]
 }
 
-test "nor can one be on the strength of an engine that has failed in that cycle" {
+test "a machine can't be stopped on the strength of an engine that has failed in that cycle" {
   lines = drill("{pair}00:04", both_on("40"), ["00:02,B,start", "00:04:00.02,A,stop"])
   expect since(lines, "00:04")[0].contains("refused: the machines that stay are rated for 0.0 kW")
 }
@@ -143,7 +143,7 @@ test "a machine that's needed while it unloads takes load back, and stays on for
   expect own[2].ends_with("A: needed again, and taking load back") and own[2] < "00:04:04"
 }
 
-test "a start or an auto calls off a stop too" {
+test "a start or an auto calls off a stop" {
   order = each("start", "auto")
   lines = drill(pair, both_on("40"), ["00:02,B,start", "00:04,A,stop", "00:04:05,A,{order}"])
   expect lines.has("00:04:05.000 transfer A: needed again, and taking load back")
@@ -190,7 +190,7 @@ test "a machine is nudged or closed only if it's in hand, running and off the su
   expect with_text(lines, " order ")[1].ends_with(" refused: {reason}")
 }
 
-test "the stop is 10% of a machine's own settings, which each start goes back to" {
+test "a nudge may reach 10% of a machine's own settings, which each start goes back to" {
   given: [Text] = [
     "00:01,B,start",
     "00:01,B,speed,5.15",
@@ -221,7 +221,7 @@ fn figure(line: Str, at: Size) -> F64 {
   line.words().get(at)?.trim_suffix("°").to_float() else panic("there's no figure there")
 }
 
-test "on a live one it gives the present phase too, even in a cycle without a crossing" {
+test "on a live supply, a look gives the present phase, even in a cycle without a crossing" {
   looks = List.filled_by(50, at => "00:02:00.{(at * 20).zero_pad(3)},B,look")
   given = ["00:01,B,start"] + looks
   lines = with_text(drill("A,100,400,50,90,\nB,60,410,45,200,", light, given), "look accepted")
@@ -276,7 +276,7 @@ test "a refusal for phase gives the nearest time at which the order lands in ste
   expect figure(lines[2], 6).abs() < 3.0
 }
 
-test "it gives none when the slip is zero" {
+test "a refusal for phase gives no best time when the slip is zero" {
   tries = List.filled_by(9, at => "00:03:0{at},B,close")
   lines = practice("speed,0", tries.flat_map(row => [row.replace("close", "look"), row]))
   expect lines.any(line => line.contains("+0.000 Hz"))
@@ -358,7 +358,7 @@ test "a nudge that hasn't shown yet doesn't get a machine past the limits" {
   expect lines.has("{time} order A: close {outcome}")
 }
 
-test "nor does one that's taken back a cycle later" {
+test "a nudge that's taken back a cycle later doesn't get a machine past the limits" {
   given: [Text] = [
     "00:00,A,start", "00:01,A,speed,5", "00:01:00.02,A,speed,-5", "00:01:00.02,A,close",
   ]

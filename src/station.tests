@@ -69,7 +69,7 @@ test "on any day, machines join in step, and only a trip upsets the supply" (
   check_day(site.machines(), legs, site.nominal(), seed)
 }
 
-test "that holds whatever technicians order" (
+test "whatever technicians order, machines join in step, and only a trip upsets the supply" (
   site: Site,
   legs: [(Percent, Minutes); 4],
   moves: [Move; 12],
@@ -79,7 +79,7 @@ test "that holds whatever technicians order" (
   check_day(site.machines(), legs, site.nominal(), seed, entries)
 }
 
-test "or however their tests fall around the black start" (
+test "with breaker tests around the black start, machines join in step and the supply holds" (
   site: Site,
   legs: [(Percent, Minutes); 2],
   bursts: [[Scramble; 8]; 2],
@@ -104,7 +104,7 @@ test "a machine that the others drive as the load falls still holds the frequenc
   check_day(machines, [(110, 3), (110, 1)], european, 1)
 }
 
-test "so does a small machine that a trip leaves to take over from a large one" {
+test "a small machine that a trip leaves to take over from a large one holds the frequency" {
   machines = [
     Machine { ..plain, kw: 92, hertz: 46.45, droop_percent: 2.52 },
     Machine {
@@ -152,7 +152,7 @@ test "no machine keeps the center waiting for one that fits" (
   check_stand_in(Machine { ..plain, volts, hertz, droop_percent }, supply_volts, each_mains())
 }
 
-test "nor does one whose voltage is too low for its timer to see" {
+test "a machine whose voltage is too low for its timer doesn't keep the center waiting" {
   check_stand_in(plain, 11_000, :fifty)
 }
 
@@ -248,6 +248,6 @@ test "however soon the supply is claimed again, it stays near nominal and every 
   check_reclaim(breaker_ms, wait, trips, each_mains(), seed)
 }
 
-test "that holds for the quickest claim, whatever the rotors' angles" {
+test "after the quickest claim, at any angles, the supply stays near nominal and looks are right" {
   check_reclaim(20, 0, each(false, true), each_mains(), each(0..40))
 }

@@ -223,7 +223,7 @@ test "a machine that can run 0.04 Hz fast joins, and any that has joined does so
   call_twice(slow, mains, seed)
 }
 
-test "that holds on each side of every slip that matters" {
+test "a slow machine joins as it should, timed or not, on each side of every slip that matters" {
   reach = each(19, 20, 21, 22, 23, 39, 40, 41, 60, 79, 80, 99, 100)
   call_twice(Slow { reach, breaker_ms: 200, droop_percent: 4 }, each_mains(), each(0..4))
 }
@@ -286,7 +286,7 @@ test "the contacts meet in step however the load turns around the time of the or
   join_as_load_turns(Bench(machines, mains), before * kw, after * kw, offset)
 }
 
-test "so they do for a timed machine that makes do with less than the usual slip" {
+test "a timed machine with less than the usual slip joins in step, however the load turns" {
   mains = each_mains()
   first = Machine { ..standard, hertz: mains.setting(), droop_percent: 8 }
   slow = Slow { reach: each(40, 75), breaker_ms: 500, droop_percent: 4 }
@@ -430,7 +430,7 @@ test "a lone machine claims the dead supply if it can come within 0.2 Hz, and is
   check_black_start(reach, droop_percent, mains, seed)
 }
 
-test "that holds on each side of every offset that matters" {
+test "a lone machine claims the dead supply or is retired, on each side of every limit" {
   reach = each(19, 20, 21, 198, 199, 200, 201, 202, 203) * each(1, -1)
   check_black_start(reach, 4, each_mains(), each(0..4))
 }
@@ -441,7 +441,7 @@ test "a machine at its stop isn't retired while tests keep it from the dead supp
   expect bench.black_start(2m + 7s)
 }
 
-test "one that can't match the live supply claims it, however late in its minute that dies" {
+test "a machine that can't match a live supply claims it, however late in its minute that dies" {
   var bench = bench_with_spares([Machine { ..standard, hertz: each(45.4, 55.7) }], :fifty, 1)
   demand = Demand { now: 40 * kw, peak: 200 * kw }
   var rehearsal = copy bench

@@ -71,7 +71,7 @@ test "a steady wave is never overdue, whether it's the machine's or the supply's
   expect_predictions(millihertz, 0, seed)
 }
 
-test "nor is one that slows through nominal as fast as an engine can" (
+test "a wave that slows through nominal as fast as an engine can is never overdue" (
   millihertz: NearNominal,
   seed: u16,
 ) {

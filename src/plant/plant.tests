@@ -31,7 +31,7 @@ test "a breaker closes after its delay, give or take 2%" (seed: u8) {
 }
 
 // control/delay.stet supposes this of a breaker.
-test "so does a breaker with any other delay" (breaker_ms: ratings.BreakerMs, seed: u8) {
+test "a breaker with any delay closes within 2% of it" (breaker_ms: ratings.BreakerMs, seed: u8) {
   var plant = Plant([Machine { ..machine, breaker_ms }], nominal, seed)
   ordered = plant.readings.now
   plant.run(26, 0, [joined])
