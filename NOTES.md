@@ -26,7 +26,7 @@ These are the ones that SPEC.md and README.md don't give.
 
 ### Every machine
 - An engine begins each run at its own settings, warms up for 10 s, and is at rest as soon as it's stopped.
-- A supply or a machine below 10% of the nominal voltage is dead, and shows no wave. A new wave is measured from eight crossings, after the cycle in which it came.
+- A supply or a machine below 10% of the nominal voltage is dead, and shows no wave. A wave is measured from its last eight crossings, and a new one only from those after the cycle in which it came.
 - A breaker's delay is guessed as 260 ± 250 ms until it's timed, and the 5° limit includes that doubt. Nothing learned is kept between runs.
 - Closing is refused for 3 s after another breaker has moved or a transfer has begun. A breaker still counts as moving in the cycle that first reads it open.
 - An order to close onto a live supply is withdrawn if a crossing is overdue. The machine then matches again.
@@ -40,14 +40,19 @@ These are the ones that SPEC.md and README.md don't give.
 - The last shutdown follows the last row of demand, so the log can run past 24:00. That row starts no machine that a technician has stopped.
 
 ### Technicians' orders
+- An order is answered in the first cycle whose logged time is at or after its own, in the file's order, before the controller acts. Its line comes ahead of that cycle's others. A refused one doesn't count in `refusals`, and each machine that was given orders gets a `debrief` line.
+- Every order but `look` is refused while the machine's breaker is moving or it's out of service. `close` is refused during warm-up too. No pause follows its refusal, and an accepted one is watched, withdrawn and timed as the controller's is.
+- A machine in hand counts as no capacity while it's off the supply or unloading. Otherwise it counts as usual and is given its share, and its engine's failure is handled as any other's is.
 - A speed has held if every reading of its slip in the last second is within 0.02 Hz of the latest. That second may fall in warm-up, or before the machine was taken in hand.
 - A `speed` that leaves the setting more than 0.02 Hz from the measured speed begins that second again. A `close` also needs the voltage that the regulator is set to within limits.
-- `look` and `close` are refused until a newly claimed supply has been measured, and `close` while a crossing is overdue.
-- An amount of zero is allowed, and the log rounds an order's volts to a tenth. The best time to order is never before 00:00.
+- `look` and `close` are refused if the machine shows no wave or a newly claimed supply hasn't been measured, and `close` while a crossing is overdue. On a dead supply, `look` compares with nominal and gives no phase.
+- An amount of zero is allowed, and the log rounds an order's volts to a tenth. The best time to order is never before 00:00, and none is given at a slip of zero.
 - A joining is by hand if a technician ordered it, even if the last row has handed the machine back since.
-- A `stop` needs no 70% margin, but the machines that stay have to be rated for what a load bank is taking too. The machine no longer counts as staying, and waits the same 3 s as a closing before it unloads. If it's needed again by then, the log says that it stays on. A `stop` that's called off isn't tried again.
-- Several breakers may be tested at once. A test is withdrawn if the supply should read live before its contacts meet. If its engine fails, it's finished, and the machine is retired once the breaker is open.
+- A `stop` needs no 70% margin, and the machines that stay may be listed anywhere, but they have to be rated for what a load bank is taking too. The machine no longer counts as staying, and waits the same 3 s as a closing before it unloads. If it's needed again by then or while it unloads, it stays on and takes any load back, and the `stop` isn't tried again.
+- A `test` leaves the machine in the same hands. It's refused while another machine is joining or leaving, but several breakers may be tested at once. Until the breaker reads open again, it counts as moving, the engine stays stopped, and no machine may claim the supply.
+- A `test` logs one `timed` line as the contacts meet, and is no transfer or shutdown. It's withdrawn if the supply should read live before then. It's finished even after the last row, or if its engine fails, and the failed machine is retired once the breaker is open.
 
 ### The files
+- A machine's name in an order is matched exactly, and an unknown machine or order is bad input.
 - A row of empty cells below the header is skipped, and one that has only a note is bad input.
 - A CR by itself inside a quoted cell counts as the end of a line.
