@@ -2,12 +2,12 @@
 part rules/matcher
 
 import ../wiring { Millivolts, Nominal, turn }
-import ./closing { Attempt, Refusal, Trial, may_close }
+import ./closing { Attempt, Refusal, may_close }
 import ./delay { Delay }
 import ./meter { Wave }
 import ./steadiness { OnTarget, Steadiness, is_near, settled_for, settled_millihertz }
 import ./supply { Supply }
-import ./synchronizer { Prediction, Slip, max_slip_millihertz }
+import ./synchronizer { Slip, max_slip_millihertz }
 import ./trims { Trims, raising_by }
 
 // Matching may use 10% of each control. The rest of the travel is kept for carrying load.
@@ -98,8 +98,12 @@ pub fn Matcher.step(
   trims.nudge(nudge, matching_travel)
 
   is_settled = @watch_speed(slip, throttle(trims), steadiness, delay, supply)
+  if not @is_due(wave, delay, supply) { return :wait }
+
   trial = closing.judge(wave, voltage, is_settled, delay, supply) else return :wait
-  @try_if_due(trial, supply)
+  refusal = trial.refusal else return :close(trial.attempt)
+  @next_attempt = supply.uptime + pause_after_refusal
+  :refuse(trial.attempt, refusal)
 }
 
 fn throttle(trims: Trims) -> Throttle {
@@ -168,22 +172,16 @@ fn Matcher.watch_speed(
 }
 
 // A dead supply is tried at once, and a live one as the waves align. Neither is during a pause.
-fn Matcher.try_if_due(edit self, trial: Trial, supply: Supply) -> Verdict {
-  is_due = match trial.attempt {
-    :dead_supply => true
-    :live_supply(prediction, _) => @is_aligning(prediction, supply.nominal)
-  }
-
-  if not is_due or supply.uptime < @next_attempt { return :wait }
-  refusal = trial.refusal else return :close(trial.attempt)
-  @next_attempt = supply.uptime + pause_after_refusal
-  :refuse(trial.attempt, refusal)
+fn Matcher.is_due(edit self, wave: Wave, delay: Delay, supply: Supply) -> Bool {
+  (supply.is_dead() or @is_aligning(wave, delay, supply)) and supply.uptime >= @next_attempt
 }
 
 // True in the cycle whose order would land nearest to the waves' meeting. That's the one in which
 // the predicted phase, taken half a cycle later, has changed sign without going round the back.
-fn Matcher.is_aligning(edit self, prediction: Prediction, nominal: Nominal) -> Bool {
-  lead = prediction.phase + prediction.slip * nominal.cycle() / 2
+fn Matcher.is_aligning(edit self, wave: Wave, delay: Delay, supply: Supply) -> Bool {
+  live = supply.wave else return false
+  prediction = synchronizer.predict(wave, live, delay, supply.nominal) else return false
+  lead = prediction.phase + prediction.slip * supply.nominal.cycle() / 2
   before = replace(edit @last_lead, lead) else return false
   (before < 0) != (lead < 0) and (lead - before).abs() < turn / 2
 }
